@@ -1,0 +1,59 @@
+// The weeks of a plan: their dates, and which of them can have frost.
+import time { Date }
+import ./spans { Span }
+
+pub const weeks_a_year = 52
+
+pub type Year = Int where 2000 <= it <= 2100, "Choose a year from 2000 to 2100."
+pub type YearCount = Int where 2 <= it <= 6, "A plan is 2 to 6 years long."
+pub type Month = Int where 1 <= it <= 12
+
+// The frost-free months, of which both ends are included.
+pub data Season { first: Month, last: Month } where first <= last
+
+pub fn Season.has(self, date: Date) -> Bool { @first <= date.month <= @last }
+
+// Week 0 begins on the first Monday of the first year.
+pub type Calendar { first_monday: Int, pub readonly season: Season, pub readonly frost: List<Bool> }
+  // One day outside the frost-free months is enough to make a week a winter week.
+  claim every week in 0..@frost.size {
+    @frost[week] == any day in 0..7 { not @season.has(date_at(@first_monday, week, day)) }
+  }
+
+fn date_at(first_monday: Int, week: Int, day: Int) -> Date {
+  Date.from_day_number(first_monday + week * 7 + day)
+}
+
+fn has_frost(season: Season, first_monday: Int, week: Int) -> Bool {
+  claim result == any day in 0..7 { not season.has(date_at(first_monday, week, day)) }
+
+  for day in 0..7 {
+    if not season.has(date_at(first_monday, week, day)) { return true }
+  }
+
+  false
+}
+
+pub fn Calendar.new(first_year: Year, years: YearCount, season: Season) -> Calendar {
+  claim result.frost.size == years * weeks_a_year and result.season == season
+
+  first_monday = Date { year: first_year, month: 1, day: 7 }.monday().day_number()
+  frost = List.filled_by(years * weeks_a_year, week => has_frost(season, first_monday, week))
+  Calendar { first_monday, season, frost }
+}
+
+pub fn Calendar.weeks(self) -> Size { @frost.size }
+
+// Monday is day 0 of its week, and Sunday is day 6.
+pub fn Calendar.date(self, week: Int, day: Int = 0) -> Date { date_at(@first_monday, week, day) }
+
+// The week that a date falls in, which may be outside the plan.
+pub fn Calendar.week_of(self, date: Date) -> Int {
+  (date.day_number() - @first_monday).floor_div(7)
+}
+
+pub fn Calendar.frost_weeks(self, span: Span) -> Int {
+  @frost[span.from..span.to].count(is_frosty => is_frosty)
+}
+
+pub fn Calendar.winters(self) -> List<Span> { spans.runs(@frost) }

@@ -1,0 +1,27 @@
+const april_to_october = Season { first: 4, last: 10 }
+
+test "weeks run from the first Monday of the first year" {
+  calendar = Calendar(2027, 2, april_to_october)
+  expect "{calendar.date(0)}" == "2027-01-04"
+  expect "{calendar.date(103, day: 6)}" == "2028-12-31"
+  expect "{Calendar(2029, 2, april_to_october).date(0)}" == "2029-01-01"
+  expect "{Calendar(2030, 2, april_to_october).date(0)}" == "2030-01-07"
+}
+
+test "a week with even one day outside the season is a winter week" {
+  // Week 12 runs from 29 March to 4 April 2027, and week 42 ends on 31 October. In 2028, week 95
+  // runs from 30 October to 5 November.
+  calendar = Calendar(2027, 2, april_to_october)
+  expect calendar.winters()
+    == [Span { from: 0, to: 13 }, Span { from: 43, to: 65 }, Span { from: 95, to: 104 }]
+  expect calendar.frost_weeks(Span { from: 40, to: 70 }) == 22
+}
+
+expect Calendar(2027, 2, Season { first: 1, last: 12 }).winters() == []
+
+test "every day belongs to its week" (year: Year, week: u8) {
+  day = each(0..7)
+  calendar = Calendar(year, 6, april_to_october)
+  expect calendar.week_of(calendar.date(week, day: day)) == week
+  expect calendar.week_of(calendar.date(-1, day: day)) == -1
+}
