@@ -14,7 +14,13 @@ pub data Season { first: Month, last: Month } where first <= last
 pub fn Season.has(self, date: Date) -> Bool { @first <= date.month <= @last }
 
 // Week 0 begins on the first Monday of the first year.
-pub type Calendar { first_monday: Int, pub readonly season: Season, pub readonly frost: List<Bool> }
+pub type Calendar {
+  first_monday: time.DayNumber,
+  pub readonly season: Season,
+  pub readonly frost: List<Bool>,
+}
+  // Every day of the plan has a date.
+  claim time.DayNumber.of(@first_monday + 7 * @frost.size) is not none
   // One day outside the frost-free months is enough to make a week a winter week.
   claim every week in 0..@frost.size {
     @frost[week] == any day in 0..7 { not @season.has(date_at(@first_monday, week, day)) }
@@ -54,6 +60,19 @@ pub fn Calendar.week_of(self, date: Date) -> Int {
 
 pub fn Calendar.frost_weeks(self, span: Span) -> Int {
   @frost[span.from..span.to].count(is_frosty => is_frosty)
+}
+
+pub fn Calendar.is_frost_free(self, span: Span) -> Bool {
+  require 0 <= span.from and span.to <= @weeks()
+  claim result == every week in span.from..span.to {
+    every day in 0..7 { @season.has(@date(week, day: day)) }
+  }
+
+  for week in span.from..span.to {
+    if @frost[week] { return false }
+  }
+
+  true
 }
 
 pub fn Calendar.winters(self) -> List<Span> { spans.runs(@frost) }

@@ -1,0 +1,89 @@
+// What the foreman enters: jobs, the times when bays must be clear, and prices.
+import ./building { Bay, Level }
+import ./calendar { Calendar }
+import ./spans { Span }
+
+pub table Trade | label: Str      | uses_mortar: Bool {
+  repointing    | "Repointing"    | true
+  rebuilding    | "New stone"     | true
+  sculpture     | "Sculpture"     | true
+  cleaning      | "Cleaning"      | false
+  glazing       | "Stained glass" | false
+  leadwork      | "Leadwork"      | false
+  survey        | "Survey"        | false
+}
+
+pub type Week = Int where 0 <= it <= 6 * calendar.weeks_a_year
+pub type Weeks = Int where 1 <= it <= 6 * calendar.weeks_a_year, "Enter a whole number of weeks."
+
+pub data Job {
+  key id: Int,
+  name: Text,
+  trade: Trade,
+  bay: Bay,
+  level: Level,
+  start: Week,
+  weeks: Weeks,
+  // This only counts for a trade that uses mortar, and is kept if the trade changes and back.
+  cure_weeks: Weeks = 4,
+}
+
+pub fn Job.curing_weeks(self) -> Int {
+  if @trade.uses_mortar { @cure_weeks } else { 0 }
+}
+
+pub fn Job.work(self) -> Span { Span { from: @start, to: @start + @weeks } }
+
+// The job needs its scaffold until the mortar has cured, since fresh lime has to be kept damp.
+pub fn Job.stay(self) -> Span { Span { from: @start, to: @start + @weeks + @curing_weeks() } }
+
+// The job's stay, with the week before for erecting a scaffold and the week after for removing it.
+pub fn Job.footprint(self) -> Span { Span { from: @start - 1, to: @stay().to + 1 } }
+
+pub fn Job.fits(self, plan_weeks: Int) -> Bool {
+  @level <= @bay.levels and 0 <= @footprint().from and @footprint().to <= plan_weeks
+}
+
+// Mortar cures from the day it's laid, so the curing period runs from the job's first day until the
+// last of its mortar has cured.
+pub fn Job.is_in_season(self, calendar: Calendar) -> Bool {
+  require @fits(calendar.weeks())
+  claim if @trade.uses_mortar {
+    result == every week in @start..@start + @weeks + @cure_weeks {
+      every day in 0..7 {
+        calendar.season.first <= calendar.date(week, day: day).month <= calendar.season.last
+      }
+    }
+  }
+
+  claim if not @trade.uses_mortar { result }
+
+  not @trade.uses_mortar or calendar.is_frost_free(@stay())
+}
+
+// A time when some bays have to be clear of scaffolding, as for a procession.
+pub data Closure { key id: Int, name: Text, bays: List<Bay>, start: Week, weeks: Weeks }
+
+pub fn Closure.span(self) -> Span { Span { from: @start, to: @start + @weeks } }
+
+pub fn Closure.fits(self, plan_weeks: Int) -> Bool { @start + @weeks <= plan_weeks }
+
+pub type Euros = Int where 0 <= it <= 1_000_000, "Enter whole euros, from 0 to 1,000,000."
+
+// The scaffolder's prices are for one level of one bay.
+pub data Rates {
+  weekly_rent: Euros = 160,
+  // This is added to the rent in a winter week, for storm sheeting and inspections.
+  winter_surcharge: Euros = 70,
+  erection: Euros = 4000,
+  removal: Euros = 2400,
+  // What one team of masons costs for a week of work.
+  team_week: Euros = 2200,
+}
+
+pub fn Rates.rebuilding(self) -> Int { @removal + @erection }
+
+// What it costs to keep one level standing.
+pub fn Rates.rent(self, calendar: Calendar, span: Span) -> Int {
+  span.weeks() * @weekly_rent + calendar.frost_weeks(span) * @winter_surcharge
+}
