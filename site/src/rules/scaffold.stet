@@ -1,0 +1,148 @@
+// Derives a bay's scaffold from its jobs.
+import ./building { Level }
+import ./site { Site }
+import ./spans { Span, covers }
+
+pub type Verdict = leave_up | rebuild | must_clear
+
+// An idle gap, with what each choice would cost for one level.
+pub data Gap { span: Span, leaving: Int, rebuilding: Int, verdict: Verdict }
+
+// One level of a scaffold. It's erected in the week before each of its hires, and removed in the
+// week after.
+pub data Tier { hires: List<Span>, gaps: List<Gap> }
+
+pub fn Tier.stands(self, week: Int) -> Bool { covers(@hires, week) }
+
+fn is_bridged(gaps: [Gap], week: Int) -> Bool {
+  gaps.any(gap => gap.verdict == :leave_up and gap.span.has(week))
+}
+
+spec fn is_worth_bridging(site: Site, span: Span) -> Bool {
+  site.rent(span) < site.rates.removal + site.rates.erection
+    and every week in span.from..span.to { not covers(site.closures, week) }
+}
+
+// A tie is rebuilt, since leaving it up wouldn't be cheaper.
+fn weigh(site: Site, span: Span) -> Gap {
+  require 0 <= span.from and span.to <= site.weeks()
+  claim result.span == span
+  claim (result.verdict == :leave_up) == is_worth_bridging(site, span)
+
+  (leaving, rebuilding) = (site.rent(span), site.rates.rebuilding())
+  verdict: Verdict = if site.must_be_clear(span) {
+    :must_clear
+  } else if leaving < rebuilding {
+    :leave_up
+  } else {
+    :rebuild
+  }
+
+  Gap { span, leaving, rebuilding, verdict }
+}
+
+// A level stands just when a job needs it, or in an idle gap that's worth bridging.
+spec fn follows_rules(site: Site, level: Int, tier: Tier) -> Bool {
+  (every gap in tier.gaps {
+    site.is_idle_gap(level, gap.span)
+      and (gap.verdict == :leave_up) == is_worth_bridging(site, gap.span)
+  })
+    and (every week in 0..site.weeks() {
+      if site.is_between_needs(level, week) {
+        any gap in tier.gaps { gap.span.has(week) }
+      }
+    })
+    and (every week in 0..site.weeks() {
+      tier.stands(week) == (site.needs(level, week) or is_bridged(tier.gaps, week))
+    })
+    and every hire in tier.hires { 0 <= hire.from and hire.to <= site.weeks() }
+}
+
+fn derive_tier(site: Site, level: Int) -> Tier {
+  claim follows_rules(site, level, result)
+
+  gaps = site.idle_gaps(level).map(span => weigh(site, span))
+  standing = List.filled_by(site.weeks(), week => site.needs(level, week) or is_bridged(gaps, week))
+  Tier { hires: spans.runs(standing), gaps }
+}
+
+// Returns the tiers from the ground up, so level 1 is at index 0.
+pub fn derive(site: Site, levels: Level) -> List<Tier> {
+  claim result.size == levels
+  claim every i, tier in result { follows_rules(site, i + 1, tier) }
+
+  // An upper level never stands without those beneath it.
+  claim every upper in 0..result.size {
+    every lower in 0..upper {
+      every week: Int {
+        if result[upper].stands(week) { result[lower].stands(week) }
+      }
+    }
+  }
+
+  // No mason is left without a scaffold, and no fresh mortar is left out of reach.
+  claim every job in site.jobs {
+    every i in 0..min(job.level, levels) {
+      every week in job.start..min(job.stay().to, site.weeks()) { result[i].stands(week) }
+    }
+  }
+
+  // Nothing is ever left standing idle in a bay that has to be clear.
+  claim every i, tier in result {
+    every week in 0..site.weeks() {
+      if tier.stands(week) and covers(site.closures, week) { site.needs(i + 1, week) }
+    }
+  }
+
+  tiers = List.filled_by(levels, i => derive_tier(site, i + 1))
+  prove every upper in 0..tiers.size {
+    every lower in 0..upper { rests_on(tiers[upper], tiers[lower]) }
+  } by {
+    tiers_nest(site, upper + 1, tiers[upper], lower + 1, tiers[lower])
+  }
+
+  tiers
+}
+
+spec fn rests_on(upper: Tier, lower: Tier) -> Bool {
+  every week: Int {
+    if upper.stands(week) { lower.stands(week) }
+  }
+}
+
+// Each level is decided by itself, and yet none is left in the air. A lower level is needed
+// whenever an upper one is, so its idle gaps lie inside the upper one's. A part of a gap that's
+// worth bridging costs no more rent and has no closure, so it's worth bridging too.
+proof fn tiers_nest(site: Site, high: Int, upper: Tier, low: Int, lower: Tier) {
+  require low < high, follows_rules(site, high, upper), follows_rules(site, low, lower)
+  claim rests_on(upper, lower)
+
+  prove every outer in upper.gaps {
+    every week in outer.span.from..outer.span.to {
+      if outer.verdict == :leave_up { lower.stands(week) }
+    }
+  } by {
+    if outer.verdict == :leave_up { stands_under(site, high, outer.span, low, lower, week) }
+  }
+}
+
+proof fn stands_under(site: Site, high: Int, outer: Span, low: Int, lower: Tier, week: Int) {
+  require low < high, follows_rules(site, low, lower), outer.has(week)
+  require site.is_idle_gap(high, outer), is_worth_bridging(site, outer)
+  claim lower.stands(week)
+
+  if site.needs(low, week) { return }
+  prove site.needs(low, outer.from - 1) and site.needs(low, outer.to)
+  prove site.is_between_needs(low, week)
+  inner = lower.gaps.first_where(gap => gap.span.has(week)) else return
+  prove outer.from <= inner.span.from and inner.span.to <= outer.to
+  part_costs_no_more(site, inner.span, outer)
+  prove is_worth_bridging(site, inner.span)
+}
+
+proof fn part_costs_no_more(site: Site, inner: Span, outer: Span) {
+  require 0 <= outer.from <= inner.from, inner.to <= outer.to <= site.weeks()
+  claim site.rent(inner) <= site.rent(outer)
+
+  prove site.calendar.frost_weeks(inner) <= site.calendar.frost_weeks(outer)
+}

@@ -1,0 +1,49 @@
+// One bay's share of a plan. A bay's scaffold depends on nothing else.
+import ./calendar { Calendar }
+import ./spans { Span, covers }
+import ./work { Job, Rates }
+
+pub data Site { calendar: Calendar, rates: Rates, jobs: List<Job>, closures: List<Span> }
+
+pub fn Site.weeks(self) -> Size { @calendar.weeks() }
+
+// A job needs its own level and all those beneath it, while it's being worked on or is curing.
+pub fn Site.needs(self, level: Int, week: Int) -> Bool {
+  @jobs.any(job => job.level >= level and job.stay().has(week))
+}
+
+pub fn Site.must_be_clear(self, span: Span) -> Bool {
+  claim result == any week in span.from..span.to { covers(@closures, week) }
+
+  @closures.any(closure => closure.overlaps(span))
+}
+
+pub fn Site.rent(self, span: Span) -> Int { @rates.rent(@calendar, span) }
+
+// What it costs to erect one level, rent it for the span, and remove it.
+pub fn Site.hire_cost(self, span: Span) -> Int { @rates.erection + @rent(span) + @rates.removal }
+
+// An idle gap runs from the end of one need for a level to the start of the next.
+pub spec fn Site.is_idle_gap(self, level: Int, span: Span) -> Bool {
+  0 < span.from
+    and span.to < @weeks()
+    and @needs(level, span.from - 1)
+    and @needs(level, span.to)
+    and every week in span.from..span.to { not @needs(level, week) }
+}
+
+pub spec fn Site.is_between_needs(self, level: Int, week: Int) -> Bool {
+  not @needs(level, week)
+    and (any earlier in 0..week { @needs(level, earlier) })
+    and (any later in week..@weeks() { @needs(level, later) })
+}
+
+pub fn Site.idle_gaps(self, level: Int) -> List<Span> {
+  claim every span in result { @is_idle_gap(level, span) }
+  claim every week in 0..@weeks() {
+    if @is_between_needs(level, week) { covers(result, week) }
+  }
+
+  idle = spans.runs(List.filled_by(@weeks(), week => not @needs(level, week)))
+  idle.filter(span => 0 < span.from and span.to < @weeks())
+}
