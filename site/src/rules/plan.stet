@@ -1,0 +1,117 @@
+// The foreman's plan, which is all that's saved. Everything else is derived from it.
+import json { Json }
+import ./building { Bay }
+import ./calendar { Calendar, Season, Year, YearCount }
+import ./site { Site }
+import ./work { Closure, Job, Rates }
+
+pub type Teams = Int where 1 <= it <= 20, "Enter 1 to 20 teams."
+
+pub data Settings {
+  first_year: Year = 2027,
+  years: YearCount = 3,
+  season: Season = Season { first: 4, last: 10 },
+  // Each job takes one team while it's being worked on, and none while it cures.
+  teams: Teams = 2,
+  rates: Rates = Rates {},
+}
+
+pub fn Settings.weeks(self) -> Int { @years * calendar.weeks_a_year }
+
+pub fn Settings.calendar(self) -> Calendar { Calendar(@first_year, @years, @season) }
+
+pub type Plan {
+  pub readonly settings: Settings,
+  pub readonly jobs: List<Job>,
+  pub readonly closures: List<Closure>,
+}
+  // Nothing runs off either end of the plan, or above the top of its bay.
+  claim every job in @jobs { job.fits(@settings.weeks()) }
+  claim every closure in @closures { closure.fits(@settings.weeks()) }
+  // No two jobs share an id, and no two closures do.
+  // allow(slow-guard): a plan is entered by hand, so it has dozens of jobs and not thousands.
+  claim every i, a in @jobs {
+    every j, b in @jobs { i == j or a.id != b.id }
+  }
+  // allow(slow-guard): it has fewer closures still.
+  claim every i, a in @closures {
+    every j, b in @closures { i == j or a.id != b.id }
+  }
+
+pub Plan is Json
+
+pub data DoesNotFit {}
+
+pub fn Plan.new(settings: Settings = Settings {}) -> Plan {
+  Plan { settings, jobs: [], closures: [] }
+}
+
+pub fn Plan.job(self, id: Int) -> Job? { @jobs.first_where(job => job.id == id) }
+
+pub fn Plan.closure(self, id: Int) -> Closure? {
+  @closures.first_where(closure => closure.id == id)
+}
+
+pub fn Plan.unused_id(self) -> Int {
+  ids = @jobs.map(job => job.id) + @closures.map(closure => closure.id)
+  (ids.max() else 0) + 1
+}
+
+// Adds the job, or replaces the one that has its id.
+pub fn Plan.put_job(edit self, job: Job) {
+  claim succeeds == job.fits(old @settings.weeks())
+  claim if fails { identical(self, old self) } else { @jobs.has(job) }
+  claim every other in old @jobs { other.id == job.id or @jobs.has(other) }
+
+  if not job.fits(@settings.weeks()) { fail DoesNotFit {} }
+  match @jobs.find_where(other => other.id == job.id) {
+    some(at) => @jobs[at] = job
+    none => @jobs.push(job)
+  }
+}
+
+// Adds the closure, or replaces the one that has its id.
+pub fn Plan.put_closure(edit self, closure: Closure) {
+  if not closure.fits(@settings.weeks()) { fail DoesNotFit {} }
+  match @closures.find_where(other => other.id == closure.id) {
+    some(at) => @closures[at] = closure
+    none => @closures.push(closure)
+  }
+}
+
+pub fn Plan.remove_job(edit self, id: Int) {
+  if @jobs.find_where(job => job.id == id) is some(at) { _ = @jobs.remove(at) }
+}
+
+pub fn Plan.remove_closure(edit self, id: Int) {
+  if @closures.find_where(closure => closure.id == id) is some(at) { _ = @closures.remove(at) }
+}
+
+// A plan can't be made so short that it would lose a job or a closure.
+pub fn Plan.set_settings(edit self, settings: Settings) {
+  claim identical(@jobs, old @jobs) and identical(@closures, old @closures)
+
+  if not @jobs.all(job => job.fits(settings.weeks())) { fail DoesNotFit {} }
+  if not @closures.all(closure => closure.fits(settings.weeks())) { fail DoesNotFit {} }
+  @settings = settings
+}
+
+pub fn Plan.site(self, bay: Bay, calendar: Calendar) -> Site {
+  claim result.jobs == @jobs.filter(job => job.bay == bay)
+  claim every closure in @closures {
+    if closure.bays.has(bay) { result.closures.has(closure.span()) }
+  }
+
+  claim every span in result.closures {
+    any closure in @closures { closure.bays.has(bay) and closure.span() == span }
+  }
+
+  claim result.rates == @settings.rates and result.calendar == calendar
+
+  Site {
+    calendar,
+    rates: @settings.rates,
+    jobs: @jobs.filter(job => job.bay == bay),
+    closures: @closures.filter(closure => closure.bays.has(bay)).map(closure => closure.span()),
+  }
+}

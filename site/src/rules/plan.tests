@@ -1,0 +1,41 @@
+import ./work { Week }
+
+fn survey(id: Int, start: Week) -> Job {
+  Job { id, name: "Survey", trade: :survey, bay: :apse, level: 3, start, weeks: 2 }
+}
+
+test "putting a job again replaces it" {
+  var plan = Plan()
+  plan.put_job(survey(plan.unused_id(), 10))
+  plan.put_job(survey(plan.unused_id(), 20))
+  plan.put_job(survey(1, 30))
+  expect plan.jobs.map(job => (job.id, Int(job.start))) == [(1, 30), (2, 20)]
+  plan.remove_job(1)
+  expect plan.jobs == [survey(2, 20)]
+}
+
+test "a plan isn't shortened past its last job or closure" {
+  var plan = Plan()
+  plan.put_job(survey(1, 102))
+  expect plan.set_settings(Settings { years: 2 }) fails DoesNotFit {}
+  plan.put_job(survey(1, 101))
+  plan.put_closure(Closure { id: 2, name: "Feast", bays: [:apse], start: 104, weeks: 1 })
+  expect plan.set_settings(Settings { years: 2 }) fails DoesNotFit {}
+  plan.remove_closure(2)
+  plan.set_settings(Settings { years: 2 })
+}
+
+test "a saved plan reads back, unless it breaks the rules" {
+  var plan = Plan()
+  plan.put_job(survey(1, 10))
+  plan.put_job(survey(2, 20))
+  saved = json.encode(plan)
+  expect json.try_decode<Plan>(saved) == plan
+  for (sound, broken) in [
+    (`"level":3`, `"level":4`),
+    (`"start":10`, `"start":0`),
+    (`"id":2`, `"id":1`),
+  ] {
+    expect json.try_decode<Plan>(saved.replace(sound, broken)) is none
+  }
+}
