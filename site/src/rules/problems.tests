@@ -1,0 +1,47 @@
+import ./building { Bay }
+import ./work { Closure, Week, Weeks }
+
+fn cleaning(id: Int, bay: Bay, start: Week, weeks: Weeks) -> Job {
+  Job { id, name: "Job {id}", trade: :cleaning, bay, level: 2, start, weeks }
+}
+
+fn problems_among(jobs: [Job], closures: [Closure] = []) -> List<List<Problem>> {
+  var plan = Plan()
+  for job in jobs { plan.put_job(job) }
+  for closure in closures { plan.put_closure(closure) }
+  jobs.map(job => problems_of(plan, plan.settings.calendar(), job))
+}
+
+test "curing that runs into winter is flagged" {
+  late = Job { ..cleaning(1, :apse, 34, 6), trade: :repointing }
+  expect problems_among([late]) == [[:frost]]
+  expect problems_among([Job { ..late, start: 33 }]) == [[]]
+}
+
+test "a closure is met from the week of erection to the week of removal, in its own bays" {
+  week = each(17..27)
+  feast = Closure { id: 9, name: "Feast", bays: [:apse], start: week, weeks: 1 }
+  found = problems_among([cleaning(1, :apse, 20, 4), cleaning(2, :choir, 20, 4)], closures: [feast])
+  expect found == [if 19 <= week <= 24 { [:closed("Feast")] } else { [] }, []]
+}
+
+test "a level isn't free until its mortar has cured" {
+  pointing = Job { ..cleaning(1, :apse, 20, 4), trade: :repointing }
+  expect problems_among([pointing, cleaning(2, :apse, 27, 2)])
+    == [[:shared_level("Job 2")], [:shared_level("Job 1")]]
+  expect problems_among([pointing, cleaning(2, :apse, 28, 2)]) == [[], []]
+  expect problems_among([pointing, Job { ..cleaning(2, :apse, 27, 2), level: 1 }]) == [[], []]
+}
+
+test "two teams can't do three jobs in the same week" {
+  (long, early) = (cleaning(1, :apse, 20, 10), cleaning(2, :choir, 20, 4))
+  expect problems_among([long, early, cleaning(3, :tower, 24, 4)]) == [[], [], []]
+  expect problems_among([long, early, cleaning(3, :tower, 23, 4)])
+    == [[:no_team], [:no_team], [:no_team]]
+}
+
+test "a job that's only curing doesn't hold a team" {
+  pointing = Job { ..cleaning(1, :apse, 20, 4), trade: :repointing }
+  expect problems_among([pointing, cleaning(2, :choir, 24, 4), cleaning(3, :tower, 24, 4)])
+    == [[], [], []]
+}
