@@ -13,6 +13,12 @@ pub fn Span.overlaps(self, other: Span) -> Bool {
   @from < other.to and other.from < @to
 }
 
+// The weeks that both spans have, if there are any.
+pub fn Span.within(self, other: Span) -> Span? {
+  if not @overlaps(other) { return none }
+  Span { from: max(@from, other.from), to: min(@to, other.to) }
+}
+
 pub fn covers(spans: [Span], week: Int) -> Bool { spans.any(span => span.has(week)) }
 
 // Whether every week of the span is marked, and the span couldn't be made any longer.

@@ -1,0 +1,31 @@
+import ./samples { Sketch, small_plan }
+
+fn costs_of(plan: Plan, from: Int, to: Int) -> Costs {
+  calendar = plan.settings.calendar()
+  during(Span { from, to }, plan, calendar, schedule.derive(plan, calendar))
+}
+
+test "the small plan costs what it does by hand" {
+  rent = 2 * (54 * 100 + 22 * 50) + (10 + 4 + 2 + 2) * 100
+  expect costs_of(small_plan(), 0, 104)
+    == Costs { stonework: 18 * 2000, erection: 6 * 3000, rent, removal: 6 * 1000 }
+}
+
+test "erection is paid in the week before a hire, and removal in the week after" {
+  expect costs_of(small_plan(), 13, 14) == Costs { erection: 3000 }
+  expect costs_of(small_plan(), 16, 17) == Costs { removal: 1000 }
+}
+
+test "both simple policies cost more" {
+  decisions = schedule.derive(small_plan(), small_plan().settings.calendar()).decisions
+  expect extra_if_always_rebuilt(decisions) == 6400 + 200
+  expect extra_if_always_left(decisions) == 1100
+}
+
+test "the periods add up to the whole, and so do the rentals" (sketch: Sketch, cut: samples.Start) {
+  plan = sketch.plan()
+  whole = costs_of(plan, 0, 104)
+  expect costs_of(plan, 0, cut).total() + costs_of(plan, cut, 104).total() == whole.total()
+  expect schedule.derive(plan, plan.settings.calendar()).rentals.sum(rental => rental.cost)
+    == whole.scaffolding()
+}

@@ -1,0 +1,67 @@
+import ./problems
+import ./samples { Sketch, small_plan }
+
+fn schedule_of(plan: Plan) -> Schedule { derive(plan, plan.settings.calendar()) }
+
+fn outline(block: Block) -> Text {
+  "{block.bay.name} {block.lowest}-{block.highest} {block.span.from}..{block.span.to}"
+}
+
+test "levels that go up and come down together are one rental" {
+  expect schedule_of(small_plan()).rentals.map(rental => (outline(rental.block), rental.cost)) == [
+    ("tower 1-2 20..74", 2 * (4000 + 54 * 100 + 22 * 50)),
+    ("tower 3-3 20..30", 4000 + 10 * 100),
+    ("tower 3-3 70..74", 4000 + 4 * 100),
+    ("apse 1-1 14..16", 4000 + 2 * 100),
+    ("apse 1-1 22..24", 4000 + 2 * 100),
+  ]
+}
+
+test "each gap is priced for all of its levels" {
+  decisions = schedule_of(small_plan()).decisions
+  expect decisions.map(gap => (outline(gap.block), gap.leaving, gap.rebuilding, gap.verdict)) == [
+    ("tower 1-2 30..38", 1600, 8000, :leave_up),
+    ("tower 3-3 30..70", 5100, 4000, :rebuild),
+    ("tower 1-2 42..70", 7800, 8000, :leave_up),
+    ("apse 1-1 16..22", 600, 4000, :must_clear),
+  ]
+}
+
+test "a level goes up the week before its hire, and comes down the week after" {
+  schedule = schedule_of(small_plan())
+  expect [18, 19, 20, 29, 30, 31].map(week => schedule.stage(:tower, 3, week))
+    == [:absent, :going_up, :standing, :standing, :coming_down, :absent]
+}
+
+test "the rentals hold each level's hires exactly once" (sketch: Sketch) {
+  plan = sketch.plan()
+  rentals = schedule_of(plan).rentals
+  for bay in Bay.all {
+    for i, tier in scaffold.derive(plan.site(bay, plan.settings.calendar()), bay.levels) {
+      blocks =
+        rentals.map(rental => rental.block).filter(it => it.bay == bay and it.has_level(i + 1))
+      expect blocks.map(block => block.span) == tier.hires
+    }
+  }
+}
+
+test "no scaffold is in a closed bay, even half built, unless a job there is flagged" (
+  sketch: Sketch,
+) {
+  plan = sketch.plan()
+  (calendar, schedule) = (plan.settings.calendar(), schedule_of(plan))
+  for closure in plan.closures {
+    bay = closure.bays[0]
+    is_flagged = plan.jobs.any(job => {
+      job.bay == bay
+        and job.footprint().overlaps(closure.span())
+        and problems.problems_of(plan, calendar, job).has(:closed(closure.name))
+    })
+
+    for level in 1..=bay.levels {
+      for week in closure.start..closure.span().to {
+        expect is_flagged or schedule.stage(bay, level, week) == :absent
+      }
+    }
+  }
+}
