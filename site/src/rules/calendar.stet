@@ -76,3 +76,18 @@ pub fn Calendar.is_frost_free(self, span: Span) -> Bool {
 }
 
 pub fn Calendar.winters(self) -> List<Span> { spans.runs(@frost) }
+
+// The plan's weeks, in a group for each year or month. A week goes with its Monday.
+pub fn Calendar.years(self) -> List<Span> { @group_by(date => date.year) }
+pub fn Calendar.months(self) -> List<Span> { @group_by(date => date.month) }
+
+fn Calendar.group_by(self, part: fn(Date) -> Int) -> List<Span> {
+  var groups = List<Span>(), from = 0
+  for week in 1..=@weeks() {
+    if week < @weeks() and part(@date(week)) == part(@date(from)) { continue }
+    groups.push(Span { from, to: week })
+    from = week
+  }
+
+  groups
+}

@@ -25,3 +25,9 @@ test "every day belongs to its week" (year: Year, week: u8) {
   expect calendar.week_of(calendar.date(week, day: day)) == week
   expect calendar.week_of(calendar.date(-1, day: day)) == -1
 }
+
+test "a year has a week for each of its Mondays" {
+  calendar = Calendar(2029, 2, april_to_october)
+  expect calendar.years() == [Span { from: 0, to: 53 }, Span { from: 53, to: 104 }]
+  expect calendar.months().map(month => month.weeks())[..4] == [5, 4, 4, 5]
+}

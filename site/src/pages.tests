@@ -1,0 +1,40 @@
+// Helpers that the page tests share.
+import json
+import test_tabs { BrowserTab, css, open_blank_tab }
+import ./rules/plan { Plan }
+import ./rules/samples
+
+pub fn open_with(plan: Plan) -> BrowserTab {
+  tab = open_blank_tab()
+  tab.resize(1440, 1000)
+  tab.store(:local, "plan", json.encode(plan))
+  tab.visit("/")
+  tab
+}
+
+pub fn open_small_plan() -> BrowserTab { open_with(samples.small_plan()) }
+
+pub fn job(name: Str) -> Text { css("[data-job='{name}']") }
+
+// Reads back where a piece of the timeline is drawn, as in "weeks 20..30, levels 1-2".
+pub fn place(tab: BrowserTab, target: Str) -> Text {
+  var values = Map<Text, Text>()
+  for declaration in (tab.attribute(target, "style") else "").split(';') {
+    (name, value) = declaration.cut(':')
+    values[name.trim()] = (value else "").trim()
+  }
+
+  [from, to, lowest, highest] = ["--from", "--to", "--lowest", "--highest"].map(name => {
+    values.get(name) else "all"
+  }) else panic("four names have four values")
+
+  "weeks {from}..{to}, levels {lowest}-{highest}"
+}
+
+// The places of all the pieces of one kind in a bay's lane.
+pub fn places(tab: BrowserTab, bay: Str, kind: Str) -> List<Text> {
+  lane = ".lane[data-bay={bay}]"
+  List.filled_by(tab.count(css("{lane} {kind}")), i => {
+    place(tab, css("{lane} .track > :nth-child({i + 1} of {kind})"))
+  })
+}

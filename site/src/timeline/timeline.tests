@@ -1,0 +1,39 @@
+import test_tabs { css }
+import ../pages { job, open_small_plan, place, places }
+
+with test_tabs
+
+test "the scaffold is drawn with its erection and removal" {
+  tab = open_small_plan()
+  expect places(tab, "tower", ".standing")
+    == ["weeks 20..74, levels 1-2", "weeks 20..30, levels 3-3", "weeks 70..74, levels 3-3"]
+  expect places(tab, "tower", ".erection")
+    == ["weeks 19..20, levels 1-2", "weeks 19..20, levels 3-3", "weeks 69..70, levels 3-3"]
+  expect places(tab, "tower", ".removal")
+    == ["weeks 74..75, levels 1-2", "weeks 30..31, levels 3-3", "weeks 74..75, levels 3-3"]
+  expect places(tab, "choir", ".standing") == []
+}
+
+test "each idle gap is drawn with its verdict" {
+  tab = open_small_plan()
+  expect places(tab, "tower", "[data-verdict=leave_up]")
+    == ["weeks 30..38, levels 1-2", "weeks 42..70, levels 1-2"]
+  expect places(tab, "tower", "[data-verdict=rebuild]") == ["weeks 30..70, levels 3-3"]
+  expect places(tab, "apse", "[data-verdict=must_clear]") == ["weeks 16..22, levels 1-1"]
+  expect tab.texts(css("[data-bay=tower] [data-verdict=rebuild]")) == ["Comes down, saves €1,100"]
+}
+
+test "a job's bar includes its curing, and a closure is only in its own bays" {
+  tab = open_small_plan()
+  expect place(tab, job("Belfry")) == "weeks 20..30, levels 3-3"
+  expect places(tab, "apse", ".closure") == ["weeks 18..19, levels all-all"]
+  expect places(tab, "tower", ".closure") == []
+}
+
+test "the winters are shaded, and each year has its own total" {
+  tab = open_small_plan()
+  expect place(tab, css(".winter:nth-child(2)")) == "weeks 43..65, levels all-all"
+
+  // 2027 has 14 weeks of work, 5 erections, 3 removals, and 78 weeks of rent with 18 in winter.
+  expect tab.texts(css(".year")) == ["2027 €54,700", "2028 €20,100"]
+}

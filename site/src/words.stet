@@ -1,0 +1,21 @@
+// How the page writes sums, dates and findings.
+import locale
+import ./rules/calendar { Calendar }
+import ./rules/schedule { Block }
+import ./rules/spans { Span }
+
+pub fn euros(amount: Int) -> Text { locale.money(amount, "EUR", decimals: 0) }
+
+pub fn weeks(count: Int) -> Text { count.with_noun("week", "weeks") }
+
+pub fn monday(calendar: Calendar, week: Int) -> Text { locale.date(calendar.date(week)) }
+
+pub fn sunday(calendar: Calendar, week: Int) -> Text { locale.date(calendar.date(week, day: 6)) }
+
+pub fn dates(calendar: Calendar, span: Span) -> Text {
+  "{monday(calendar, span.from)} to {sunday(calendar, span.to - 1)}"
+}
+
+pub fn levels(block: Block) -> Text {
+  if block.levels() == 1 { "level {block.lowest}" } else { "levels {block.lowest}–{block.highest}" }
+}

@@ -1,0 +1,20 @@
+/* The frame of the page. */
+
+html, body { background: var(--paper) }
+
+.app {
+  display: grid;
+  grid-template-columns: minmax(0, 1fr);
+  gap: 12px;
+  max-width: 1900px;
+  margin: 0 auto;
+  padding: 12px 16px 40px;
+}
+
+.app > main { display: grid; grid-template-columns: minmax(0, 1fr); gap: 12px; align-content: start }
+
+.masthead { grid-column: 1 / -1; display: flex; flex-wrap: wrap; gap: 6px; align-items: center }
+.masthead h1 { margin: 0 auto 0 0; font-size: 1.55rem; font-weight: 600; letter-spacing: 0 }
+.masthead h1 i { font-weight: 400; color: var(--primary-text) }
+
+.panel { background: var(--sheet); border: 1px solid var(--rule); border-radius: 10px }

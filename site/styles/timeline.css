@@ -1,0 +1,145 @@
+/* The timeline. Its views give each piece weeks and levels, and these rules turn them into places. */
+
+.timeline { --row: 18px; --names: 116px; overflow: hidden }
+.scroller { overflow-x: auto }
+
+.chart {
+  position: relative;
+  isolation: isolate;
+  width: calc(100% * var(--zoom));
+  min-width: calc(var(--names) + var(--plan-weeks) * var(--zoom) * 5px);
+  font-size: 11px;
+  user-select: none;
+}
+
+.timed {
+  position: absolute;
+  top: 0;
+  bottom: 0;
+  left: calc(100% * var(--from) / var(--plan-weeks));
+  width: calc(100% * (var(--to) - var(--from)) / var(--plan-weeks));
+}
+
+.leveled {
+  top: auto;
+  bottom: calc((var(--lowest) - 1) * var(--row));
+  height: calc((var(--highest) - var(--lowest) + 1) * var(--row));
+}
+
+.backdrop { position: absolute; inset: 0 0 0 var(--names); pointer-events: none }
+.winter, .legend .frost { background: var(--frost) }
+.year-line { border-left: 1px solid color-mix(in srgb, var(--steel) 35%, transparent) }
+
+/* Lanes */
+
+.lane { display: grid; grid-template-columns: var(--names) 1fr; border-bottom: 1px solid var(--rule) }
+.track { position: relative; height: calc(var(--levels) * var(--row) + 9px) }
+
+.lane-name {
+  position: sticky;
+  left: 0;
+  z-index: 6;
+  display: flex;
+  align-items: end;
+  justify-content: space-between;
+  padding: 0 5px 0 12px;
+  background: var(--sheet);
+}
+
+.lane-name b { align-self: center; font: 600 13px/1.15 var(--font-heading) }
+.heights { flex: none; margin: 0; padding: 0; list-style: none; color: var(--muted-foreground) }
+.heights li { margin: 0; font-size: 9px; line-height: var(--row); text-align: right }
+
+.ruler .track { height: 42px }
+.year { padding: 3px 7px; color: var(--muted-foreground); font-size: 12px; white-space: nowrap }
+.year b { margin-right: 4px; color: var(--foreground); font: 600 15px var(--font-heading) }
+.month { top: 25px; padding-left: 3px; border-left: 1px solid var(--rule); color: var(--muted-foreground); font-size: 10px }
+
+/* Scaffolds */
+
+.standing {
+  --pole: color-mix(in srgb, var(--steel) 26%, transparent);
+  background:
+    linear-gradient(var(--steel) 1px, transparent 0) 0 0 / 100% var(--row),
+    linear-gradient(45deg, transparent 48%, var(--pole) 0 52%, transparent 0) 0 0 / var(--row) var(--row),
+    linear-gradient(90deg, var(--pole) 1px, transparent 0) 0 0 / var(--row) 100%,
+    color-mix(in srgb, var(--steel) 9%, transparent);
+}
+
+.erection, .removal { mask: 50% 0 / 100% 9px repeat-y; opacity: 0.9 }
+.erection { background: var(--going-up); mask-image: conic-gradient(from 155deg at 50% 0, #000 50deg, #0003 0) }
+.removal { background: var(--coming-down); mask-image: conic-gradient(from -25deg at 50% 100%, #000 50deg, #0003 0) }
+
+.gap { display: grid; place-items: center; container-type: inline-size; color: var(--muted-foreground) }
+.gap span { padding: 0 5px; border-radius: 8px; font-size: 10px; line-height: 13px; white-space: nowrap }
+.gap[data-verdict=leave_up], .legend .idle { background: color-mix(in srgb, var(--idle) 55%, transparent) }
+.gap[data-verdict=leave_up] span { background: var(--sheet); color: var(--foreground) }
+.gap:not([data-verdict=leave_up]) { border-top: 1px dashed color-mix(in srgb, var(--steel) 60%, transparent) }
+
+/* The closure that's drawn in such a gap already says why the scaffold comes down. */
+.gap[data-verdict=must_clear] span { opacity: 0 }
+
+@container (width < 135px) { .gap span { display: none } }
+
+/* Jobs and closures */
+
+.chart .bar { position: absolute; display: block; min-height: 0; padding: 0; font-size: 11px }
+.bar span { position: absolute; top: 0; bottom: 0; pointer-events: none }
+
+.chart .job, .legend .dry { --fill: var(--dry); --edge: var(--dry-edge) }
+.chart .job.mortar, .legend :is(.mortar, .curing) { --fill: var(--mortar); --edge: var(--mortar-edge) }
+
+.chart .job, .legend .curing {
+  background: repeating-linear-gradient(-55deg, var(--fill) 0 2px, #fff6e8 2px 5px);
+}
+
+.chart .job {
+  --week: calc(100% / (var(--to) - var(--from)));
+  z-index: 2;
+  border-radius: 3px;
+  color: #2a2017;
+  outline: 1px solid var(--edge);
+  outline-offset: -1px;
+}
+
+.job .work, .legend :is(.mortar, .dry) { background: var(--fill) }
+.job .work { inset: 1px auto 1px 1px; width: calc(var(--work) * var(--week) - 2px); border-radius: 2px }
+.chart .job.flagged { outline: 2px solid var(--alarm); outline-offset: -1px }
+
+.job .bite {
+  left: calc(var(--skip) * var(--week));
+  width: calc(var(--bitten) * var(--week));
+  background: repeating-linear-gradient(-55deg, #e8554a 0 2px, #ffd9d5 2px 5px);
+}
+
+.job .name {
+  left: 4px;
+  right: 2px;
+  overflow: hidden;
+  font-weight: 500;
+  line-height: var(--row);
+  text-align: left;
+  text-overflow: ellipsis;
+  white-space: nowrap;
+}
+
+.job .name svg { display: inline; width: 11px; height: 11px; margin-right: 2px; vertical-align: -1px; color: #a81810 }
+
+.chart .closure, .legend .closed {
+  border-radius: 0;
+  background: color-mix(in srgb, var(--closed) 20%, transparent);
+  box-shadow: inset 1px 0 var(--closed), inset -1px 0 var(--closed);
+}
+
+.chart .closure { z-index: 1; color: var(--closed) }
+.closure .name { inset: 0; display: grid; place-content: center; font-weight: 600; white-space: nowrap; writing-mode: vertical-rl; rotate: 180deg; overflow: hidden }
+
+/* The legend and the zoom */
+
+.timeline > header { display: flex; gap: 12px; align-items: center; justify-content: space-between; padding: 6px 8px 6px 12px }
+.timeline > header .segmented { flex: none }
+
+.legend { display: flex; flex-wrap: wrap; gap: 2px 14px; margin: 0; padding: 0; list-style: none }
+.legend li { display: flex; gap: 5px; align-items: center; margin: 0; color: var(--muted-foreground); font-size: 11px }
+.legend i { width: 18px; height: 12px }
+.legend :is(.erection, .removal) { width: 7px; height: 18px }
