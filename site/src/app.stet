@@ -1,13 +1,15 @@
 // A planner for the masons of a cathedral, which works out the scaffolding that their jobs imply.
+import widgets/tooltips
+import ./commands
+import ./masthead { Masthead }
 import ./timeline/timeline { Timeline }
 
 view Page() {
-  <div class="app">
-    <header class="masthead">
-      <h1>"Scaffolds " <i>"and"</i> " Mortar Seasons"</h1>
-    </header>
+  <div class="app" on.keydown={commands.press(event)}>
+    <Masthead/>
     <main>
       <Timeline/>
     </main>
+    <tooltips.Tooltips/>
   </div>
 }

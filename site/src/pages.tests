@@ -38,3 +38,20 @@ pub fn places(tab: BrowserTab, bay: Str, kind: Str) -> List<Text> {
     place(tab, css("{lane} .track > :nth-child({i + 1} of {kind})"))
   })
 }
+
+// Moves the pointer to the middle of a week, at the height of the ruler.
+pub fn point_at_week(tab: BrowserTab, week: F64) {
+  tab.point_at(css("#ruler"), tab.bounding_box(css("#ruler")).width * (week + 0.5) / 104.0, 10.0)
+}
+
+// Presses a bar of the small plan in its first week.
+pub fn grab(tab: BrowserTab, bar: Str) {
+  tab.point_at(bar, tab.bounding_box(css("#ruler")).width / 104.0 / 2.0, 8.0)
+  tab.pointer_down()
+}
+
+pub fn drag_to_week(tab: BrowserTab, bar: Str, week: F64) {
+  grab(tab, bar)
+  point_at_week(tab, week)
+  tab.pointer_up()
+}

@@ -1,14 +1,23 @@
-// The plan that's on the screen, and all that follows from it.
+// The plan that's on the screen, all that follows from it, and the ways to change it.
 import storage
+import extra/undo
 import ./example
 import ./rules/costs
+import ./rules/moves { Item }
+import ./rules/plan { Plan }
 import ./rules/problems { Problem }
 import ./rules/schedule
 import ./rules/spans { Span }
 
-live saved = storage.slot("plan", example.plan())
+live saved = storage.slot("plan", example.plan(), on.outside_change: forget_edits())
 
-pub live plan = @saved.value
+var history = undo.History<Plan>.new()
+
+// An item where it would be if the drag that's under way ended now. It's shown, but isn't saved.
+pub var draft: Item? = none
+
+pub live saved_plan = @saved.value
+pub live plan = with_draft(@saved_plan, @draft)
 pub live settings = @plan.settings
 pub live calendar = @settings.calendar()
 pub live schedule = schedule.derive(@plan, @calendar)
@@ -16,6 +25,52 @@ pub live schedule = schedule.derive(@plan, @calendar)
 pub live problems: Map<Int, List<Problem>> =
   Map.of(@plan.jobs, job => (job.id, problems.problems_of(@plan, @calendar, job)))
 
+pub live can_undo = @history.can_undo()
+pub live can_redo = @history.can_redo()
+
+fn with_draft(take plan: Plan, draft: Item?) -> Plan {
+  if draft is some(item) {
+    item.put_in(edit plan) catch _ { panic("a drag left the plan") }
+  }
+
+  plan
+}
+
 pub fn costs_during(period: Span) -> costs.Costs {
   costs.during(period, @plan, @calendar, @schedule)
+}
+
+pub fn show_draft(item: Item?) { @draft = item }
+
+// Makes one change that can be undone. It also ends any drag, whose item may now be out of date.
+pub fn change<E>(make_change: fn(edit Plan) fails E) fails E {
+  @draft = none
+  var changed = copy @saved_plan
+  make_change(edit changed)
+  if changed == @saved_plan { return }
+  @history.record(@saved_plan)
+  @saved.set(changed)
+}
+
+// Saves an item that's known to fit.
+pub fn place(item: Item) {
+  change(plan => item.put_in(edit plan)) catch _ { panic("the item doesn't fit") }
+}
+
+pub fn undo() {
+  @draft = none
+  var earlier = copy @saved_plan
+  if @history.undo(edit earlier) { @saved.set(earlier) }
+}
+
+pub fn redo() {
+  @draft = none
+  var later = copy @saved_plan
+  if @history.redo(edit later) { @saved.set(later) }
+}
+
+// Once another tab has changed the plan, an undo or a drop here would erase its work.
+fn forget_edits() {
+  @draft = none
+  @history.clear()
 }

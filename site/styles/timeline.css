@@ -83,8 +83,29 @@
 
 /* Jobs and closures */
 
-.chart .bar { position: absolute; display: block; min-height: 0; padding: 0; font-size: 11px }
+.chart .bar {
+  --week: calc(100% / (var(--to) - var(--from)));
+  position: absolute;
+  display: block;
+  min-height: 0;
+  padding: 0;
+  font-size: 11px;
+  cursor: grab;
+  touch-action: pan-y;
+}
+
+.chart .bar.held { z-index: 5; cursor: grabbing }
 .bar span { position: absolute; top: 0; bottom: 0; pointer-events: none }
+
+/* A handle never takes more than a third of its bar, so a short bar can still be moved. */
+.bar .handle {
+  right: calc(100% - var(--work) * var(--week));
+  width: min(8px, 33%);
+  cursor: ew-resize;
+  pointer-events: auto;
+}
+
+.bar:is(:hover, :focus-visible) .handle { border-right: 3px double var(--edge, var(--closed)) }
 
 .chart .job, .legend .dry { --fill: var(--dry); --edge: var(--dry-edge) }
 .chart .job.mortar, .legend :is(.mortar, .curing) { --fill: var(--mortar); --edge: var(--mortar-edge) }
@@ -94,7 +115,6 @@
 }
 
 .chart .job {
-  --week: calc(100% / (var(--to) - var(--from)));
   z-index: 2;
   border-radius: 3px;
   color: #2a2017;

@@ -1,23 +1,43 @@
 // The bars for jobs and closures.
 import icons { Icon }
 import ../planner
+import ../rules/moves { Item }
 import ../rules/work { Closure, Job }
 import ../words
+import ./dragging
+
+// A bar's only part that takes the pointer is its handle, so a press on a part is a press on that.
+view Bar(item: Item, children: view(), ...button) {
+  <button
+    class="plain bar timed"
+    class.held={planner.draft == item}
+    style.--from={item.span().from}
+    style.--work={item.span().weeks()}
+    on.pointerdown={dragging.pick_up(item, if event.target_is_self { :whole } else { :end }, event)}
+    on.pointermove={dragging.follow(event)}
+    on.pointerup={dragging.drop(event)}
+    on.pointercancel={dragging.cancel()}
+    on.keydown={dragging.nudge(item, event)}
+    ...
+  >
+    children()
+    <span class="handle"></span>
+  </button>
+}
 
 pub view JobBar(job: Job) {
   live problems = planner.problems.get(job.id) else []
 
-  <button
-    class="plain bar job timed leveled"
+  <Bar
+    item={:job(job)}
+    class="job leveled"
     class.mortar={job.trade.uses_mortar}
     class.flagged={not @problems.is_empty()}
     aria-label="{job.name}, {words.dates(planner.calendar, job.work())}"
     data-job={job.name}
-    style.--from={job.start}
     style.--to={job.stay().to}
     style.--lowest={job.level}
     style.--highest={job.level}
-    style.--work={job.weeks}
   >
     <span class="work"></span>
     if job.trade.uses_mortar { <FrostBite job={job}/> }
@@ -29,7 +49,7 @@ pub view JobBar(job: Job) {
       }
       {job.name}
     </span>
-  </button>
+  </Bar>
 }
 
 // Marks the weeks in which a job's mortar would meet frost.
@@ -45,12 +65,12 @@ view FrostBite(job: Job) {
 }
 
 pub view ClosureBar(closure: Closure) {
-  <button
-    class="plain bar closure timed"
+  <Bar
+    item={:closure(closure)}
+    class="closure"
     aria-label="{closure.name}, {words.dates(planner.calendar, closure.span())}"
-    style.--from={closure.start}
     style.--to={closure.span().to}
   >
     <span class="name">{closure.name}</span>
-  </button>
+  </Bar>
 }

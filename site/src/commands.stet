@@ -1,0 +1,23 @@
+// The page's keyboard shortcuts.
+import widgets/shortcuts { Command }
+import ./planner
+import ./timeline/dragging
+
+pub type Shortcut = undo | redo | let_go
+
+pub const commands: List<Command<Shortcut>> = [
+  Command { id: :undo, label: "Undo", keys: "mod+z" },
+  Command { id: :redo, label: "Redo", keys: "mod+shift+z" },
+  Command { id: :let_go, label: "Cancel a drag", keys: "escape" },
+]
+
+var listener = shortcuts.Listener()
+
+pub fn press(event: KeyEvent) {
+  shortcut = @listener.press(event, commands) else return
+  match shortcut {
+    :undo => planner.undo()
+    :redo => planner.redo()
+    :let_go => dragging.cancel()
+  }
+}

@@ -1,0 +1,101 @@
+import test_tabs { css, open_tab }
+import ../pages { drag_to_week, job, open_small_plan, grab, place, places, point_at_week }
+
+with test_tabs
+
+test "the scaffold follows a job while it's dragged, and the drop is one step that's saved" {
+  tab = open_small_plan()
+  grab(tab, job("Louvers"))
+  point_at_week(tab, 60.0)
+  point_at_week(tab, 50.0)
+  expect places(tab, "tower", ".standing") == ["weeks 20..54, levels 1-3"]
+  tab.pointer_up()
+
+  tab.click("Undo")
+  expect place(tab, job("Louvers")) == "weeks 70..74, levels 3-3"
+  expect tab.is_disabled("Undo")
+  tab.click("Redo")
+  tab.reload()
+  expect place(tab, job("Louvers")) == "weeks 50..54, levels 3-3"
+}
+
+test "a job is flagged from the first week that its curing meets winter" {
+  tab = open_small_plan()
+  drag_to_week(tab, job("Belfry"), 33.0)
+  expect tab.count(css(".flagged")) == 0 and tab.count(css(".bite")) == 0
+  drag_to_week(tab, job("Belfry"), 34.0)
+  expect tab.texts(css(".flagged")) == ["Belfry"]
+  expect tab.attribute(css(".bite"), "style") == "--skip: 9; --bitten: 1;"
+}
+
+test "a job that's dragged off either end stops inside the plan" {
+  tab = open_small_plan()
+  drag_to_week(tab, job("Belfry"), -6.0)
+  expect place(tab, job("Belfry")) == "weeks 1..11, levels 3-3"
+  drag_to_week(tab, job("Belfry"), 103.0)
+  expect place(tab, job("Belfry")) == "weeks 93..103, levels 3-3"
+}
+
+test "the handle changes how long the work takes" {
+  tab = open_small_plan()
+  tab.hover(css("[data-job=Belfry] .handle"))
+  tab.pointer_down()
+  point_at_week(tab, 28.0)
+  tab.pointer_up()
+  expect place(tab, job("Belfry")) == "weeks 20..33, levels 3-3"
+}
+
+test "moving a closure out of a gap lets the scaffold stay" {
+  tab = open_small_plan()
+  drag_to_week(tab, css(".closure"), 40.0)
+  expect places(tab, "apse", ".standing") == ["weeks 14..24, levels 1-1"]
+}
+
+test "Escape or Undo ends a drag, and what's left of it does nothing" {
+  tab = open_small_plan()
+  grab(tab, job("Louvers"))
+  point_at_week(tab, 50.0)
+  tab.press(each("escape", "ctrl+z"))
+  point_at_week(tab, 55.0)
+  tab.pointer_up()
+  expect place(tab, job("Louvers")) == "weeks 70..74, levels 3-3"
+  expect tab.is_disabled("Undo")
+}
+
+test "a touch that the browser takes over moves nothing" {
+  tab = open_small_plan()
+  tab.finger_down(job("Louvers"), 5.0, 8.0)
+  tab.finger_move(job("Louvers"), 100.0, 8.0)
+  expect place(tab, job("Louvers")) != "weeks 70..74, levels 3-3"
+  tab.cancel_touch()
+  expect place(tab, job("Louvers")) == "weeks 70..74, levels 3-3"
+}
+
+test "a press without a move isn't a change" {
+  tab = open_small_plan()
+  tab.click(job("Louvers"))
+  expect tab.is_disabled("Undo")
+}
+
+test "the arrows move a job, and with Shift they stretch it" {
+  tab = open_small_plan()
+  for key in ["right", "right", "left", "shift+right"] { tab.press_in(job("Louvers"), key) }
+  expect place(tab, job("Louvers")) == "weeks 71..76, levels 3-3"
+}
+
+test "a change in another tab ends this one's drag and its history, and isn't lost" {
+  first = open_small_plan()
+  second = open_tab("/")
+  first.press_in(job("Belfry"), "right")
+  grab(first, job("Louvers"))
+  point_at_week(first, 50.0)
+  second.press_in(job("Louvers"), "shift+right")
+  point_at_week(first, 52.0)
+  first.pointer_up()
+  for tab in [first, second] {
+    expect place(tab, job("Belfry")) == "weeks 21..31, levels 3-3"
+    expect place(tab, job("Louvers")) == "weeks 70..75, levels 3-3"
+  }
+
+  expect first.is_disabled("Undo")
+}
