@@ -1,5 +1,6 @@
 @import "stet/look";
 @import "./styles/page.css";
+@import "./styles/sidebar.css";
 @import "./styles/timeline.css";
 
 @palette { color: #9c4a26; gray: warm }

@@ -2,6 +2,7 @@
 import widgets/tooltips
 import ./commands
 import ./masthead { Masthead }
+import ./sidebar/sidebar { Sidebar }
 import ./timeline/timeline { Timeline }
 
 view Page() {
@@ -10,6 +11,7 @@ view Page() {
     <main>
       <Timeline/>
     </main>
+    <Sidebar/>
     <tooltips.Tooltips/>
   </div>
 }

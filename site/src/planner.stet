@@ -8,6 +8,7 @@ import ./rules/plan { Plan }
 import ./rules/problems { Problem }
 import ./rules/schedule
 import ./rules/spans { Span }
+import ./rules/work { Job }
 
 live saved = storage.slot("plan", example.plan(), on.outside_change: forget_edits())
 
@@ -22,8 +23,11 @@ pub live settings = @plan.settings
 pub live calendar = @settings.calendar()
 pub live schedule = schedule.derive(@plan, @calendar)
 
-pub live problems: Map<Int, List<Problem>> =
-  Map.of(@plan.jobs, job => (job.id, problems.problems_of(@plan, @calendar, job)))
+pub live costs = costs.of(@plan, @calendar, @schedule)
+
+// What the plan cost before the drag began.
+pub live saved_total =
+  costs.of(@saved_plan, @calendar, schedule.derive(@saved_plan, @calendar)).total()
 
 pub live can_undo = @history.can_undo()
 pub live can_redo = @history.can_redo()
@@ -39,6 +43,8 @@ fn with_draft(take plan: Plan, draft: Item?) -> Plan {
 pub fn costs_during(period: Span) -> costs.Costs {
   costs.during(period, @plan, @calendar, @schedule)
 }
+
+pub fn problems_of(job: Job) -> List<Problem> { problems.problems_of(@plan, @calendar, job) }
 
 pub fn show_draft(item: Item?) { @draft = item }
 

@@ -6,6 +6,11 @@ import ./rules/spans { Span }
 
 pub fn euros(amount: Int) -> Text { locale.money(amount, "EUR", decimals: 0) }
 
+pub fn change(amount: Int) -> Text {
+  if amount == 0 { return "no change" }
+  "{euros(amount.abs())} {if amount < 0 { "less" } else { "more" }}"
+}
+
 pub fn weeks(count: Int) -> Text { count.with_noun("week", "weeks") }
 
 pub fn monday(calendar: Calendar, week: Int) -> Text { locale.date(calendar.date(week)) }

@@ -4,8 +4,9 @@ html, body { background: var(--paper) }
 
 .app {
   display: grid;
-  grid-template-columns: minmax(0, 1fr);
+  grid-template-columns: minmax(0, 1fr) 310px;
   gap: 12px;
+  align-items: start;
   max-width: 1900px;
   margin: 0 auto;
   padding: 12px 16px 40px;
@@ -18,3 +19,7 @@ html, body { background: var(--paper) }
 .masthead h1 i { font-weight: 400; color: var(--primary-text) }
 
 .panel { background: var(--sheet); border: 1px solid var(--rule); border-radius: 10px }
+
+@media (width < 1000px) {
+  .app { grid-template-columns: minmax(0, 1fr); padding-inline: 8px }
+}

@@ -10,6 +10,10 @@ pub fn Costs.scaffolding(self) -> Int { @erection + @rent + @removal }
 
 pub fn Costs.total(self) -> Int { @stonework + @scaffolding() }
 
+pub fn of(plan: Plan, calendar: Calendar, schedule: Schedule) -> Costs {
+  during(Span { from: 0, to: calendar.weeks() }, plan, calendar, schedule)
+}
+
 // Each cost falls in the week when its work is done.
 pub fn during(period: Span, plan: Plan, calendar: Calendar, schedule: Schedule) -> Costs {
   rates = plan.settings.rates

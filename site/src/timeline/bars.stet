@@ -26,7 +26,7 @@ view Bar(item: Item, children: view(), ...button) {
 }
 
 pub view JobBar(job: Job) {
-  live problems = planner.problems.get(job.id) else []
+  live problems = planner.problems_of(job)
 
   <Bar
     item={:job(job)}

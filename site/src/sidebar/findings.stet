@@ -1,0 +1,56 @@
+// The jobs that have problems, and what's wrong with each.
+import icons { Icon }
+import ../planner
+import ../rules/problems { Problem }
+import ../rules/work { Job }
+import ../words
+
+pub view Findings() {
+  live flagged = planner.plan.jobs.filter(job => not planner.problems_of(job).is_empty())
+
+  <section class="panel findings" aria-label="Problems">
+    if planner.plan.jobs.is_empty() {
+      <h2>"No jobs yet"</h2>
+      <p class="remark">"Add a job, and its scaffold will appear beneath it."</p>
+    } else if @flagged.is_empty() {
+      <h2 class="success"><Icon name={icons.circle_check}/>"Nothing is flagged"</h2>
+      <p class="remark">"All the mortar cures before the frost, and no job is in anyone's way."</p>
+    } else {
+      <h2>"{@flagged.size.with_noun("job needs", "jobs need")} attention"</h2>
+      for job in @flagged {
+        <div class="finding">
+          <b>{job.name}</b>
+          <Problems job={job}/>
+        </div>
+      }
+    }
+  </section>
+}
+
+pub view Problems(job: Job) {
+  for i, problem in planner.problems_of(job) key i {
+    <span class="problem">
+      <Icon name={if problem == :frost { icons.snowflake } else { icons.triangle_alert }}/>
+      {explain(problem, job)}
+    </span>
+  }
+}
+
+fn explain(problem: Problem, job: Job) -> Text {
+  match problem {
+    :frost => explain_frost(job)
+    :closed(closure) => "Its scaffold is in the way of “{closure}”."
+    :shared_level(other) => "It shares its level with “{other}”."
+    :no_team => "No team is free for all of it. You have {planner.settings.teams}."
+  }
+}
+
+fn explain_frost(job: Job) -> Text {
+  laying = planner.calendar.frost_weeks(job.work())
+  curing = planner.calendar.frost_weeks(job.stay()) - laying
+  if laying > 0 {
+    return "Its mortar would be laid in winter for {words.weeks(laying)}."
+  }
+
+  "Its curing runs {words.weeks(curing)} into winter."
+}

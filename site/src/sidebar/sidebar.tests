@@ -1,0 +1,46 @@
+import test_tabs { css }
+import ../pages { drag_to_week, grab, job, open_small_plan, open_with, point_at_week }
+import ../rules/plan { Plan }
+
+with test_tabs
+
+test "the bill adds up the small plan" {
+  tab = open_small_plan()
+  expect tab.texts(css(".total")) == ["€74,800"]
+  expect tab.texts(css(".parts div"))
+    == ["Stonework €36,000", "Erection €18,000", "Rent €14,800", "Removal €6,000"]
+  expect tab.is_visible("The scaffolding costs €2,800 more than the stonework.")
+  expect tab.texts(css(".bill .choices div"))
+    == ["Decided gap by gap €38,800", "Always rebuilt €45,400", "Left up wherever allowed €39,900"]
+}
+
+test "while a job is dragged, the bill says what the move would change" {
+  tab = open_small_plan()
+  grab(tab, job("Louvers"))
+
+  // The tower's three levels would stand for weeks 20 to 33, and two of them until week 41.
+  point_at_week(tab, 30.0)
+  expect tab.texts(css(".total > *")) == ["€62,200", "€12,600 less"]
+  tab.pointer_up()
+  expect tab.texts(css(".total > *")) == ["€62,200"]
+}
+
+test "each problem is explained" {
+  tab = open_small_plan()
+  expect tab.is_visible("Nothing is flagged")
+  drag_to_week(tab, job("Belfry"), 35.0)
+  expect tab.texts(css(".problem")) == ["Its curing runs 2 weeks into winter."]
+  drag_to_week(tab, job("Belfry"), 12.0)
+  expect tab.texts(css(".problem")) == ["Its mortar would be laid in winter for 1 week."]
+  drag_to_week(tab, job("Plinth"), 19.0)
+  expect tab.texts(css(".problem"))
+    == ["Its mortar would be laid in winter for 1 week.", "Its scaffold is in the way of “Feast”."]
+  drag_to_week(tab, job("Louvers"), 21.0)
+  expect tab.texts(css(".problem")).has("It shares its level with “Louvers”.")
+}
+
+test "an empty plan costs nothing, and says how to begin" {
+  tab = open_with(Plan())
+  expect tab.texts(css(".total")) == ["€0"]
+  expect tab.is_visible("No jobs yet")
+}

@@ -1,0 +1,55 @@
+/* The costs, the problems and the editors. */
+
+.sidebar { display: grid; grid-template-columns: minmax(0, 1fr); gap: 12px; font-size: 13px }
+.sidebar .panel { display: grid; grid-template-columns: minmax(0, 1fr); gap: 8px; padding: 12px 14px 14px }
+.sidebar :is(h2, h3, p, dl, dd) { margin: 0 }
+.sidebar h2 { display: flex; gap: 6px; align-items: center; font-size: 16px; letter-spacing: 0 }
+.sidebar h3 { padding-top: 8px; border-top: 1px solid var(--rule); font-size: 14px }
+.sidebar dl { display: grid; grid-template-columns: 1fr; gap: 3px 16px }
+.sidebar dl > div { display: flex; justify-content: space-between; gap: 6px }
+.sidebar dt { color: inherit; font: inherit }
+.sidebar dd { font-variant-numeric: tabular-nums }
+.remark { color: var(--muted-foreground); font-size: 12px }
+
+@media (width >= 1000px) {
+  .sidebar { position: sticky; top: 12px; max-height: calc(100dvh - 24px); overflow-y: auto }
+}
+
+/* The bill */
+
+.total { display: flex; align-items: center; justify-content: space-between }
+.total b { font: 600 30px/1 var(--font-heading) }
+
+.shares { display: flex; gap: 1px; height: 10px; overflow: hidden; border-radius: 5px }
+.sidebar .parts { grid-template-columns: 1fr 1fr; font-size: 12px }
+.parts i { display: inline-block; width: 8px; height: 8px; margin-right: 4px; border-radius: 2px }
+.stonework { background: var(--mortar) }
+.erecting { background: var(--going-up) }
+.renting { background: color-mix(in srgb, var(--steel) 55%, var(--sheet)) }
+.removing { background: var(--coming-down) }
+
+.choices > div {
+  --bar: color-mix(in srgb, var(--steel) 16%, transparent);
+  padding: 3px 7px;
+  border-radius: 4px;
+  background: linear-gradient(90deg, var(--bar) var(--share), transparent 0);
+}
+
+.choices > .chosen { --bar: color-mix(in srgb, var(--going-up) 26%, transparent); font-weight: 600 }
+
+/* Problems */
+
+.sidebar .finding {
+  display: grid;
+  gap: 2px;
+  justify-content: start;
+  padding: 7px 10px;
+  border-left: 3px solid var(--alarm);
+  border-radius: 4px;
+  background: color-mix(in srgb, var(--alarm) 8%, transparent);
+  text-align: left;
+  overflow-wrap: anywhere;
+}
+
+.problem { display: flex; gap: 6px; color: var(--alarm); font-size: 12.5px; overflow-wrap: anywhere }
+.problem svg { flex: none; width: 14px; height: 14px; margin-top: 2px }
