@@ -1,4 +1,5 @@
 // A planner for the masons of a cathedral, which works out the scaffolding that their jobs imply.
+import widgets/toasts
 import widgets/tooltips
 import ./commands
 import ./masthead { Masthead }
@@ -12,6 +13,7 @@ view Page() {
       <Timeline/>
     </main>
     <Sidebar/>
+    <toasts.ToastList/>
     <tooltips.Tooltips/>
   </div>
 }

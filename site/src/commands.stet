@@ -1,6 +1,7 @@
 // The page's keyboard shortcuts.
 import widgets/shortcuts { Command }
 import ./planner
+import ./selection
 import ./timeline/dragging
 
 pub type Shortcut = undo | redo | let_go
@@ -8,16 +9,18 @@ pub type Shortcut = undo | redo | let_go
 pub const commands: List<Command<Shortcut>> = [
   Command { id: :undo, label: "Undo", keys: "mod+z" },
   Command { id: :redo, label: "Redo", keys: "mod+shift+z" },
-  Command { id: :let_go, label: "Cancel a drag", keys: "escape" },
+  Command { id: :let_go, label: "Cancel a drag, or close what's selected", keys: "escape" },
 ]
 
 var listener = shortcuts.Listener()
 
 pub fn press(event: KeyEvent) {
   shortcut = @listener.press(event, commands) else return
+  was_dragging = dragging.is_holding()
+  dragging.cancel()
   match shortcut {
     :undo => planner.undo()
     :redo => planner.redo()
-    :let_go => dragging.cancel()
+    :let_go => if not was_dragging { selection.clear() }
   }
 }

@@ -1,5 +1,6 @@
 // The title and the toolbar.
 import icons { Icon }
+import ./editing
 import ./planner
 
 pub view Masthead() {
@@ -22,6 +23,10 @@ pub view Masthead() {
       on.click={planner.redo()}
     >
       <Icon name={icons.redo_2}/>
+    </button>
+    <button on.click={editing.add_closure()}><Icon name={icons.flag}/>"Keep a bay clear"</button>
+    <button class="primary" on.click={editing.add_job()}>
+      <Icon name={icons.plus}/>"Add a job"
     </button>
   </header>
 }

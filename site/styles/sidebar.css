@@ -9,7 +9,7 @@
 .sidebar dl > div { display: flex; justify-content: space-between; gap: 6px }
 .sidebar dt { color: inherit; font: inherit }
 .sidebar dd { font-variant-numeric: tabular-nums }
-.remark { color: var(--muted-foreground); font-size: 12px }
+.remark { color: var(--muted-foreground); font-size: 12px; text-wrap: wrap }
 
 @media (width >= 1000px) {
   .sidebar { position: sticky; top: 12px; max-height: calc(100dvh - 24px); overflow-y: auto }
@@ -53,3 +53,14 @@
 
 .problem { display: flex; gap: 6px; color: var(--alarm); font-size: 12.5px; overflow-wrap: anywhere }
 .problem svg { flex: none; width: 14px; height: 14px; margin-top: 2px }
+
+/* Editors */
+
+.editor > header { display: flex; gap: 2px; align-items: center; margin: -4px -6px -4px 0 }
+.editor > header h2 { margin-right: auto }
+
+.fields { display: grid; grid-template-columns: repeat(2, minmax(0, 1fr)); gap: 6px 8px }
+.fields .whole-row { grid-column: 1 / -1 }
+.editor .fields label { gap: 2px; font-size: 12px }
+.editor .fields label:has([type=checkbox]) { gap: 6px }
+.editor .fields :is(select, input:not([type=checkbox])) { width: 100%; min-height: 30px; height: 30px; padding-block: 0; font-size: 13px }

@@ -33,7 +33,8 @@
 /* Lanes */
 
 .lane { display: grid; grid-template-columns: var(--names) 1fr; border-bottom: 1px solid var(--rule) }
-.track { position: relative; height: calc(var(--levels) * var(--row) + 9px) }
+.track { position: relative; height: calc((var(--levels) + 0.5) * var(--row)) }
+.track > div { pointer-events: none }
 
 .lane-name {
   position: sticky;
@@ -94,6 +95,7 @@
   touch-action: pan-y;
 }
 
+.chart .bar.selected { z-index: 4; box-shadow: 0 0 0 2px var(--foreground), 0 3px 8px #0005 }
 .chart .bar.held { z-index: 5; cursor: grabbing }
 .bar span { position: absolute; top: 0; bottom: 0; pointer-events: none }
 
@@ -151,7 +153,7 @@
   box-shadow: inset 1px 0 var(--closed), inset -1px 0 var(--closed);
 }
 
-.chart .closure { z-index: 1; color: var(--closed) }
+.chart .closure, .chart .closure.selected { z-index: 1; color: var(--closed) }
 .closure .name { inset: 0; display: grid; place-content: center; font-weight: 600; white-space: nowrap; writing-mode: vertical-rl; rotate: 180deg; overflow: hidden }
 
 /* The legend and the zoom */

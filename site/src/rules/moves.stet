@@ -8,6 +8,13 @@ pub type Item = job(Job) | closure(Closure)
 // Where an item is held. Dragging its end changes its length.
 pub type Grip = whole | end
 
+pub fn Item.name(self) -> Str {
+  match self {
+    :job(job) => job.name
+    :closure(closure) => closure.name
+  }
+}
+
 pub fn Item.span(self) -> Span {
   match self {
     :job(job) => job.work()

@@ -3,6 +3,7 @@ import icons { Icon }
 import ../planner
 import ../rules/problems { Problem }
 import ../rules/work { Job }
+import ../selection
 import ../words
 
 pub view Findings() {
@@ -18,10 +19,10 @@ pub view Findings() {
     } else {
       <h2>"{@flagged.size.with_noun("job needs", "jobs need")} attention"</h2>
       for job in @flagged {
-        <div class="finding">
+        <button class="plain finding" on.click={selection.choose(:job(job.id))}>
           <b>{job.name}</b>
           <Problems job={job}/>
-        </div>
+        </button>
       }
     }
   </section>

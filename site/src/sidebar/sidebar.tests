@@ -33,10 +33,14 @@ test "each problem is explained" {
   drag_to_week(tab, job("Belfry"), 12.0)
   expect tab.texts(css(".problem")) == ["Its mortar would be laid in winter for 1 week."]
   drag_to_week(tab, job("Plinth"), 19.0)
+  tab.click("Close")
   expect tab.texts(css(".problem"))
     == ["Its mortar would be laid in winter for 1 week.", "Its scaffold is in the way of “Feast”."]
-  drag_to_week(tab, job("Louvers"), 21.0)
-  expect tab.texts(css(".problem")).has("It shares its level with “Louvers”.")
+  drag_to_week(tab, job("Louvers"), 19.0)
+  expect tab.texts(css(".problem")) == ["It shares its level with “Belfry”."]
+  drag_to_week(tab, job("Portal"), 21.0)
+  drag_to_week(tab, job("Lancets"), 22.0)
+  expect tab.texts(css(".problem")) == ["No team is free for all of it. You have 2."]
 }
 
 test "an empty plan costs nothing, and says how to begin" {

@@ -1,23 +1,41 @@
 // The bars for jobs and closures.
 import icons { Icon }
+import page { Window }
+import ../editing
 import ../planner
+import ../rules/building { Bay }
 import ../rules/moves { Item }
 import ../rules/work { Closure, Job }
+import ../selection
 import ../words
 import ./dragging
 
 // A bar's only part that takes the pointer is its handle, so a press on a part is a press on that.
-view Bar(item: Item, children: view(), ...button) {
+view Bar(id: HtmlName, item: Item, children: view(), ...button) {
   <button
+    id={id}
     class="plain bar timed"
     class.held={planner.draft == item}
+    class.selected={selection.choice == selection.choice_of(item)}
     style.--from={item.span().from}
     style.--work={item.span().weeks()}
-    on.pointerdown={dragging.pick_up(item, if event.target_is_self { :whole } else { :end }, event)}
-    on.pointermove={dragging.follow(event)}
+    on.click={selection.choose(selection.choice_of(item))}
+    on.pointerdown={
+      // A finger doesn't move the focus by itself, and moving it saves the field that had it.
+      Window.focus(id)
+      dragging.press(item, if event.target_is_self { :whole } else { :end }, event)
+    }
+    on.pointermove={dragging.follow(item, event)}
     on.pointerup={dragging.drop(event)}
     on.pointercancel={dragging.cancel()}
-    on.keydown={dragging.nudge(item, event)}
+    on.keydown={
+      if dragging.is_holding() { return }
+      if event.key is "Delete" | "Backspace" {
+        editing.delete(item)
+      } else {
+        dragging.nudge(item, event)
+      }
+    }
     ...
   >
     children()
@@ -29,6 +47,7 @@ pub view JobBar(job: Job) {
   live problems = planner.problems_of(job)
 
   <Bar
+    id="job-{job.id}"
     item={:job(job)}
     class="job leveled"
     class.mortar={job.trade.uses_mortar}
@@ -64,8 +83,9 @@ view FrostBite(job: Job) {
   }
 }
 
-pub view ClosureBar(closure: Closure) {
+pub view ClosureBar(closure: Closure, bay: Bay) {
   <Bar
+    id="closure-{closure.id}-{bay.name}"
     item={:closure(closure)}
     class="closure"
     aria-label="{closure.name}, {words.dates(planner.calendar, closure.span())}"

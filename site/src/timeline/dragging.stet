@@ -2,9 +2,12 @@
 import page
 import ../planner
 import ../rules/moves { Grip, Item }
+import ../selection { Choice }
 
-// `item` is as it was when it was picked up, and `from` is where the pointer was then, in weeks.
-data Hold { item: Item, grip: Grip, pointer: Int, from: F64 }
+// `from` is where the pointer was pressed, in weeks. `origin` is the item as it was when the
+// pointer first moved. It isn't taken at the press, which may yet save a half-typed field of that
+// item.
+data Hold { choice: Choice, grip: Grip, pointer: Int, from: F64, origin: Item? = none }
 
 var hold: Hold? = none
 
@@ -14,34 +17,40 @@ pub fn week_at(event: PointerEvent) -> F64 {
   (event.client_x - ruler.x) / max(ruler.width, 1.0) * F64(planner.calendar.weeks())
 }
 
-// The planner drops its draft if the plan changes some other way, and that ends the drag too.
-fn held_by(event: PointerEvent) -> Hold? {
-  current = try copy @hold
-  if current.pointer == event.id and planner.draft is not none { current } else { none }
-}
-
-pub fn pick_up(item: Item, grip: Grip, event: PointerEvent) {
+pub fn press(item: Item, grip: Grip, event: PointerEvent) {
   if event.button != 0 or planner.draft is not none { return }
-  @hold = Hold { item, grip, pointer: event.id, from: week_at(event) }
-  planner.show_draft(item)
+  @hold = Hold { choice: selection.choice_of(item), grip, pointer: event.id, from: week_at(event) }
 }
 
-pub fn follow(event: PointerEvent) {
-  held = held_by(event) else return
+pub fn follow(item: Item, event: PointerEvent) {
+  held = copy @hold else return
+  if held.pointer != event.id or held.choice != selection.choice_of(item) { return }
+
+  // The planner drops its draft if the plan changes some other way, and that ends the drag too.
+  if held.origin is not none and planner.draft is none { return cancel() }
+  origin = copy held.origin else item
   weeks = (week_at(event) - held.from).round().to_int_clamped(-1000, 1000)
-  planner.show_draft(held.item.dragged(held.grip, weeks, planner.calendar.weeks()))
+  planner.show_draft(origin.dragged(held.grip, weeks, planner.calendar.weeks()))
+  selection.choose(held.choice)
+  @hold = Hold { ..held, origin }
 }
 
 pub fn drop(event: PointerEvent) {
-  if held_by(event) is none { return }
+  if @hold?.pointer != event.id { return }
+  @hold = none
   planner.place(planner.draft else return)
 }
 
-pub fn cancel() { planner.show_draft(none) }
+pub fn is_holding() -> Bool { @hold is not none }
+
+pub fn cancel() {
+  @hold = none
+  planner.show_draft(none)
+}
 
 // The arrows move an item by a week, or with Shift they change its length.
 pub fn nudge(item: Item, event: KeyEvent) {
-  if event.alt or event.ctrl or event.meta or planner.draft is not none { return }
+  if event.alt or event.ctrl or event.meta { return }
   weeks = match event.key {
     "ArrowLeft" => -1
     "ArrowRight" => 1

@@ -1,10 +1,12 @@
 // One bay's lane: the scaffold that its jobs imply, and the jobs themselves.
+import ../editing
 import ../planner
 import ../rules/building { Bay }
 import ../rules/schedule { Block, Decision }
 import ../rules/spans { Span }
 import ../words
 import ./bars { ClosureBar, JobBar }
+import ./dragging
 
 pub view Lane(bay: Bay) {
   <div
@@ -20,7 +22,7 @@ pub view Lane(bay: Bay) {
         for level in reverse 1..=bay.levels { <li>"{level * building.meters_a_level} m"</li> }
       </ol>
     </div>
-    <div class="track">
+    <div class="track" on.dblclick={add_job_at(bay, event)}>
       for i, rental in planner.schedule.rentals.filter(it => it.block.bay == bay) key i {
         <Scaffold block={rental.block}/>
       }
@@ -28,11 +30,20 @@ pub view Lane(bay: Bay) {
         <IdleGap gap={gap}/>
       }
       for closure in planner.plan.closures if closure.bays.has(bay) {
-        <ClosureBar closure={closure}/>
+        <ClosureBar closure={closure} bay={bay}/>
       }
       for job in planner.plan.jobs if job.bay == bay { <JobBar job={job}/> }
     </div>
   </div>
+}
+
+// A lane is half a row taller than its levels.
+fn add_job_at(bay: Bay, event: PointerEvent) {
+  if not event.target_is_self { return }
+  rows_up = (1.0 - event.y / event.height) * (F64(bay.levels) + 0.5)
+  level = rows_up.ceil().to_int_clamped(1, bay.levels)
+  week = dragging.week_at(event).floor().to_int_clamped(0, planner.calendar.weeks())
+  editing.add_job(bay: bay, level: level, week: week)
 }
 
 // The style sheet places a piece from its weeks and levels.

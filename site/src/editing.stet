@@ -1,0 +1,34 @@
+// Adds and deletes jobs and closures.
+import page { Window }
+import widgets/toasts
+import ./planner
+import ./rules/building { Bay, Level }
+import ./rules/moves { Item }
+import ./rules/work { Closure, Job }
+import ./selection
+
+// Where a new item goes if it wasn't put anywhere: just after the first winter.
+fn first_spring() -> Int { planner.calendar.frost.find(false) else 1 }
+
+pub fn add_job(bay: Bay = :tower, level: Level = 1, week: Int? = none) {
+  id = planner.saved_plan.unused_id()
+  add(:job(Job { id, name: "New job", trade: :repointing, bay, level, start: 1, weeks: 8 }), week)
+}
+
+pub fn add_closure() {
+  id = planner.saved_plan.unused_id()
+  add(:closure(Closure { id, name: "Feast day", bays: [:tower], start: 1, weeks: 2 }), none)
+}
+
+fn add(item: Item, week: Int?) {
+  distance = (week else first_spring()) - item.span().from
+  planner.place(item.dragged(:whole, distance, planner.calendar.weeks()))
+  selection.choose(selection.choice_of(item))
+  Window.focus("item-name")
+}
+
+pub fn delete(item: Item) {
+  planner.change(plan => item.remove_from(edit plan))
+  selection.clear()
+  toasts.show("Deleted “{item.name()}”. Undo brings it back.")
+}

@@ -1,0 +1,22 @@
+// What the sidebar is showing.
+import ./planner
+import ./rules/moves { Item }
+
+pub type Choice = job(id: Int) | closure(id: Int)
+
+pub var choice: Choice? = none
+
+// These are none if what was chosen has since left the plan.
+pub live job = if @choice is some(:job(id)) { planner.plan.job(id) } else { none }
+pub live closure = if @choice is some(:closure(id)) { planner.plan.closure(id) } else { none }
+
+pub fn choice_of(item: Item) -> Choice {
+  match item {
+    :job(job) => :job(job.id)
+    :closure(closure) => :closure(closure.id)
+  }
+}
+
+pub fn choose(choice: Choice) { @choice = choice }
+
+pub fn clear() { @choice = none }

@@ -1,0 +1,175 @@
+// The forms for a job and for a closure. Each field is saved as soon as it's changed.
+import icons { Icon }
+import ../editing
+import ../planner
+import ../rules/building { Bay, Level }
+import ../rules/moves { Item }
+import ../rules/work { Closure, Job, Trade, Week }
+import ../selection
+import ../words
+import ./findings { Problems }
+
+pub view JobEditor(job: Job) {
+  var is_refused = false
+
+  fn save(changed: Job) { @is_refused = not try_to_save(:job(changed)) }
+
+  <Card title="Job" item={Item.job(job)} is_refused={@is_refused}>
+    <div class="fields">
+      <NameField name={job.name} on.rename={save(Job { ..job, name: value })}/>
+      <label>
+        "Trade"
+        <select value={job.trade} on.change={save(Job { ..job, trade: value })}>
+          for trade in Trade.all { <option value={trade.name}>{trade.label}</option> }
+        </select>
+      </label>
+      <StartField item={:job(job)} on.pick={save(Job { ..job, start: value })}/>
+      <label>
+        "Bay"
+        <select
+          value={job.bay}
+          on.change={save(Job { ..job, bay: value, level: min(job.level, value.levels) })}
+        >
+          for bay in Bay.all { <option value={bay.name}>{bay.label}</option> }
+        </select>
+      </label>
+      <label>
+        "Height"
+        <select value={job.level} on.change={save(Job { ..job, level: value })}>
+          for level in 1..=job.bay.levels {
+            <option value="{level}">"{level * building.meters_a_level} m, level {level}"</option>
+          }
+        </select>
+      </label>
+      <label>
+        "Weeks of work"
+        <input
+          type="number"
+          min="1"
+          value={job.weeks}
+          on.change={save(Job { ..job, weeks: value })}
+        />
+      </label>
+      if job.trade.uses_mortar {
+        <label>
+          "Weeks to cure"
+          <input
+            type="number"
+            min="1"
+            value={job.cure_weeks}
+            on.change={save(Job { ..job, cure_weeks: value })}
+          />
+        </label>
+      }
+    </div>
+    <p class="remark ending">
+      "Work ends on {words.sunday(planner.calendar, job.work().to - 1)}"
+      if job.trade.uses_mortar {
+        ", and curing on {words.sunday(planner.calendar, job.stay().to - 1)}"
+      }
+      "."
+    </p>
+    <Problems job={job}/>
+  </Card>
+}
+
+pub view ClosureEditor(closure: Closure) {
+  var is_refused = false
+
+  fn save(changed: Closure) { @is_refused = not try_to_save(:closure(changed)) }
+
+  fn set_closed(bay: Bay, is_closed: Bool) {
+    bays = Bay.all.filter(other => if other == bay { is_closed } else { closure.bays.has(other) })
+    save(Closure { ..closure, bays })
+  }
+
+  <Card title="Keep clear" item={Item.closure(closure)} is_refused={@is_refused}>
+    <div class="fields">
+      <NameField name={closure.name} on.rename={save(Closure { ..closure, name: value })}/>
+      <StartField item={:closure(closure)} on.pick={save(Closure { ..closure, start: value })}/>
+      <label>
+        "Weeks"
+        <input
+          type="number"
+          min="1"
+          value={closure.weeks}
+          on.change={save(Closure { ..closure, weeks: value })}
+        />
+      </label>
+    </div>
+    <fieldset class="fields">
+      <legend>"Bays that must be clear"</legend>
+      for bay in Bay.all {
+        <label>
+          // A closure with no bay wouldn't be drawn anywhere, and so couldn't be found again.
+          <input
+            type="checkbox"
+            checked={closure.bays.has(bay)}
+            disabled={closure.bays == [bay]}
+            on.change={set_closed(bay, checked)}
+          />
+          {bay.label}
+        </label>
+      }
+    </fieldset>
+  </Card>
+}
+
+fn try_to_save(item: Item) -> Bool {
+  planner.change(plan => item.put_in(edit plan)) catch _ { return false }
+  true
+}
+
+pub view Card(title: Str, item: Item? = none, is_refused: Bool = false, children: view()) {
+  <section class="panel editor" aria-label="Selection">
+    <header>
+      <h2>{title}</h2>
+      if item is some(deletable) {
+        <button
+          class="ghost icon small"
+          aria-label="Delete"
+          data-tip="Delete"
+          on.click={editing.delete(deletable)}
+        >
+          <Icon name={icons.trash_2}/>
+        </button>
+      }
+      <button class="ghost icon small" aria-label="Close" on.click={selection.clear()}>
+        <Icon name={icons.x}/>
+      </button>
+    </header>
+    children()
+    if is_refused {
+      <p class="problem" role="alert">
+        "That would run past the end of the plan, so it wasn't changed."
+      </p>
+    }
+  </section>
+}
+
+// A name that's left blank goes back to what it was.
+view NameField(name: Text, on.rename: Text) {
+  <label class="whole-row">
+    "Name"
+    <input
+      id="item-name"
+      value={name}
+      on.change={if not value.is_blank() { on.rename(value.trim()) }}
+    />
+  </label>
+}
+
+// Offers each Monday on which the item could start.
+view StartField(item: Item, on.pick: Week) {
+  live room = item.room(planner.calendar.weeks())
+  live start: Week = item.span().from
+
+  <label>
+    "Starts"
+    <select value={@start} on.change={on.pick(value)}>
+      for week in @room.from..=@room.to - item.span().weeks() {
+        <option value="{week}">{words.monday(planner.calendar, week)}</option>
+      }
+    </select>
+  </label>
+}

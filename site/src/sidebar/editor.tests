@@ -1,0 +1,128 @@
+import test_tabs { BrowserTab, css, role }
+import ../pages { drag_to_week, job, open_small_plan, place, places }
+
+with test_tabs
+
+fn enter(tab: BrowserTab, field: Str, text: Str) {
+  tab.type(field, text)
+  tab.press("enter")
+}
+
+test "each field of a job changes the drawing" {
+  tab = open_small_plan()
+  tab.click(job("Belfry"))
+  expect tab.texts(css(".ending")) == ["Work ends on Jul 4, 2027, and curing on Aug 1, 2027."]
+  enter(tab, "Name", " Spire ")
+  tab.type("Starts", "May 3, 2027")
+  tab.type("Height", "30 m, level 5")
+  enter(tab, "Weeks of work", "7")
+  enter(tab, "Weeks to cure", "2")
+  expect place(tab, job("Spire")) == "weeks 17..26, levels 5-5"
+  tab.type("Trade", "Cleaning")
+  expect place(tab, job("Spire")) == "weeks 17..24, levels 5-5"
+}
+
+test "a job that's moved to a lower bay comes down to its top level" {
+  tab = open_small_plan()
+  tab.click(job("Louvers"))
+  tab.type("Height", "36 m, level 6")
+  tab.type("Bay", "Choir")
+  expect places(tab, "choir", ".job") == ["weeks 70..74, levels 4-4"]
+}
+
+test "a blank name or an impossible length changes nothing" {
+  tab = open_small_plan()
+  tab.click(job("Louvers"))
+  enter(tab, "Name", "  ")
+  expect tab.value("Name") == "Louvers"
+  enter(tab, "Weeks of work", "34")
+  expect tab.is_visible("That would run past the end of the plan, so it wasn't changed.")
+  expect tab.value("Weeks of work") == "4"
+  for text in ["0", "-3", "1.5", ""] { enter(tab, "Weeks of work", text) }
+  expect tab.is_disabled("Undo")
+  enter(tab, "Weeks of work", "33")
+  expect place(tab, job("Louvers")) == "weeks 70..103, levels 3-3"
+  expect not tab.is_visible(css(".editor [role=alert]"))
+}
+
+test "a half-typed name goes to its own job when another is picked up" {
+  tab = open_small_plan()
+  tab.click(job("Louvers"))
+  tab.type("Name", "Shutters")
+  tab.click(job("Portal"))
+  expect tab.value("Name") == "Portal"
+  expect place(tab, job("Shutters")) == "weeks 70..74, levels 3-3"
+}
+
+test "a half-typed length is kept when its own job is dragged" {
+  tab = open_small_plan()
+  tab.click(job("Louvers"))
+  tab.type("Weeks of work", "9")
+  drag_to_week(tab, job("Louvers"), 50.0)
+  expect place(tab, job("Louvers")) == "weeks 50..59, levels 3-3"
+}
+
+test "a finger that drags another job doesn't lose a half-typed name" {
+  tab = open_small_plan()
+  tab.click(job("Louvers"))
+  tab.type("Name", "Shutters")
+  tab.finger_down(job("Portal"), 5.0, 8.0)
+  tab.finger_move(job("Portal"), 100.0, 8.0)
+  tab.finger_up()
+  expect tab.value("Name") == "Portal" and tab.is_visible(job("Shutters"))
+}
+
+test "a new job starts in the first spring, ready to be named" {
+  tab = open_small_plan()
+  tab.click("Add a job")
+  expect place(tab, job("New job")) == "weeks 13..25, levels 1-1"
+  expect tab.is_focused("Name")
+  tab.click("Undo")
+  expect tab.count(css(".job")) == 5 and not tab.is_visible("Name")
+}
+
+test "a double click adds a job at that bay, height and week, but not on a job" {
+  tab = open_small_plan()
+  tab.double_click(job("Louvers"))
+  expect tab.count(css(".job")) == 5
+
+  // The middle of the choir's lane is in its third level, where the years meet.
+  tab.double_click(css("[data-bay=choir] .track"))
+  expect ["weeks 51..63, levels 3-3", "weeks 52..64, levels 3-3"].has(
+    places(tab, "choir", ".job")[0]
+  )
+}
+
+test "a deleted job takes its scaffold with it, and Undo brings both back" {
+  tab = open_small_plan()
+  tab.click(job("Louvers"))
+  if each(true, false) { tab.click("Delete") } else { tab.press_in(job("Louvers"), "delete") }
+  expect places(tab, "tower", ".standing")
+    == ["weeks 20..42, levels 1-2", "weeks 20..30, levels 3-3"]
+  tab.press("ctrl+z")
+  expect tab.texts(css(".total")) == ["€74,800"]
+}
+
+test "a new closure brings down the scaffold in its gap, and always keeps one bay" {
+  tab = open_small_plan()
+  tab.click("Keep a bay clear")
+  tab.type("Starts", "Dec 20, 2027")
+  expect places(tab, "tower", "[data-verdict=must_clear]")
+    == ["weeks 30..70, levels 3-3", "weeks 42..70, levels 1-2"]
+  expect tab.is_disabled(role(:checkbox, "West tower"))
+  tab.click(role(:checkbox, "Choir"))
+  tab.click(role(:checkbox, "West tower"))
+  enter(tab, "Weeks", "5")
+  expect places(tab, "choir", ".closure") == ["weeks 50..55, levels all-all"]
+  expect places(tab, "tower", "[data-verdict=must_clear]") == []
+}
+
+test "a problem leads to its job, and Escape leads back" {
+  tab = open_small_plan()
+  tab.click(job("Belfry"))
+  tab.type("Starts", "Sep 6, 2027")
+  tab.press("escape")
+  expect tab.is_visible("1 job needs attention")
+  tab.click(css(".finding"))
+  expect tab.value("Name") == "Belfry"
+}
