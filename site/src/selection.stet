@@ -1,14 +1,21 @@
 // What the sidebar is showing.
 import ./planner
 import ./rules/moves { Item }
+import ./rules/schedule { Block, Decision }
 
-pub type Choice = job(id: Int) | closure(id: Int)
+pub type Choice = job(id: Int) | closure(id: Int) | gap(Block)
 
 pub var choice: Choice? = none
 
 // These are none if what was chosen has since left the plan.
 pub live job = if @choice is some(:job(id)) { planner.plan.job(id) } else { none }
 pub live closure = if @choice is some(:closure(id)) { planner.plan.closure(id) } else { none }
+
+pub live gap: Decision? = if @choice is some(:gap(block)) {
+  planner.schedule.decisions.first_where(gap => gap.block == block)
+} else {
+  none
+}
 
 pub fn choice_of(item: Item) -> Choice {
   match item {

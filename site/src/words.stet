@@ -1,6 +1,7 @@
 // How the page writes sums, dates and findings.
 import locale
 import ./rules/calendar { Calendar }
+import ./rules/scaffold { Verdict }
 import ./rules/schedule { Block }
 import ./rules/spans { Span }
 
@@ -23,4 +24,10 @@ pub fn dates(calendar: Calendar, span: Span) -> Text {
 
 pub fn levels(block: Block) -> Text {
   if block.levels() == 1 { "level {block.lowest}" } else { "levels {block.lowest}–{block.highest}" }
+}
+
+pub table verdict(verdict: Verdict) -> Str {
+  :leave_up   => "Stays up"
+  :rebuild    => "Comes down"
+  :must_clear => "Must be clear"
 }

@@ -71,14 +71,23 @@
 .erection { background: var(--going-up); mask-image: conic-gradient(from 155deg at 50% 0, #000 50deg, #0003 0) }
 .removal { background: var(--coming-down); mask-image: conic-gradient(from -25deg at 50% 100%, #000 50deg, #0003 0) }
 
-.gap { display: grid; place-items: center; container-type: inline-size; color: var(--muted-foreground) }
-.gap span { padding: 0 5px; border-radius: 8px; font-size: 10px; line-height: 13px; white-space: nowrap }
+.chart .gap {
+  position: absolute;
+  display: grid;
+  place-content: center;
+  min-height: 0;
+  padding: 0;
+  border-radius: 0;
+  container-type: inline-size;
+  color: var(--muted-foreground);
+}
+
+.gap span { padding: 0 5px; border-radius: 8px; font-size: 10.5px; line-height: 14px; white-space: nowrap }
 .gap[data-verdict=leave_up], .legend .idle { background: color-mix(in srgb, var(--idle) 55%, transparent) }
 .gap[data-verdict=leave_up] span { background: var(--sheet); color: var(--foreground) }
 .gap:not([data-verdict=leave_up]) { border-top: 1px dashed color-mix(in srgb, var(--steel) 60%, transparent) }
-
-/* The closure that's drawn in such a gap already says why the scaffold comes down. */
-.gap[data-verdict=must_clear] span { opacity: 0 }
+.chart .gap:hover { box-shadow: inset 0 0 0 1px var(--steel) }
+.chart .gap.selected { box-shadow: inset 0 0 0 2px var(--foreground) }
 
 @container (width < 135px) { .gap span { display: none } }
 

@@ -24,6 +24,8 @@ pub data Decision {
   verdict: Verdict,
 }
 
+pub fn Decision.difference(self) -> Int { (@leaving - @rebuilding).abs() }
+
 pub data Schedule { rentals: List<Rental>, decisions: List<Decision> }
 
 pub fn derive(plan: Plan, calendar: Calendar) -> Schedule {

@@ -3,6 +3,7 @@ import ../selection
 import ./bill { Bill }
 import ./editor { ClosureEditor, JobEditor }
 import ./findings { Findings }
+import ./gap_card { GapCard }
 
 pub view Sidebar() {
   <aside class="sidebar">
@@ -11,6 +12,8 @@ pub view Sidebar() {
       <JobEditor key={job.id} job={job}/>
     } else if selection.closure is some(closure) {
       <ClosureEditor key={closure.id} closure={closure}/>
+    } else if selection.gap is some(gap) {
+      <GapCard gap={gap}/>
     } else {
       <Findings/>
     }

@@ -20,6 +20,7 @@ view Bar(id: HtmlName, item: Item, children: view(), ...button) {
     style.--from={item.span().from}
     style.--work={item.span().weeks()}
     on.click={selection.choose(selection.choice_of(item))}
+    on.dblclick={event.stop_propagation()}
     on.pointerdown={
       // A finger doesn't move the focus by itself, and moving it saves the field that had it.
       Window.focus(id)

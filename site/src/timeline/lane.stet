@@ -3,7 +3,7 @@ import ../editing
 import ../planner
 import ../rules/building { Bay }
 import ../rules/schedule { Block, Decision }
-import ../rules/spans { Span }
+import ../selection
 import ../words
 import ./bars { ClosureBar, JobBar }
 import ./dragging
@@ -39,43 +39,49 @@ pub view Lane(bay: Bay) {
 
 // A lane is half a row taller than its levels.
 fn add_job_at(bay: Bay, event: PointerEvent) {
-  if not event.target_is_self { return }
   rows_up = (1.0 - event.y / event.height) * (F64(bay.levels) + 0.5)
   level = rows_up.ceil().to_int_clamped(1, bay.levels)
   week = dragging.week_at(event).floor().to_int_clamped(0, planner.calendar.weeks())
   editing.add_job(bay: bay, level: level, week: week)
 }
 
-// The style sheet places a piece from its weeks and levels.
-view Piece(block: Block, span: Span, children: view(), ...div) {
-  <div
-    class="timed leveled"
-    style.--from={span.from}
-    style.--to={span.to}
-    style.--lowest={block.lowest}
-    style.--highest={block.highest}
-    ...
-  >
-    children()
-  </div>
-}
-
 view Scaffold(block: Block) {
   span = block.span
 
-  <Piece class="erection" block={block} span={Span { from: span.from - 1, to: span.from }}></Piece>
-  <Piece class="standing" block={block} span={span}></Piece>
-  <Piece class="removal" block={block} span={Span { from: span.to, to: span.to + 1 }}></Piece>
+  <Piece kind="erection" block={block} from={span.from - 1} to={span.from}/>
+  <Piece kind="standing" block={block} from={span.from} to={span.to}/>
+  <Piece kind="removal" block={block} from={span.to} to={span.to + 1}/>
+}
+
+// The style sheet places a piece from its weeks and levels.
+view Piece(kind: Literal, block: Block, from: Int, to: Int) {
+  <div
+    class="timed leveled {kind}"
+    style.--from={from}
+    style.--to={to}
+    style.--lowest={block.lowest}
+    style.--highest={block.highest}
+  ></div>
 }
 
 view IdleGap(gap: Decision) {
-  <Piece class="gap" data-verdict={gap.verdict.name} block={gap.block} span={gap.block.span}>
-    <span>
-      match gap.verdict {
-        :leave_up => "Stays up, saves {words.euros(gap.rebuilding - gap.leaving)}"
-        :rebuild => "Comes down, saves {words.euros(gap.leaving - gap.rebuilding)}"
-        :must_clear => "Must come down"
-      }
-    </span>
-  </Piece>
+  block = gap.block
+  (verdict, dates) = (words.verdict(gap.verdict), words.dates(planner.calendar, block.span))
+
+  <button
+    class="plain gap timed leveled"
+    class.selected={selection.choice == selection.Choice.gap(block)}
+    data-verdict={gap.verdict.name}
+    aria-label="{block.bay.label}, {words.levels(block)}, idle {dates}: {verdict.lower_ascii()}"
+    style.--from={block.span.from}
+    style.--to={block.span.to}
+    style.--lowest={block.lowest}
+    style.--highest={block.highest}
+    on.click={selection.choose(:gap(block))}
+  >
+    // The closure that's drawn in a gap already says why its scaffold comes down.
+    if gap.verdict != :must_clear {
+      <span>"{verdict}, saves {words.euros(gap.difference())}"</span>
+    }
+  </button>
 }
