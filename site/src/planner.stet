@@ -19,7 +19,7 @@ pub var draft: Item? = none
 
 pub live saved_plan = @saved.value
 pub live plan = with_draft(@saved_plan, @draft)
-pub live settings = @plan.settings
+pub live settings = @saved_plan.settings
 pub live calendar = @settings.calendar()
 pub live schedule = schedule.derive(@plan, @calendar)
 

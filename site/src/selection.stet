@@ -1,5 +1,6 @@
 // What the sidebar is showing.
 import ./planner
+import ./rules/advice { Opening }
 import ./rules/moves { Item }
 import ./rules/schedule { Block, Decision }
 
@@ -15,6 +16,14 @@ pub live gap: Decision? = if @choice is some(:gap(block)) {
   planner.schedule.decisions.first_where(gap => gap.block == block)
 } else {
   none
+}
+
+// The advice goes by the saved plan, so that it holds still during a drag.
+pub live saved_job = if @choice is some(:job(id)) { planner.saved_plan.job(id) } else { none }
+
+pub live openings: List<Opening> = match @saved_job {
+  some(job) => advice.openings(planner.saved_plan, planner.calendar, job)
+  none => []
 }
 
 pub fn choice_of(item: Item) -> Choice {

@@ -64,3 +64,7 @@
 .editor .fields label { gap: 2px; font-size: 12px }
 .editor .fields label:has([type=checkbox]) { gap: 6px }
 .editor .fields :is(select, input:not([type=checkbox])) { width: 100%; min-height: 30px; height: 30px; padding-block: 0; font-size: 13px }
+
+.suggestions { display: grid; gap: 6px }
+.sidebar .suggestion { justify-content: space-between; height: auto; padding: 5px 10px; font-size: 13px; text-align: left }
+.suggestion small { display: block; color: var(--muted-foreground); font-size: 11px; font-weight: 400 }

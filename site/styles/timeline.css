@@ -91,6 +91,8 @@
 
 @container (width < 135px) { .gap span { display: none } }
 
+.opening { top: 1px; height: 6px; background: light-dark(#14733a, #6fe08e) }
+
 /* Jobs and closures */
 
 .chart .bar {

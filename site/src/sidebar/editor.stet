@@ -8,6 +8,7 @@ import ../rules/work { Closure, Job, Trade, Week }
 import ../selection
 import ../words
 import ./findings { Problems }
+import ./suggestions { Suggestions }
 
 pub view JobEditor(job: Job) {
   var is_refused = false
@@ -70,6 +71,7 @@ pub view JobEditor(job: Job) {
       "."
     </p>
     <Problems job={job}/>
+    <Suggestions/>
   </Card>
 }
 

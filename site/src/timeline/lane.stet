@@ -29,6 +29,7 @@ pub view Lane(bay: Bay) {
       for i, gap in planner.schedule.decisions.filter(it => it.block.bay == bay) key i {
         <IdleGap gap={gap}/>
       }
+      if selection.saved_job?.bay == bay { <Openings/> }
       for closure in planner.plan.closures if closure.bays.has(bay) {
         <ClosureBar closure={closure} bay={bay}/>
       }
@@ -84,4 +85,20 @@ view IdleGap(gap: Decision) {
       <span>"{verdict}, saves {words.euros(gap.difference())}"</span>
     }
   </button>
+}
+
+// Marks each week in which the selected job could safely start, more strongly where that's cheaper.
+view Openings() {
+  live costs = selection.openings.map(opening => opening.extra_cost)
+  live least = @costs.min() else 0
+  live most = @costs.max() else 0
+
+  for opening in selection.openings key opening.start {
+    <div
+      class="timed opening"
+      style.--from={opening.start}
+      style.--to={opening.start + 1}
+      style.opacity={1.0 - 0.78 * F64(opening.extra_cost - @least) / F64(max(@most - @least, 1))}
+    ></div>
+  }
 }
