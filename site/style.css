@@ -1,5 +1,6 @@
 @import "stet/look";
 @import "./styles/page.css";
+@import "./styles/scene.css";
 @import "./styles/sidebar.css";
 @import "./styles/timeline.css";
 

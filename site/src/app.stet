@@ -3,6 +3,7 @@ import widgets/toasts
 import widgets/tooltips
 import ./commands
 import ./masthead { Masthead }
+import ./scene/scene { Scene }
 import ./sidebar/sidebar { Sidebar }
 import ./timeline/timeline { Timeline }
 
@@ -10,6 +11,7 @@ view Page() {
   <div class="app" on.keydown={commands.press(event)}>
     <Masthead/>
     <main>
+      <Scene/>
       <Timeline/>
     </main>
     <Sidebar/>

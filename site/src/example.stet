@@ -1,7 +1,7 @@
 // The plan that a first visit shows. It has each kind of gap, and one job whose curing runs into
 // winter, for the visitor to mend.
 import ./rules/building { Bay, Level }
-import ./rules/plan { Plan }
+import ./rules/plan { Plan, Settings }
 import ./rules/work { Closure, Job, Trade, Week, Weeks }
 
 // The columns are a job's name, trade, bay, level, first week, weeks of work and weeks of curing.
@@ -28,7 +28,7 @@ const closures: List<Closure> = [
 ]
 
 pub fn plan() -> Plan {
-  var example = Plan()
+  var example = Plan(settings: Settings { teams: 3 })
   for (name, trade, bay, level, start, weeks, cure_weeks) in jobs {
     job = Job { id: example.unused_id(), name, trade, bay, level, start, weeks, cure_weeks }
     example.put_job(job) catch _ { panic("an example job doesn't fit") }

@@ -3,6 +3,8 @@ import ./planner
 import ./rules/advice { Opening }
 import ./rules/moves { Item }
 import ./rules/schedule { Block, Decision }
+import ./rules/spans { Span }
+import ./scene/playhead
 
 pub type Choice = job(id: Int) | closure(id: Int) | gap(Block)
 
@@ -33,6 +35,21 @@ pub fn choice_of(item: Item) -> Choice {
   }
 }
 
-pub fn choose(choice: Choice) { @choice = choice }
+// The picture of the cathedral turns to what's chosen.
+pub fn choose(choice: Choice) {
+  @choice = choice
+  span = match choice {
+    :job(_) => @job?.stay()
+    :closure(_) => @closure?.span()
+    :gap(block) => block.span
+  }
+
+  if span is some(weeks) { playhead.show(most_telling_week(weeks)) }
+}
+
+// That's the first winter week if there is one, since that's when things go wrong or cost most.
+fn most_telling_week(span: Span) -> Int {
+  span.from + (planner.calendar.frost[span.from..span.to].find(true) else 0)
+}
 
 pub fn clear() { @choice = none }

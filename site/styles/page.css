@@ -18,6 +18,8 @@ html, body { background: var(--paper) }
 .masthead h1 { margin: 0 auto 0 0; font-size: 1.55rem; font-weight: 600; letter-spacing: 0 }
 .masthead h1 i { font-weight: 400; color: var(--primary-text) }
 
+.app :is(h2, h3) { font-family: var(--font-heading) }
+
 .panel { background: var(--sheet); border: 1px solid var(--rule); border-radius: 10px }
 
 @media (width < 1000px) {

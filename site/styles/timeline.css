@@ -1,6 +1,6 @@
 /* The timeline. Its views give each piece weeks and levels, and these rules turn them into places. */
 
-.timeline { --row: 18px; --names: 116px; overflow: hidden }
+.timeline { --row: 17px; --names: 116px; overflow: hidden }
 .scroller { overflow-x: auto }
 
 .chart {
@@ -30,6 +30,17 @@
 .winter, .legend .frost { background: var(--frost) }
 .year-line { border-left: 1px solid color-mix(in srgb, var(--steel) 35%, transparent) }
 
+.backdrop.in-front { z-index: 1 }
+.playhead { top: 22px; background: linear-gradient(var(--primary) 0 0) 50% / 1.5px 100% no-repeat }
+
+.playhead::before {
+  content: "";
+  position: absolute;
+  left: calc(50% - 6px);
+  border: 6px solid transparent;
+  border-top: 8px solid var(--primary);
+}
+
 /* Lanes */
 
 .lane { display: grid; grid-template-columns: var(--names) 1fr; border-bottom: 1px solid var(--rule) }
@@ -51,7 +62,7 @@
 .heights { flex: none; margin: 0; padding: 0; list-style: none; color: var(--muted-foreground) }
 .heights li { margin: 0; font-size: 9px; line-height: var(--row); text-align: right }
 
-.ruler .track { height: 42px }
+.ruler .track { height: 42px; cursor: col-resize }
 .year { padding: 3px 7px; color: var(--muted-foreground); font-size: 12px; white-space: nowrap }
 .year b { margin-right: 4px; color: var(--foreground); font: 600 15px var(--font-heading) }
 .month { top: 25px; padding-left: 3px; border-left: 1px solid var(--rule); color: var(--muted-foreground); font-size: 10px }

@@ -77,6 +77,7 @@ pub view JobEditor(job: Job) {
 
 pub view ClosureEditor(closure: Closure) {
   var is_refused = false
+  live item = Item.closure(closure)
 
   fn save(changed: Closure) { @is_refused = not try_to_save(:closure(changed)) }
 
@@ -85,10 +86,10 @@ pub view ClosureEditor(closure: Closure) {
     save(Closure { ..closure, bays })
   }
 
-  <Card title="Keep clear" item={Item.closure(closure)} is_refused={@is_refused}>
+  <Card title="Keep clear" item={@item} is_refused={@is_refused}>
     <div class="fields">
       <NameField name={closure.name} on.rename={save(Closure { ..closure, name: value })}/>
-      <StartField item={:closure(closure)} on.pick={save(Closure { ..closure, start: value })}/>
+      <StartField item={@item} on.pick={save(Closure { ..closure, start: value })}/>
       <label>
         "Weeks"
         <input

@@ -2,7 +2,9 @@
 import locale
 import ../planner
 import ../rules/building { Bay }
+import ../scene/playhead
 import ../words
+import ./dragging
 import ./lane { Lane }
 
 var zoom = 1
@@ -29,6 +31,13 @@ pub view Timeline() {
             <div class="year-line timed" style.--from={year.from} style.--to={year.to}></div>
           }
         </div>
+        <div class="backdrop in-front">
+          <div
+            class="playhead timed"
+            style.--from={playhead.week}
+            style.--to={playhead.week + 1}
+          ></div>
+        </div>
         <Ruler/>
         for bay in Bay.all { <Lane bay={bay}/> }
       </div>
@@ -36,10 +45,29 @@ pub view Timeline() {
   </section>
 }
 
+// A press on the ruler, or a drag along it, picks the week that the picture shows.
 view Ruler() {
+  var is_scrubbing = false
+
+  fn scrub(event: PointerEvent) {
+    if @is_scrubbing {
+      playhead.show(dragging.week_at(event).floor().to_int_clamped(0, playhead.last_week))
+    }
+  }
+
   <div class="lane ruler">
     <div class="lane-name"></div>
-    <div class="track" id="ruler">
+    <div
+      class="track"
+      id="ruler"
+      on.pointerdown={
+        @is_scrubbing = event.button == 0
+        scrub(event)
+      }
+      on.pointermove={scrub(event)}
+      on.pointerup={@is_scrubbing = false}
+      on.pointercancel={@is_scrubbing = false}
+    >
       for year in planner.calendar.years() key year.from {
         <div class="year timed" style.--from={year.from} style.--to={year.to}>
           <b>"{planner.calendar.date(year.from).year} "</b>

@@ -1,0 +1,42 @@
+// The week that the picture of the cathedral shows.
+import ../planner
+
+var chosen: Int? = none
+pub var is_playing = false
+
+pub live last_week = planner.calendar.weeks() - 1
+
+// The plan can be shortened after a week is chosen.
+pub live week = (@chosen else busiest_week()).clamp(0, @last_week)
+pub live is_winter = planner.calendar.frost[@week]
+
+// The picture opens on the week with the most scaffolding.
+fn busiest_week() -> Int {
+  blocks = planner.schedule.rentals.map(rental => rental.block)
+  levels_in = List.filled_by(planner.calendar.weeks(), week => {
+    blocks.filter(block => block.span.has(week)).sum(block => block.levels())
+  })
+
+  levels_in.find(levels_in.max() else 0) else 0
+}
+
+pub fn show(week: Int) {
+  @chosen = week
+  @is_playing = false
+}
+
+pub fn play_or_pause() {
+  @is_playing = not @is_playing
+  if @is_playing and (@chosen is none or @week == @last_week) { @chosen = 0 }
+}
+
+task play {
+  run while @is_playing
+
+  while @week < @last_week {
+    await sleep(160ms)
+    @chosen = @week + 1
+  }
+
+  @is_playing = false
+}

@@ -1,0 +1,71 @@
+import test_tabs { BrowserTab, css, wait }
+import ../pages { job, open_small_plan, place, point_at_week }
+
+with test_tabs
+
+// The stage of each level that's drawn on a wall, from the ground up.
+fn lifts(tab: BrowserTab, bay: Str) -> List<Text> {
+  levels = "[data-wall={bay}] > .lift"
+  List.filled_by(tab.count(css(levels)), i => {
+    tab.attribute(css("{levels}:nth-child({i + 1})"), "data-stage") else ""
+  })
+}
+
+test "the wall shows each level going up, standing and coming down" {
+  tab = open_small_plan()
+  tab.type("Week shown", "19")
+  expect lifts(tab, "tower") == ["going_up", "going_up", "going_up"]
+  tab.type("Week shown", "30")
+  expect lifts(tab, "tower") == ["standing", "standing", "coming_down"]
+  expect tab.attribute(css(".lift:nth-child(3)"), "transform") == "translate(52 154)"
+  expect lifts(tab, "apse") == []
+}
+
+test "masons stand on their job's level, and sacking hangs there while it cures" {
+  tab = open_small_plan()
+  tab.type("Week shown", "25")
+  expect tab.attribute(css("[data-wall=tower] .masons"), "data-level") == "3"
+  expect tab.texts(css(".diary li")) == ["Frost-free. 3 levels standing.", "Belfry is under way"]
+  tab.type("Week shown", "26")
+  expect tab.count(css(".masons")) == 0 and tab.count(css("[data-wall=tower] .hessian")) == 1
+  expect tab.texts(css(".diary li")) == ["Frost-free. 3 levels standing.", "Belfry is curing"]
+}
+
+test "a closed bay is hung with bunting" {
+  tab = open_small_plan()
+  tab.type("Week shown", "18")
+  expect tab.count(css(".bunting")) == 1 and tab.count(css("[data-wall=apse] .bunting")) == 1
+  expect tab.texts(css(".diary li")) == ["Frost-free. No scaffold is standing.", "Feast is on"]
+}
+
+test "the ruler picks the week, and winter shows what was left up" {
+  tab = open_small_plan()
+  point_at_week(tab, 40.0)
+  tab.pointer_down()
+  point_at_week(tab, 50.0)
+  tab.pointer_up()
+  point_at_week(tab, 60.0)
+  expect tab.is_visible("Week of Dec 20, 2027")
+  expect place(tab, css(".playhead")).starts_with("weeks 50..51")
+  expect tab.attribute(css(".scene"), "data-season") == "winter"
+  expect tab.texts(css(".diary li")) == ["Winter. 2 levels standing, 2 idle."]
+}
+
+test "the picture opens on the busiest week, and turns to a job that's chosen" {
+  tab = open_small_plan()
+  expect tab.value("Week shown") == "22"
+  tab.click(job("Louvers"))
+  expect tab.value("Week shown") == "70"
+}
+
+test "playing runs to the last week and stops, and can be paused on the way" {
+  tab = open_small_plan()
+  tab.click("Play")
+  wait(1700ms)
+  tab.click("Pause")
+  wait(5s)
+  expect tab.value("Week shown") == "10"
+  tab.click("Play")
+  wait(30s)
+  expect tab.value("Week shown") == "103" and tab.is_visible("Play")
+}
