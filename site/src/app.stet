@@ -2,6 +2,7 @@
 import widgets/toasts
 import widgets/tooltips
 import ./commands
+import ./ledger/ledger { Ledger }
 import ./masthead { Masthead }
 import ./scene/scene { Scene }
 import ./sidebar/sidebar { Sidebar }
@@ -13,6 +14,7 @@ view Page() {
     <main>
       <Scene/>
       <Timeline/>
+      <Ledger/>
     </main>
     <Sidebar/>
     <toasts.ToastList/>

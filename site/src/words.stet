@@ -22,8 +22,9 @@ pub fn dates(calendar: Calendar, span: Span) -> Text {
   "{monday(calendar, span.from)} to {sunday(calendar, span.to - 1)}"
 }
 
-pub fn levels(block: Block) -> Text {
-  if block.levels() == 1 { "level {block.lowest}" } else { "levels {block.lowest}–{block.highest}" }
+pub fn place(block: Block) -> Text {
+  if block.levels() == 1 { return "{block.bay.label}, level {block.lowest}" }
+  "{block.bay.label}, levels {block.lowest}–{block.highest}"
 }
 
 pub table verdict(verdict: Verdict) -> Str {

@@ -22,6 +22,13 @@ html, body { background: var(--paper) }
 
 .panel { background: var(--sheet); border: 1px solid var(--rule); border-radius: 10px }
 
+/* The tables */
+
+.ledger { padding: 4px 12px 12px; font-size: 13px }
+.ledger [role=tabpanel] > button { margin-top: 10px }
+.badge[data-decision=leave_up] { background: color-mix(in srgb, var(--idle) 55%, transparent); color: var(--foreground) }
+.badge[data-decision=must_clear] { background: color-mix(in srgb, var(--closed) 20%, transparent); color: var(--foreground) }
+
 @media (width < 1000px) {
   .app { grid-template-columns: minmax(0, 1fr); padding-inline: 8px }
 }

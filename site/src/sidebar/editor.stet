@@ -91,7 +91,7 @@ pub view ClosureEditor(closure: Closure) {
       <NameField name={closure.name} on.rename={save(Closure { ..closure, name: value })}/>
       <StartField item={@item} on.pick={save(Closure { ..closure, start: value })}/>
       <label>
-        "Weeks"
+        "Weeks clear"
         <input
           type="number"
           min="1"

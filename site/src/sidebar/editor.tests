@@ -112,7 +112,7 @@ test "a new closure brings down the scaffold in its gap, and always keeps one ba
   expect tab.is_disabled(role(:checkbox, "West tower"))
   tab.click(role(:checkbox, "Choir"))
   tab.click(role(:checkbox, "West tower"))
-  enter(tab, "Weeks", "5")
+  enter(tab, "Weeks clear", "5")
   expect places(tab, "choir", ".closure") == ["weeks 50..55, levels all-all"]
   expect places(tab, "tower", "[data-verdict=must_clear]") == []
 }

@@ -12,7 +12,7 @@ pub view GapCard(gap: Decision) {
 
   <Card title={if gap.winter_weeks > 0 { "Winter gap" } else { "Idle gap" }}>
     <p>
-      <b>"{block.bay.label}, {words.levels(block)}"</b>
+      <b>{words.place(block)}</b>
       <br/>
       {words.dates(planner.calendar, block.span)}
     </p>

@@ -73,7 +73,7 @@ view IdleGap(gap: Decision) {
     class="plain gap timed leveled"
     class.selected={selection.choice == selection.Choice.gap(block)}
     data-verdict={gap.verdict.name}
-    aria-label="{block.bay.label}, {words.levels(block)}, idle {dates}: {verdict.lower_ascii()}"
+    aria-label="{words.place(block)}, idle {dates}: {verdict.lower_ascii()}"
     style.--from={block.span.from}
     style.--to={block.span.to}
     style.--lowest={block.lowest}
