@@ -2,8 +2,11 @@
 import icons { Icon }
 import ./editing
 import ./planner
+import ./settings { SettingsDialog }
 
 pub view Masthead() {
+  var shows_settings = false
+
   <header class="masthead">
     <h1>"Scaffolds " <i>"and"</i> " Mortar Seasons"</h1>
     <button
@@ -24,9 +27,14 @@ pub view Masthead() {
     >
       <Icon name={icons.redo_2}/>
     </button>
+    <button class="ghost" on.click={@shows_settings = true}>
+      <Icon name={icons.sliders_horizontal}/>
+      "Prices and seasons"
+    </button>
     <button on.click={editing.add_closure()}><Icon name={icons.flag}/>"Keep a bay clear"</button>
     <button class="primary" on.click={editing.add_job()}>
       <Icon name={icons.plus}/>"Add a job"
     </button>
   </header>
+  if @shows_settings { <SettingsDialog on.close={@shows_settings = false}/> }
 }

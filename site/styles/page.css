@@ -22,6 +22,11 @@ html, body { background: var(--paper) }
 
 .panel { background: var(--sheet); border: 1px solid var(--rule); border-radius: 10px }
 
+/* The dialog for prices and seasons */
+
+.settings fieldset { display: grid; grid-template-columns: repeat(2, minmax(0, 1fr)); gap: 8px 12px; align-items: start }
+.settings legend { font: 600 15px var(--font-heading); color: var(--primary-text) }
+
 /* The tables */
 
 .ledger { padding: 4px 12px 12px; font-size: 13px }

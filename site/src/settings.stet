@@ -1,0 +1,72 @@
+// The dialog for prices, the frost-free months and the length of the plan.
+import editing { Draft }
+import locale
+import widgets/dialog
+import ./planner
+import ./rules/plan { Settings }
+
+pub view SettingsDialog(on.close) {
+  // allow(unchecked-edit): the draft takes in another tab's changes as soon as they're saved.
+  var draft = Draft.of(planner.settings)
+  var is_too_short = false
+
+  fn save(settings: Settings) {
+    planner.change(plan => plan.set_settings(settings)) catch _ {
+      @is_too_short = true
+      return
+    }
+
+    on.close()
+  }
+
+  <dialog.Dialog class="settings" aria-label="Prices and seasons" on.close={on.close()}>
+    <form edits={edit @draft} key="settings" on.submit={save(form)}>
+      <h2>"Prices and seasons"</h2>
+      <fieldset>
+        <legend>"Scaffolding, in euros for one level of one bay"</legend>
+        <label>"Erection" <input inputmode="numeric" value={edit @draft.rates.erection}/></label>
+        <label>"Removal" <input inputmode="numeric" value={edit @draft.rates.removal}/></label>
+        <label>
+          "Rent a week" <input inputmode="numeric" value={edit @draft.rates.weekly_rent}/>
+        </label>
+        <label>
+          "Extra a week in winter"
+          <input inputmode="numeric" value={edit @draft.rates.winter_surcharge}/>
+        </label>
+      </fieldset>
+      <fieldset>
+        <legend>"Masons"</legend>
+        <label>"Teams" <input inputmode="numeric" value={edit @draft.teams}/></label>
+        <label>
+          "Euros a week for a team" <input inputmode="numeric" value={edit @draft.rates.team_week}/>
+        </label>
+      </fieldset>
+      <fieldset>
+        <legend>"Calendar"</legend>
+        <label>
+          "First frost-free month" <select value={edit @draft.season.first}><Months/></select>
+        </label>
+        <label>
+          "Last frost-free month" <select value={edit @draft.season.last}><Months/></select>
+        </label>
+        <label>"First year" <input inputmode="numeric" value={edit @draft.first_year}/></label>
+        <label>"Years" <input inputmode="numeric" value={edit @draft.years}/></label>
+      </fieldset>
+      if @is_too_short {
+        <p class="problem" role="alert">
+          "That would cut off a job or a closure. Move it earlier first."
+        </p>
+      }
+      <footer>
+        <button type="button" on.click={on.close()}>"Cancel"</button>
+        <button class="primary">"Save"</button>
+      </footer>
+    </form>
+  </dialog.Dialog>
+}
+
+view Months() {
+  for month in 1..=12 {
+    <option value="{month}">{locale.month_name(month)}</option>
+  }
+}

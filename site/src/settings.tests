@@ -1,0 +1,74 @@
+import test_tabs { BrowserTab, css, open_tab, role }
+import ./pages { job, open_small_plan, places }
+
+with test_tabs
+
+fn set(tab: BrowserTab, entries: [(Str, Str)]) {
+  tab.click("Prices and seasons")
+  for (field, text) in entries { tab.type(role(:field, field), text) }
+  tab.click("Save")
+}
+
+test "each price reaches the bill" {
+  tab = open_small_plan()
+  set(tab, [
+    ("Erection", "5000"), ("Removal", "2000"), ("Rent a week", "10"),
+    ("Extra a week in winter", "1"), ("Euros a week for a team", "100"),
+  ])
+
+  // The tower's three levels now stand for 54 weeks, with 22 in winter, and the apse's for 4.
+  expect tab.texts(css(".parts dd")) == ["€1,800", "€25,000", "€1,726", "€10,000"]
+  tab.click("Undo")
+  expect tab.texts(css(".total")) == ["€74,800"]
+}
+
+test "a longer winter flags the mortar, and brings down a scaffold that was staying" {
+  tab = open_small_plan()
+  set(tab, [("First frost-free month", "May"), ("Last frost-free month", "June")])
+  expect tab.texts(css(".flagged")) == ["Belfry"]
+  expect places(tab, "tower", "[data-verdict=leave_up]") == ["weeks 30..38, levels 1-2"]
+}
+
+test "with one team, jobs that overlap are flagged" {
+  tab = open_small_plan()
+  set(tab, [("Teams", "1")])
+  expect tab.texts(css(".flagged")) == ["Belfry", "Lancets"]
+}
+
+test "a plan can be lengthened, but not shortened past a job" {
+  tab = open_small_plan()
+  set(tab, [("First year", "2030"), ("Years", "3")])
+  expect tab.texts(css(".year b")) == ["2030", "2031", "2032"]
+  tab.click(job("Louvers"))
+  tab.type("Starts", "Jun 7, 2032")
+  set(tab, [("Years", "2")])
+  expect tab.is_visible("That would cut off a job or a closure. Move it earlier first.")
+  tab.click("Cancel")
+  expect tab.count(css(".year")) == 3
+}
+
+test "an entry that makes no sense keeps the dialog open, and saves nothing" {
+  set_time_limit(120s)
+  tab = open_small_plan()
+  entry = each(
+    ("Rent a week", "-1"),
+    ("Erection", ""),
+    ("Years", "7"),
+    ("First frost-free month", "December"),
+  )
+  set(tab, [("Removal", "1"), entry])
+  expect tab.count(css("dialog :is(.field-error, .form-error)")) == 1
+  tab.press("escape")
+  expect tab.is_disabled("Undo")
+}
+
+test "saving keeps a price that another tab has changed meanwhile" {
+  first = open_small_plan()
+  first.click("Prices and seasons")
+  first.type(role(:field, "Euros a week for a team"), "100")
+  set(open_tab("/"), [("Removal", "2000")])
+  first.click("Save")
+  first.click("Prices and seasons")
+  expect first.value(role(:field, "Euros a week for a team")) == "100"
+  expect first.value(role(:field, "Removal")) == "2000"
+}
