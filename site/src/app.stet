@@ -4,6 +4,7 @@ import widgets/tooltips
 import ./commands
 import ./ledger/ledger { Ledger }
 import ./masthead { Masthead }
+import ./planner
 import ./scene/scene { Scene }
 import ./sidebar/sidebar { Sidebar }
 import ./timeline/timeline { Timeline }
@@ -12,6 +13,11 @@ view Page() {
   <div class="app" on.keydown={commands.press(event)}>
     <Masthead/>
     <main>
+      if planner.is_unreadable {
+        <p class="alert warning" role="alert">
+          "The plan that was saved in this browser couldn't be read, so this is the example."
+        </p>
+      }
       <Scene/>
       <Timeline/>
       <Ledger/>

@@ -1,6 +1,7 @@
 // The title and the toolbar.
 import icons { Icon }
 import ./editing
+import ./files { FileButtons }
 import ./planner
 import ./settings { SettingsDialog }
 
@@ -27,6 +28,7 @@ pub view Masthead() {
     >
       <Icon name={icons.redo_2}/>
     </button>
+    <FileButtons/>
     <button class="ghost" on.click={@shows_settings = true}>
       <Icon name={icons.sliders_horizontal}/>
       "Prices and seasons"

@@ -29,6 +29,7 @@ pub live costs = costs.of(@plan, @calendar, @schedule)
 pub live saved_total =
   costs.of(@saved_plan, @calendar, schedule.derive(@saved_plan, @calendar)).total()
 
+pub live is_unreadable = @saved.is_unreadable
 pub live can_undo = @history.can_undo()
 pub live can_redo = @history.can_redo()
 

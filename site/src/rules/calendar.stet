@@ -9,7 +9,8 @@ pub type YearCount = Int where 2 <= it <= 6, "A plan is 2 to 6 years long."
 pub type Month = Int where 1 <= it <= 12
 
 // The frost-free months, of which both ends are included.
-pub data Season { first: Month, last: Month } where first <= last, "The frost-free months can't end before they begin."
+pub data Season { first: Month, last: Month }
+  where first <= last, "The frost-free months can't end before they begin."
 
 pub fn Season.has(self, date: Date) -> Bool { @first <= date.month <= @last }
 

@@ -1,0 +1,37 @@
+import test_tabs { BrowserTab, css, open_tab }
+import ./pages { open_small_plan }
+
+with test_tabs
+
+fn choose_file(tab: BrowserTab, contents: [u8]) {
+  tab.add_file("plan.json", "application/json", contents)
+  tab.type(css("input[type=file]"), "plan.json")
+}
+
+test "a plan that's saved to a file opens in another browser" {
+  tab = open_small_plan()
+  tab.click("More")
+  tab.click("Save to a file")
+  other = open_tab("/", browser: "office")
+  choose_file(other, tab.downloads()[0].body)
+  expect other.texts(css(".total")) == ["€74,800"]
+  other.click("Undo")
+  expect other.count(css(".job")) == 14
+}
+
+test "a file that isn't a plan changes nothing" {
+  tab = open_small_plan()
+  choose_file(tab, each("", `{"jobs":[]}`).bytes)
+  expect tab.is_visible("That file isn't a plan from this page, so nothing was changed.")
+  expect tab.is_disabled("Undo")
+}
+
+test "an empty plan keeps the settings, and the example can be brought back" {
+  tab = open_small_plan()
+  tab.click("More")
+  tab.click("Start an empty plan")
+  expect tab.texts(css(".year")) == ["2027 €0", "2028 €0"] and tab.count(css(".bar")) == 0
+  tab.click("More")
+  tab.click("Load the example")
+  expect tab.count(css(".job")) == 14
+}
