@@ -20,9 +20,9 @@ view Page() {
       }
       <Scene/>
       <Timeline/>
-      <Ledger/>
     </main>
     <Sidebar/>
+    <Ledger/>
     <toasts.ToastList/>
     <tooltips.Tooltips/>
   </div>

@@ -7,17 +7,20 @@ import ./rules/moves { Item }
 import ./rules/work { Closure, Job }
 import ./selection
 
+pub const new_job_name = "New job"
+pub const new_closure_name = "Feast day"
+
 // Where a new item goes if it wasn't put anywhere: just after the first winter.
 fn first_spring() -> Int { planner.calendar.frost.find(false) else 1 }
 
 pub fn add_job(bay: Bay = :tower, level: Level = 1, week: Int? = none) {
   id = planner.saved_plan.unused_id()
-  add(:job(Job { id, name: "New job", trade: :repointing, bay, level, start: 1, weeks: 8 }), week)
+  add(:job(Job { id, name: new_job_name, trade: :repointing, bay, level, start: 1, weeks: 8 }), week)
 }
 
 pub fn add_closure() {
   id = planner.saved_plan.unused_id()
-  add(:closure(Closure { id, name: "Feast day", bays: [:tower], start: 1, weeks: 2 }), none)
+  add(:closure(Closure { id, name: new_closure_name, bays: [:tower], start: 1, weeks: 2 }), none)
 }
 
 fn add(item: Item, week: Int?) {

@@ -35,21 +35,22 @@ pub fn choice_of(item: Item) -> Choice {
   }
 }
 
-// The picture of the cathedral turns to what's chosen.
-pub fn choose(choice: Choice) {
-  @choice = choice
-  span = match choice {
-    :job(_) => @job?.stay()
-    :closure(_) => @closure?.span()
-    :gap(block) => block.span
-  }
-
-  if span is some(weeks) { playhead.show(most_telling_week(weeks)) }
-}
-
-// That's the first winter week if there is one, since that's when things go wrong or cost most.
-fn most_telling_week(span: Span) -> Int {
-  span.from + (planner.calendar.frost[span.from..span.to].find(true) else 0)
-}
+pub fn choose(choice: Choice) { @choice = choice }
 
 pub fn clear() { @choice = none }
+
+live span: Span? = match @choice {
+  some(:job(_)) => @job?.stay()
+  some(:closure(_)) => @closure?.span()
+  some(:gap(_)) => @gap?.block.span
+  none => none
+}
+
+// The picture of the cathedral turns to what's chosen, and follows it as it moves. It shows the
+// first winter week if there is one, since that's when things go wrong or cost most.
+task turn_picture {
+  restart on @span
+
+  weeks = @span else return
+  playhead.show(weeks.from + (planner.calendar.frost[weeks.from..weeks.to].find(true) else 0))
+}

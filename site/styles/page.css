@@ -6,6 +6,7 @@ html, body { background: var(--paper) }
   display: grid;
   grid-template-columns: minmax(0, 1fr) 310px;
   gap: 12px;
+  grid-template-rows: auto auto 1fr;
   align-items: start;
   max-width: 1900px;
   margin: 0 auto;
@@ -35,5 +36,15 @@ html, body { background: var(--paper) }
 .badge[data-decision=must_clear] { background: color-mix(in srgb, var(--closed) 20%, transparent); color: var(--foreground) }
 
 @media (width < 1000px) {
-  .app { grid-template-columns: minmax(0, 1fr); padding-inline: 8px }
+  .app { grid-template-columns: minmax(0, 1fr); grid-template-rows: none; padding-inline: 8px }
+}
+
+@media (width < 700px) {
+  .masthead { gap: 2px; justify-content: space-between }
+  .masthead h1 { flex: 1 0 100%; font-size: 1.4rem }
+}
+
+/* Fingers need taller rows to take hold of. */
+@media (pointer: coarse) {
+  .app .timeline { --row: 24px }
 }

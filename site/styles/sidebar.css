@@ -12,7 +12,7 @@
 .remark { color: var(--muted-foreground); font-size: 12px; text-wrap: wrap }
 
 @media (width >= 1000px) {
-  .sidebar { position: sticky; top: 12px; max-height: calc(100dvh - 24px); overflow-y: auto }
+  .sidebar { grid-row: span 2; position: sticky; top: 12px; max-height: calc(100dvh - 24px); overflow-y: auto }
 }
 
 /* The bill */
@@ -68,3 +68,30 @@
 .suggestions { display: grid; gap: 6px }
 .sidebar .suggestion { justify-content: space-between; height: auto; padding: 5px 10px; font-size: 13px; text-align: left }
 .suggestion small { display: block; color: var(--muted-foreground); font-size: 11px; font-weight: 400 }
+
+/* The guide */
+
+.guide ul { display: grid; gap: 6px; margin: 0; padding: 0; color: var(--muted-foreground); list-style: none }
+.guide li { margin: 0 }
+.guide b { color: var(--foreground); font-weight: 600 }
+.guide details { margin: 0; padding: 0; border: 0 }
+.guide summary { padding: 0; font-size: 13px }
+.guide details > :not(summary) { margin-top: 6px }
+
+/* With no room beside the timeline, the costs follow it, and an editor rises over the page. */
+@media (width < 1000px) {
+  .sidebar { grid-template-columns: repeat(auto-fit, minmax(min(300px, 100%), 1fr)); align-items: start }
+
+  .sidebar .editor {
+    position: fixed;
+    inset: auto 0 0;
+    z-index: 10;
+    max-height: 42dvh;
+    overflow-y: auto;
+    border-radius: 14px 14px 0 0;
+    box-shadow: 0 -4px 24px #0004;
+  }
+
+  .app:has(.editor) { padding-bottom: 44dvh }
+  .app:has(.bar.held) .editor { opacity: 0 }
+}

@@ -187,3 +187,12 @@
 .legend li { display: flex; gap: 5px; align-items: center; margin: 0; color: var(--muted-foreground); font-size: 11px }
 .legend i { width: 18px; height: 12px }
 .legend :is(.erection, .removal) { width: 7px; height: 18px }
+
+@media (width < 700px) {
+  .timeline { --names: 84px }
+  .timeline > header { gap: 4px }
+  .legend { gap: 0 8px }
+  .legend li { gap: 3px; font-size: 10px }
+  .lane-name { padding-left: 8px }
+  .lane-name b { width: min-content; font-size: 12px }
+}

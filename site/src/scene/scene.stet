@@ -87,12 +87,12 @@ view Diary(week: Int) {
       </li>
     }
     for closure in planner.plan.closures if closure.span().has(week) {
-      <li><b>{closure.name}</b>" is on"</li>
+      <li><b>{closure.name}</b>" keeps {closure.bays.size.with_noun("bay", "bays")} clear"</li>
     }
   </ul>
 }
 
 fn doing(job: Job, week: Int) -> Text {
-  activity = if job.work().has(week) { "is under way" } else { "is curing" }
+  activity = if job.work().has(week) { "under way" } else { "curing" }
   if job.trade.uses_mortar and playhead.is_winter { "{activity} in frost" } else { activity }
 }

@@ -25,17 +25,18 @@ test "masons stand on their job's level, and sacking hangs there while it cures"
   tab = open_small_plan()
   tab.type("Week shown", "25")
   expect tab.attribute(css("[data-wall=tower] .masons"), "data-level") == "3"
-  expect tab.texts(css(".diary li")) == ["Frost-free. 3 levels standing.", "Belfry is under way"]
+  expect tab.texts(css(".diary li")) == ["Frost-free. 3 levels standing.", "Belfry under way"]
   tab.type("Week shown", "26")
   expect tab.count(css(".masons")) == 0 and tab.count(css("[data-wall=tower] .hessian")) == 1
-  expect tab.texts(css(".diary li")) == ["Frost-free. 3 levels standing.", "Belfry is curing"]
+  expect tab.texts(css(".diary li")) == ["Frost-free. 3 levels standing.", "Belfry curing"]
 }
 
 test "a closed bay is hung with bunting" {
   tab = open_small_plan()
   tab.type("Week shown", "18")
   expect tab.count(css(".bunting")) == 1 and tab.count(css("[data-wall=apse] .bunting")) == 1
-  expect tab.texts(css(".diary li")) == ["Frost-free. No scaffold is standing.", "Feast is on"]
+  expect tab.texts(css(".diary li"))
+    == ["Frost-free. No scaffold is standing.", "Feast keeps 1 bay clear"]
 }
 
 test "the ruler picks the week, and winter shows what was left up" {
@@ -51,11 +52,13 @@ test "the ruler picks the week, and winter shows what was left up" {
   expect tab.texts(css(".diary li")) == ["Winter. 2 levels standing, 2 idle."]
 }
 
-test "the picture opens on the busiest week, and turns to a job that's chosen" {
+test "the picture opens on the busiest week, and follows a job that's chosen" {
   tab = open_small_plan()
   expect tab.value("Week shown") == "22"
   tab.click(job("Louvers"))
   expect tab.value("Week shown") == "70"
+  tab.press("right")
+  expect tab.value("Week shown") == "71"
 }
 
 test "playing runs to the last week and stops, and can be paused on the way" {

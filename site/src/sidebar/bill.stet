@@ -40,7 +40,7 @@ view Breakdown(bill: Costs) {
   </dl>
   if bill.scaffolding() > bill.stonework {
     <p class="remark">
-      "The scaffolding costs {words.euros(bill.scaffolding() - bill.stonework)} more than the stonework."
+      "Scaffolding costs {words.euros(bill.scaffolding() - bill.stonework)} more than stonework."
     </p>
   }
 }

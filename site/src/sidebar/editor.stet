@@ -150,13 +150,17 @@ pub view Card(title: Str, item: Item? = none, is_refused: Bool = false, children
   </section>
 }
 
-// A name that's left blank goes back to what it was.
+// A name that's left blank goes back to what it was. A stock name is only a placeholder, so that
+// there's nothing to erase before typing.
 view NameField(name: Text, on.rename: Text) {
+  is_stock = name == editing.new_job_name or name == editing.new_closure_name
+
   <label class="whole-row">
     "Name"
     <input
       id="item-name"
-      value={name}
+      placeholder={name}
+      value={if is_stock { "" } else { name }}
       on.change={if not value.is_blank() { on.rename(value.trim()) }}
     />
   </label>

@@ -76,7 +76,7 @@ test "a new job starts in the first spring, ready to be named" {
   tab = open_small_plan()
   tab.click("Add a job")
   expect place(tab, job("New job")) == "weeks 13..25, levels 1-1"
-  expect tab.is_focused("Name")
+  expect tab.is_focused("Name") and tab.value("Name") == ""
   tab.click("Undo")
   expect tab.count(css(".job")) == 5 and not tab.is_visible("Name")
 }

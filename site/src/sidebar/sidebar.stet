@@ -4,6 +4,7 @@ import ./bill { Bill }
 import ./editor { ClosureEditor, JobEditor }
 import ./findings { Findings }
 import ./gap_card { GapCard }
+import ./guide { Guide }
 
 pub view Sidebar() {
   <aside class="sidebar">
@@ -16,6 +17,7 @@ pub view Sidebar() {
       <GapCard gap={gap}/>
     } else {
       <Findings/>
+      <Guide/>
     }
   </aside>
 }

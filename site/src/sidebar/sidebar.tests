@@ -9,7 +9,7 @@ test "the bill adds up the small plan" {
   expect tab.texts(css(".total")) == ["€74,800"]
   expect tab.texts(css(".parts div"))
     == ["Stonework €36,000", "Erection €18,000", "Rent €14,800", "Removal €6,000"]
-  expect tab.is_visible("The scaffolding costs €2,800 more than the stonework.")
+  expect tab.is_visible("Scaffolding costs €2,800 more than stonework.")
   expect tab.texts(css(".bill .choices div"))
     == ["Decided gap by gap €38,800", "Always rebuilt €45,400", "Left up wherever allowed €39,900"]
 }

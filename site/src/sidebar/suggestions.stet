@@ -28,7 +28,9 @@ view Moves(job: Job, cheapest: Opening, nearest: Opening) {
     } else {
       <Suggestion label="Cheapest safe start" job={job} opening={cheapest}/>
     }
-    <p class="remark">"The green strip in its lane marks each safe start. Darker is cheaper."</p>
+    <p class="remark">
+      "The green strip in its lane marks each safe start. The stronger the green, the cheaper."
+    </p>
   </div>
 }
 

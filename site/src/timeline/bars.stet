@@ -15,6 +15,7 @@ view Bar(id: HtmlName, item: Item, children: view(), ...button) {
   <button
     id={id}
     class="plain bar timed"
+    data-tip={item.name()}
     class.held={planner.draft == item}
     class.selected={selection.choice == selection.choice_of(item)}
     style.--from={item.span().from}
@@ -46,6 +47,7 @@ view Bar(id: HtmlName, item: Item, children: view(), ...button) {
 
 pub view JobBar(job: Job) {
   live problems = planner.problems_of(job)
+  flag = if @problems.is_empty() { "" } else { ", needs attention" }
 
   <Bar
     id="job-{job.id}"
@@ -53,7 +55,7 @@ pub view JobBar(job: Job) {
     class="job leveled"
     class.mortar={job.trade.uses_mortar}
     class.flagged={not @problems.is_empty()}
-    aria-label="{job.name}, {words.dates(planner.calendar, job.work())}"
+    aria-label="{job.name}, {words.dates(planner.calendar, job.work())}{flag}"
     data-job={job.name}
     style.--to={job.stay().to}
     style.--lowest={job.level}
