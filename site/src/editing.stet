@@ -15,7 +15,10 @@ fn first_spring() -> Int { planner.calendar.frost.find(false) else 1 }
 
 pub fn add_job(bay: Bay = :tower, level: Level = 1, week: Int? = none) {
   id = planner.saved_plan.unused_id()
-  add(:job(Job { id, name: new_job_name, trade: :repointing, bay, level, start: 1, weeks: 8 }), week)
+  add(
+    :job(Job { id, name: new_job_name, trade: :repointing, bay, level, start: 1, weeks: 8 }),
+    week,
+  )
 }
 
 pub fn add_closure() {

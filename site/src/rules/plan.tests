@@ -25,6 +25,13 @@ test "a plan isn't shortened past its last job or closure" {
   plan.set_settings(Settings { years: 2 })
 }
 
+test "a saved closure has to have a bay, or it couldn't be seen or removed" {
+  var plan = Plan()
+  plan.put_closure(Closure { id: 1, name: "Feast", bays: [:apse], start: 4, weeks: 1 })
+  expect json.try_decode<Plan>(json.encode(plan)) == plan
+  expect json.try_decode<Plan>(json.encode(plan).replace(`["apse"]`, "[]")) is none
+}
+
 test "a saved plan reads back, unless it breaks the rules" {
   var plan = Plan()
   plan.put_job(survey(1, 10))

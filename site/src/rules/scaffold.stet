@@ -26,7 +26,8 @@ spec fn is_worth_bridging(site: Site, span: Span) -> Bool {
 // A tie is rebuilt, since leaving it up wouldn't be cheaper.
 fn weigh(site: Site, span: Span) -> Gap {
   require 0 <= span.from and span.to <= site.weeks()
-  claim result.span == span
+  claim result.span == span and result.leaving == site.rent(span)
+  claim result.rebuilding == site.rates.removal + site.rates.erection
   claim (result.verdict == :leave_up) == is_worth_bridging(site, span)
 
   (leaving, rebuilding) = (site.rent(span), site.rates.rebuilding())

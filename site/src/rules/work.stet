@@ -35,7 +35,15 @@ pub fn Job.curing_weeks(self) -> Int {
 pub fn Job.work(self) -> Span { Span { from: @start, to: @start + @weeks } }
 
 // The job needs its scaffold until the mortar has cured, since fresh lime has to be kept damp.
-pub fn Job.stay(self) -> Span { Span { from: @start, to: @start + @weeks + @curing_weeks() } }
+pub fn Job.stay(self) -> Span {
+  claim every week: Int {
+    result.has(week)
+      == (@start <= week < @start + @weeks
+        or (@trade.uses_mortar and 0 <= week - @start - @weeks < @cure_weeks))
+  }
+
+  Span { from: @start, to: @start + @weeks + @curing_weeks() }
+}
 
 // The job's stay, with the week before for erecting a scaffold and the week after for removing it.
 pub fn Job.footprint(self) -> Span { Span { from: @start - 1, to: @stay().to + 1 } }
@@ -63,6 +71,7 @@ pub fn Job.is_in_season(self, calendar: Calendar) -> Bool {
 
 // A time when some bays have to be clear of scaffolding, as for a procession.
 pub data Closure { key id: Int, name: Text, bays: List<Bay>, start: Week, weeks: Weeks }
+  where not bays.is_empty()
 
 pub fn Closure.span(self) -> Span { Span { from: @start, to: @start + @weeks } }
 
@@ -85,5 +94,10 @@ pub fn Rates.rebuilding(self) -> Int { @removal + @erection }
 
 // What it costs to keep one level standing.
 pub fn Rates.rent(self, calendar: Calendar, span: Span) -> Int {
+  require 0 <= span.from and span.to <= calendar.weeks()
+  claim result == calendar.frost[span.from..span.to].sum(is_winter => {
+    if is_winter { @weekly_rent + @winter_surcharge } else { @weekly_rent }
+  })
+
   span.weeks() * @weekly_rent + calendar.frost_weeks(span) * @winter_surcharge
 }
