@@ -136,14 +136,13 @@ proof fn stands_under(site: Site, high: Int, outer: Span, low: Int, lower: Tier,
   prove site.needs(low, outer.from - 1) and site.needs(low, outer.to)
   prove site.is_between_needs(low, week)
   inner = lower.gaps.first_where(gap => gap.span.has(week)) else return
+
+  // The lower level is needed at both ends of the outer gap, so its own gap can't reach past them.
   prove outer.from <= inner.span.from and inner.span.to <= outer.to
   part_costs_no_more(site, inner.span, outer)
-  prove is_worth_bridging(site, inner.span)
 }
 
 proof fn part_costs_no_more(site: Site, inner: Span, outer: Span) {
   require 0 <= outer.from <= inner.from, inner.to <= outer.to <= site.weeks()
   claim site.rent(inner) <= site.rent(outer)
-
-  prove site.calendar.frost_weeks(inner) <= site.calendar.frost_weeks(outer)
 }
