@@ -24,10 +24,14 @@ test "the wall shows each level going up, standing and coming down" {
 test "masons stand on their job's level, and sacking hangs there while it cures" {
   tab = open_small_plan()
   tab.type("Week shown", "25")
-  expect tab.attribute(css("[data-wall=tower] .masons"), "data-level") == "3"
+
+  // The ground is at 232, and the floor of level 3 is two levels of 26 above it.
+  expect tab.attribute(css("[data-wall=tower] .masons > :first-child"), "transform")
+    == "translate(80 179)"
   expect tab.texts(css(".diary li")) == ["Frost-free. 3 levels standing.", "Belfry under way"]
   tab.type("Week shown", "26")
-  expect tab.count(css(".masons")) == 0 and tab.count(css("[data-wall=tower] .hessian")) == 1
+  expect tab.count(css(".masons")) == 0
+  expect tab.count(css("[data-wall=tower] .hessian [d^='M58 156h']")) == 1
   expect tab.texts(css(".diary li")) == ["Frost-free. 3 levels standing.", "Belfry curing"]
 }
 

@@ -45,7 +45,7 @@ view Lift(bay: Bay, level: Int, ...g) {
 view Masons(job: Job) {
   (left, right) = wall(job.bay)
 
-  <g class="masons" data-level={job.level} class.mortar={job.trade.uses_mortar}>
+  <g class="masons" class.mortar={job.trade.uses_mortar}>
     for third in [1, 2] {
       <g transform="translate({left + (right - left) * third / 3} {floor_of(job.level) - 1})">
         <path class="legs" d="M-2 0v-8M2 0v-8"/>
@@ -62,7 +62,7 @@ view Masons(job: Job) {
 view Hessian(job: Job) {
   (left, right) = wall(job.bay)
 
-  <g class="hessian" data-level={job.level}>
+  <g class="hessian">
     for x in left + 8..right - 24 by 28 {
       <path d="M{x} {floor_of(job.level) - level_height + 2}h25v18q-6 4 -12 1t-13 1z"/>
     }

@@ -48,3 +48,11 @@ test "an empty plan costs nothing, and says how to begin" {
   expect tab.texts(css(".total")) == ["€0"]
   expect tab.is_visible("No jobs yet")
 }
+
+test "the bill's bars are in proportion to its figures" {
+  tab = open_small_plan()
+  expect [1, 2, 3].map(n => tab.attribute(css(".choices > :nth-child({n})"), "style") else "")
+    == ["--share: 85%;", "--share: 100%;", "--share: 87%;"]
+  widths = tab.bounding_boxes(css(".shares i")).map(box => box.width)
+  expect widths.map(width => (width / widths[0] * 36.0).round()) == [36.0, 18.0, 15.0, 6.0]
+}

@@ -32,6 +32,12 @@ test "the strip marks the safe starts in the job's own lane, until it's closed" 
   expect tab.count(css(".opening")) == 0
 }
 
+test "the strip is strongest at the cheapest start" {
+  tab = open_small_plan()
+  tab.click(job("Louvers"))
+  expect place(tab, css(".opening[style*='opacity: 1;']")).starts_with("weeks 30..31")
+}
+
 test "a job that fits in no season is told so" {
   tab = open_small_plan()
   tab.click(job("Belfry"))

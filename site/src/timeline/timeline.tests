@@ -37,3 +37,17 @@ test "the winters are shaded, and each year has its own total" {
   // 2027 has 14 weeks of work, 5 erections, 3 removals, and 78 weeks of rent with 18 in winter.
   expect tab.texts(css(".year")) == ["2027 €54,700", "2028 €20,100"]
 }
+
+test "a bar is on the screen where its weeks and level say, at each zoom" {
+  tab = open_small_plan()
+  full_width = tab.bounding_box(css(".chart")).width
+  for zoom in [1, 4] {
+    tab.click("{zoom}×")
+    expect (tab.bounding_box(css(".chart")).width - full_width * F64(zoom)).abs() < 1.0
+    (lane, bar) =
+      (tab.bounding_box(css("[data-bay=tower] .track")), tab.bounding_box(job("Louvers")))
+    week = lane.width / 104.0
+    expect (bar.x - lane.x - 70.0 * week).abs() < 1.0 and (bar.width - 4.0 * week).abs() < 1.0
+    expect (lane.y + lane.height - bar.y - 3.0 * bar.height).abs() < 1.0
+  }
+}
