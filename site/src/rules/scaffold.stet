@@ -91,7 +91,19 @@ pub fn derive(site: Site, levels: Level) -> List<Tier> {
   // Nothing is ever left standing idle in a bay that has to be clear.
   claim every i, tier in result {
     every week in 0..site.weeks() {
-      if tier.stands(week) and covers(site.closures, week) { site.needs(i + 1, week) }
+      if tier.stands(week) and covers(site.closures, week) {
+        any job in site.jobs { job.level > i and job.stay().has(week) }
+      }
+    }
+  }
+
+  // Nothing is rented before the first job that's as high as it, or after the last.
+  claim every i, tier in result {
+    every week in 0..site.weeks() {
+      if tier.stands(week) {
+        (any job in site.jobs { job.level > i and job.start <= week })
+          and (any job in site.jobs { job.level > i and week < job.stay().to })
+      }
     }
   }
 

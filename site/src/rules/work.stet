@@ -46,7 +46,11 @@ pub fn Job.stay(self) -> Span {
 }
 
 // The job's stay, with the week before for erecting a scaffold and the week after for removing it.
-pub fn Job.footprint(self) -> Span { Span { from: @start - 1, to: @stay().to + 1 } }
+pub fn Job.footprint(self) -> Span {
+  claim every week: Int { result.has(week) == (@start - 1 <= week <= @stay().to) }
+
+  Span { from: @start - 1, to: @stay().to + 1 }
+}
 
 pub fn Job.fits(self, plan_weeks: Int) -> Bool {
   @level <= @bay.levels and 0 <= @footprint().from and @footprint().to <= plan_weeks
