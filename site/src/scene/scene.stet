@@ -2,6 +2,7 @@
 import icons { Icon }
 import ../planner
 import ../rules/building { Bay }
+import ../rules/spans { Span }
 import ../rules/work { Job }
 import ../words
 import ./cathedral { Cathedral }
@@ -62,10 +63,9 @@ fn season() -> Literal {
 
 view Diary(week: Int) {
   live jobs = planner.plan.jobs.filter(job => job.stay().has(week))
-  live standing = planner.schedule.rentals
-    .map(it => it.block)
-    .filter(it => it.span.has(week))
-    .sum(it => it.levels())
+  live standing = levels_hired(span => span.has(week))
+  live going_up = levels_hired(span => span.from - 1 == week)
+  live coming_down = levels_hired(span => span.to == week)
   live idle = planner.schedule.decisions
     .filter(gap => gap.verdict == :leave_up and gap.block.span.has(week))
     .sum(gap => gap.block.levels())
@@ -81,6 +81,12 @@ view Diary(week: Int) {
       if @idle > 0 { ", {@idle} idle" }
       "."
     </li>
+    if @going_up > 0 {
+      <li><b>"Scaffolders"</b>" erecting {@going_up.with_noun("level", "levels")}"</li>
+    }
+    if @coming_down > 0 {
+      <li><b>"Scaffolders"</b>" removing {@coming_down.with_noun("level", "levels")}"</li>
+    }
     for job in @jobs {
       <li class.danger={job.trade.uses_mortar and playhead.is_winter}>
         <b>{job.name}</b>" {doing(job, week)}"
@@ -90,6 +96,14 @@ view Diary(week: Int) {
       <li><b>{closure.name}</b>" keeps {closure.bays.size.with_noun("bay", "bays")} clear"</li>
     }
   </ul>
+}
+
+fn levels_hired(matches: fn(Span) -> Bool) -> Int {
+  planner.schedule.rentals.sum(rental => if matches(rental.block.span) {
+    rental.block.levels()
+  } else {
+    0
+  })
 }
 
 fn doing(job: Job, week: Int) -> Text {

@@ -15,8 +15,10 @@ test "the wall shows each level going up, standing and coming down" {
   tab = open_small_plan()
   tab.type("Week shown", "19")
   expect lifts(tab, "tower") == ["going_up", "going_up", "going_up"]
+  expect tab.texts(css(".diary li"))[1..] == ["Scaffolders erecting 3 levels"]
   tab.type("Week shown", "30")
   expect lifts(tab, "tower") == ["standing", "standing", "coming_down"]
+  expect tab.texts(css(".diary li"))[1..] == ["Scaffolders removing 1 level"]
   expect tab.attribute(css(".lift:nth-child(3)"), "transform") == "translate(52 154)"
   expect lifts(tab, "apse") == []
 }
