@@ -34,7 +34,7 @@
 .scene[data-season=winter]::after {
   content: "";
   position: absolute;
-  inset: 0;
+  inset: -240px 0 0;
   background:
     radial-gradient(circle at 20% 30%, #fff 1.5px, transparent 2px) 0 0 / 71px 60px,
     radial-gradient(circle at 70% 60%, #fff 1px, transparent 1.6px) 0 0 / 47px 80px;
@@ -46,7 +46,8 @@
   .masons .arm { transform-origin: 3px -14px; animation: trowel 0.7s ease-in-out infinite alternate }
 }
 
-@keyframes snowfall { to { background-position: 71px 240px, -47px 160px } }
+/* Both patterns of flakes repeat within 240px, so the loop has no seam. */
+@keyframes snowfall { to { transform: translateY(240px) } }
 @keyframes trowel { to { rotate: 45deg } }
 
 /* The building */
