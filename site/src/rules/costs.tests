@@ -22,10 +22,11 @@ test "both simple policies cost more" {
   expect extra_if_always_left(decisions) == 1100
 }
 
-test "the periods add up to the whole, and so do the rentals" (sketch: Sketch, cut: samples.Start) {
+test "the periods add up to the whole, and so do the rentals" (sketch: Sketch, week: u16) {
   plan = sketch.plan()
-  whole = costs_of(plan, 0, 104)
-  expect costs_of(plan, 0, cut).total() + costs_of(plan, cut, 104).total() == whole.total()
+  weeks = plan.settings.weeks()
+  (whole, cut) = (costs_of(plan, 0, weeks), 1 + Int(week) % (weeks - 1))
+  expect costs_of(plan, 0, cut).total() + costs_of(plan, cut, weeks).total() == whole.total()
   expect schedule.derive(plan, plan.settings.calendar()).rentals.sum(rental => rental.cost)
     == whole.scaffolding()
 }

@@ -1,5 +1,7 @@
 // Plans that several files of tests share.
-import ./building { Bay, Level }
+import random { Rng }
+import ./building { Bay }
+import ./calendar { Season }
 import ./plan { Plan, Settings }
 import ./work { Closure, Job, Rates, Trade }
 
@@ -35,30 +37,111 @@ pub fn small_plan() -> Plan {
   plan
 }
 
-pub type Start = Int where 1 <= it <= 85
-pub type Length = Int where 1 <= it <= 12
+pub type JobCount = Int where 0 <= it <= 16
+pub type ClosureCount = Int where 0 <= it <= 4
 
-// A recipe for a generated plan. It uses two bays, so that jobs often meet.
-pub data Sketch {
-  jobs: List<(Bool, Trade, Level, Start, Length)>,
-  closures: List<(Bool, Start)>,
-  rent: u8,
-}
+// A recipe for a generated plan, with any years, season, prices, bays and lengths. It leans toward
+// plans in which things meet, just touch or reach an end, and gaps are close calls. One that fails
+// shrinks to fewer jobs and closures.
+pub data Sketch { seed: u32, jobs: JobCount, closures: ClosureCount }
 
 pub fn Sketch.plan(self) -> Plan {
-  var plan = Plan(settings: Settings { years: 2, rates: Rates { weekly_rent: Int(@rent) * 4 } })
-  for (is_tower, trade, level, start, weeks) in @jobs {
-    bay: Bay = if is_tower { :tower } else { :choir }
-    id = plan.unused_id()
-    job = Job { id, name: "Job {id}", trade, bay, level: min(level, bay.levels), start, weeks }
-    plan.put_job(job) catch _ { panic("a generated job doesn't fit") }
+  var dice = random.new(@seed)
+  var plan = Plan(settings: draw_settings(edit dice))
+  for _ in 0..@jobs {
+    plan.put_job(draw_job(edit dice, plan)) catch _ { panic("a generated job doesn't fit") }
   }
 
-  for (is_tower, start) in @closures {
-    bays: List<Bay> = if is_tower { [:tower] } else { [:choir] }
-    closure = Closure { id: plan.unused_id(), name: "Feast", bays, start, weeks: 2 }
+  for _ in 0..@closures {
+    closure = draw_closure(edit dice, plan)
     plan.put_closure(closure) catch _ { panic("a generated closure doesn't fit") }
   }
 
   plan
+}
+
+pub const fixed_sketches = 400
+
+// The same sketches in every run, for a test that mustn't be cut down to a few inputs.
+pub fn fixed_sketch(number: Int) -> Sketch {
+  Sketch { seed: u32(number), jobs: number % 17, closures: number % 5 }
+}
+
+fn one_in(edit dice: Rng, chances: Int) -> Bool { dice.below(chances) == 0 }
+
+fn draw_settings(edit dice: Rng) -> Settings {
+  first = if one_in(edit dice, 4) { dice.between(1, 12) } else { dice.between(1, 5) }
+  last = dice.between(if one_in(edit dice, 4) { first } else { max(first, 9) }, 12)
+  Settings {
+    first_year: dice.between(2000, 2100),
+    years: dice.between(2, 6),
+    season: Season { first, last },
+    teams: dice.between(1, if one_in(edit dice, 8) { 20 } else { 3 }),
+    rates: draw_rates(edit dice),
+  }
+}
+
+// Prices are multiples of one unit, so that a gap's rent often ties with rebuilding.
+fn draw_rates(edit dice: Rng) -> Rates {
+  unit = [1, 7, 100, 50_000][dice.below(4)]
+  Rates {
+    weekly_rent: unit * [0, 1, 1, 1, 2, 3, 20][dice.below(7)],
+    winter_surcharge: unit * dice.below(3),
+    erection: unit * dice.below(21),
+    removal: unit * dice.below(6),
+    team_week: unit * dice.below(21),
+  }
+}
+
+fn draw_length(edit dice: Rng, most: Int) -> Int {
+  if one_in(edit dice, 40) { return most }
+  dice.between(1, min(most, if one_in(edit dice, 12) { most } else { 8 }))
+}
+
+// Picks a start from `first` to `last`, which is most often close to the end of another job.
+fn draw_start(edit dice: Rng, first: Int, last: Int, other: Job?) -> Int {
+  if one_in(edit dice, 6) {
+    return if one_in(edit dice, 2) { first } else { last }
+  }
+
+  if other is some(job) and not one_in(edit dice, 4) {
+    farthest = if one_in(edit dice, 2) { 2 } else { 20 }
+    return (job.stay().to + dice.between(-3, farthest)).clamp(first, last)
+  }
+
+  dice.between(first, last)
+}
+
+fn pick_job(edit dice: Rng, plan: Plan) -> Job? { plan.jobs.get(dice.below(plan.jobs.size + 1)) }
+
+fn pick_bay(edit dice: Rng, near: Job?) -> Bay {
+  if near is some(job) and not one_in(edit dice, 5) { return job.bay }
+  Bay.all[dice.below(Bay.all.size)]
+}
+
+fn draw_job(edit dice: Rng, plan: Plan) -> Job {
+  (id, other) = (plan.unused_id(), pick_job(edit dice, plan))
+  (bay, trade) = (pick_bay(edit dice, other), Trade.all[dice.below(Trade.all.size)])
+
+  // One week is left at each end for the scaffolders.
+  room = plan.settings.weeks() - 2
+  cure_weeks = draw_length(edit dice, room - 1)
+  curing = if trade.uses_mortar { cure_weeks } else { 0 }
+  weeks = draw_length(edit dice, room - curing)
+  start = draw_start(edit dice, 1, 1 + room - weeks - curing, other)
+  level = dice.between(1, bay.levels)
+  Job { id, name: "Job {id}", trade, bay, level, start, weeks, cure_weeks }
+}
+
+fn draw_closure(edit dice: Rng, plan: Plan) -> Closure {
+  (id, other) = (plan.unused_id(), pick_job(edit dice, plan))
+  var bays = List<Bay>()
+  main_bay = pick_bay(edit dice, other)
+  for bay in Bay.all {
+    if bay == main_bay or one_in(edit dice, 5) { bays.push(bay) }
+  }
+
+  weeks = draw_length(edit dice, plan.settings.weeks())
+  start = draw_start(edit dice, 0, plan.settings.weeks() - weeks, other)
+  Closure { id, name: "Feast {id}", bays, start, weeks }
 }

@@ -1,5 +1,5 @@
 import ./problems
-import ./samples { Sketch, small_plan }
+import ./samples { Sketch, fixed_sketch, fixed_sketches, small_plan }
 
 fn schedule_of(plan: Plan) -> Schedule { derive(plan, plan.settings.calendar()) }
 
@@ -51,17 +51,65 @@ test "no scaffold is in a closed bay, even half built, unless a job there is fla
   plan = sketch.plan()
   (calendar, schedule) = (plan.settings.calendar(), schedule_of(plan))
   for closure in plan.closures {
-    bay = closure.bays[0]
-    is_flagged = plan.jobs.any(job => {
-      job.bay == bay
-        and job.footprint().overlaps(closure.span())
-        and problems.problems_of(plan, calendar, job).has(:closed(closure.name))
-    })
+    for bay in closure.bays {
+      is_flagged = plan.jobs.any(job => {
+        job.bay == bay
+          and job.footprint().overlaps(closure.span())
+          and problems.problems_of(plan, calendar, job).has(:closed(closure.name))
+      })
 
-    for level in 1..=bay.levels {
-      for week in closure.start..closure.span().to {
-        expect is_flagged or schedule.stage(bay, level, week) == :absent
+      for level in 1..=bay.levels {
+        for week in closure.start..closure.span().to {
+          expect is_flagged or schedule.stage(bay, level, week) == :absent
+        }
       }
     }
   }
+}
+
+// If the generator stopped making one of these, the tests that use it would pass without trying it.
+test "generated plans reach the cases that matter" {
+  var reached = Map<Text, Int>()
+  for number in 0..fixed_sketches {
+    plan = fixed_sketch(number).plan()
+    (calendar, schedule) = (plan.settings.calendar(), schedule_of(plan))
+    (gaps, blocks) = (schedule.decisions, schedule.rentals.map(rental => rental.block))
+    flags = plan.jobs.map(job => problems.problems_of(plan, calendar, job))
+    cases = [
+      ("left up in winter", gaps.any(gap => gap.verdict == :leave_up and gap.winter_weeks > 0)),
+      ("a tie", gaps.any(gap => gap.verdict == :rebuild and gap.difference() == 0)),
+      (
+        "cleared at a loss",
+        gaps.any(gap => gap.verdict == :must_clear and gap.leaving < gap.rebuilding),
+      ),
+      (
+        "cleared and dearer",
+        gaps.any(gap => gap.verdict == :must_clear and gap.leaving > gap.rebuilding),
+      ),
+      (
+        "down for one week",
+        gaps.any(gap => gap.verdict != :leave_up and gap.block.span.weeks() == 1),
+      ),
+      ("upper levels alone", gaps.any(gap => gap.verdict == :rebuild and gap.block.lowest > 1)),
+      ("the first week", blocks.any(block => block.span.from == 1)),
+      ("the last week of six years", blocks.any(block => block.span.to == 311)),
+      ("a closure of several bays", plan.closures.any(closure => closure.bays.size > 1)),
+      ("a closure at the end", plan.closures.any(closure => closure.span().to == calendar.weeks())),
+      (
+        "mortar in season",
+        plan.jobs.any(job => job.trade.uses_mortar and job.is_in_season(calendar)),
+      ),
+      (
+        "frost in curing alone",
+        plan.jobs.any(job => not job.is_in_season(calendar) and calendar.is_frost_free(job.work())),
+      ),
+      ("no team", flags.any(found => found == [:no_team])),
+      ("a shared level", flags.any(found => found is [:shared_level(_)])),
+      ("a closed bay", flags.any(found => found is [:closed(_)])),
+    ]
+
+    for (name, is_reached) in cases { reached.get_or_insert(name, 0) += Int(is_reached) }
+  }
+
+  expect reached.keys().filter(name => reached[name] < 5) == []
 }
