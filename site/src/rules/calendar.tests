@@ -1,3 +1,6 @@
+import ./model
+import ./plan { Plan, Settings }
+
 const april_to_october = Season { first: 4, last: 10 }
 
 test "weeks run from the first Monday of the first year" {
@@ -30,4 +33,18 @@ test "a year has a week for each of its Mondays" {
   calendar = Calendar(2029, 2, april_to_october)
   expect calendar.years() == [Span { from: 0, to: 53 }, Span { from: 53, to: 104 }]
   expect calendar.months().map(month => month.weeks())[..4] == [5, 4, 4, 5]
+}
+
+test "the dates and the winters agree with the model, in every first year" {
+  for first_year in 2000..=2100 {
+    (one, other) = (1 + first_year % 12, 1 + first_year / 12 % 12)
+    season = Season { first: min(one, other), last: max(one, other) }
+    settings = Settings { first_year, years: 2 + first_year % 5, season }
+    (calendar, expected) = (settings.calendar(), model.of(Plan(settings: settings)))
+    expect calendar.frost == expected.winter
+    for i, day in expected.days {
+      date = calendar.date(i / 7, day: i % 7)
+      expect model.Day { year: date.year, month: date.month, day: date.day } == day
+    }
+  }
 }

@@ -1,4 +1,6 @@
 import ./building { Bay }
+import ./model
+import ./samples { Sketch }
 import ./work { Closure, Week, Weeks }
 
 fn cleaning(id: Int, bay: Bay, start: Week, weeks: Weeks) -> Job {
@@ -44,4 +46,12 @@ test "a job that's only curing doesn't hold a team" {
   pointing = Job { ..cleaning(1, :apse, 20, 4), trade: :repointing }
   expect problems_among([pointing, cleaning(2, :choir, 24, 4), cleaning(3, :tower, 24, 4)])
     == [[], [], []]
+}
+
+test "every job's flags agree with the model" (sketch: Sketch) {
+  plan = sketch.plan()
+  (calendar, expected) = (plan.settings.calendar(), model.of(plan))
+  for job in plan.jobs {
+    expect problems_of(plan, calendar, job) == expected.problems(job)
+  }
 }

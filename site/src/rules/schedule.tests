@@ -1,3 +1,4 @@
+import ./model { Lift, Wait }
 import ./problems
 import ./samples { Sketch, fixed_sketch, fixed_sketches, small_plan }
 
@@ -112,4 +113,56 @@ test "generated plans reach the cases that matter" {
   }
 
   expect reached.keys().filter(name => reached[name] < 5) == []
+}
+
+// What the schedule says of one level.
+fn lift_of(schedule: Schedule, bay: Bay, level: Int, weeks: Int) -> Lift {
+  gaps = schedule.decisions.filter(gap => gap.block.bay == bay and gap.block.has_level(level))
+  waits = gaps.map(gap => {
+    (span, levels) = (gap.block.span, gap.block.highest + 1 - gap.block.lowest)
+    expect gap.leaving % levels == 0 and gap.rebuilding % levels == 0
+    Wait {
+      from: span.from,
+      to: span.to,
+      winter_weeks: gap.winter_weeks,
+      leaving: gap.leaving / levels,
+      rebuilding: gap.rebuilding / levels,
+      verdict: gap.verdict,
+    }
+  })
+
+  stands = List.filled_by(weeks, week => schedule.stage(bay, level, week) == :standing)
+  Lift { waits, stands }
+}
+
+test "every level's decisions and stages agree with the model" (sketch: Sketch) {
+  plan = sketch.plan()
+  (schedule, expected) = (schedule_of(plan), model.of(plan))
+  for bay in Bay.all {
+    // This includes the levels above the top of the bay, which should have nothing.
+    for level in 1..=7 {
+      lift = expected.lift(bay, level)
+      expect lift_of(schedule, bay, level, expected.weeks()) == lift
+      for week, stands in lift.stands {
+        if stands { continue }
+        stage: Stage = match (lift.stands.get(week - 1), lift.stands.get(week + 1)) {
+          (_, some(true)) => :going_up
+          (some(true), _) => :coming_down
+          else => :absent
+        }
+
+        expect schedule.stage(bay, level, week) == stage
+      }
+    }
+  }
+}
+
+test "neighboring levels with the same weeks are never listed apart" (sketch: Sketch) {
+  schedule = schedule_of(sketch.plan())
+  for blocks in [schedule.rentals.map(it => it.block), schedule.decisions.map(it => it.block)] {
+    for lower in blocks {
+      above = blocks.filter(it => it.bay == lower.bay and it.lowest == lower.highest + 1)
+      expect above.all(upper => upper.span != lower.span)
+    }
+  }
 }
