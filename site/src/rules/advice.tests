@@ -1,4 +1,5 @@
 import ./costs
+import ./model
 import ./samples { Sketch, small_plan }
 import ./schedule
 
@@ -58,4 +59,27 @@ test "taking the advice changes the bill by what it said, and flags no other job
   for other in before.jobs[1..] {
     expect problems_of(after, calendar, other).size <= problems_of(before, calendar, other).size
   }
+}
+
+test "the openings are just the starts that the model finds no fault with" (sketch: Sketch) {
+  plan = sketch.plan()
+  job = plan.jobs.last() else return
+  expected = model.of(plan)
+  var starts = List<Int>()
+  for start in 0..expected.weeks() {
+    moved = Job { ..job, start }
+    if expected.has_room_for(moved) and expected.problems(moved).is_empty() { starts.push(start) }
+  }
+
+  expect openings_of(plan, job.id).map(opening => Int(opening.start)) == starts
+}
+
+test "any opening changes the bill by what it said" (sketch: Sketch, which: u16) {
+  before = sketch.plan()
+  job = before.jobs.last() else return
+  found = openings_of(before, job.id)
+  opening = found.get(Int(which) % max(found.size, 1)) else return
+  var after = copy before
+  after.put_job(Job { ..job, start: opening.start })
+  expect total(after) == total(before) + opening.extra_cost
 }

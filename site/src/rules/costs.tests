@@ -1,3 +1,4 @@
+import ./model
 import ./samples { Sketch, small_plan }
 
 fn costs_of(plan: Plan, from: Int, to: Int) -> Costs {
@@ -29,4 +30,26 @@ test "the periods add up to the whole, and so do the rentals" (sketch: Sketch, w
   expect costs_of(plan, 0, cut).total() + costs_of(plan, cut, weeks).total() == whole.total()
   expect schedule.derive(plan, plan.settings.calendar()).rentals.sum(rental => rental.cost)
     == whole.scaffolding()
+}
+
+test "the bill and each year's share agree with the model" (sketch: Sketch) {
+  plan = sketch.plan()
+  (calendar, expected) = (plan.settings.calendar(), model.of(plan))
+  expect of(plan, calendar, schedule.derive(plan, calendar)) == expected.bill(0, expected.weeks())
+  for year in calendar.years() {
+    expect costs_of(plan, year.from, year.to) == expected.bill(year.from, year.to)
+  }
+}
+
+test "each simple policy costs what it would if it were carried out" (sketch: Sketch) {
+  plan = sketch.plan()
+  (decisions, expected) =
+    (schedule.derive(plan, plan.settings.calendar()).decisions, model.of(plan))
+  weeks = expected.weeks()
+  decided = costs_of(plan, 0, weeks).scaffolding()
+  rebuilt = expected.bill(0, weeks, bridged: [])
+  left = expected.bill(0, weeks, bridged: [:leave_up, :rebuild])
+  expect decided + extra_if_always_rebuilt(decisions)
+    == rebuilt.erection + rebuilt.rent + rebuilt.removal
+  expect decided + extra_if_always_left(decisions) == left.erection + left.rent + left.removal
 }

@@ -1,6 +1,7 @@
 // A slow, plain version of the rules in README.md, which goes a day or a week at a time. It reads
 // only a plan's fields, and must never call the code that it checks.
 import ./building { Bay }
+import ./costs { Costs }
 import ./plan { Plan }
 import ./problems { Problem }
 import ./scaffold { Verdict }
@@ -53,6 +54,11 @@ fn last_week(job: Job) -> Int {
 fn is_on_site(job: Job, week: Int) -> Bool { job.start <= week <= last_week(job) }
 
 pub fn Model.weeks(self) -> Int { @winter.size }
+
+// A job needs a week on each side for the scaffolders.
+pub fn Model.has_room_for(self, job: Job) -> Bool {
+  job.start >= 1 and last_week(job) <= @weeks() - 2
+}
 
 // The highest level that a job needs in a week, or 0.
 pub fn Model.height_needed(self, bay: Bay, week: Int) -> Int {
@@ -116,6 +122,37 @@ fn Model.wait(self, bay: Bay, from: Int, to: Int) -> Wait {
   if leaving < rebuilding { verdict = :leave_up }
   if is_closed { verdict = :must_clear }
   Wait { from, to, winter_weeks, leaving, rebuilding, verdict }
+}
+
+// What's paid in the weeks from `from` up to `to`, if the gaps with these verdicts are bridged.
+pub fn Model.bill(self, from: Int, to: Int, bridged: [Verdict] = [:leave_up]) -> Costs {
+  rates = @plan.settings.rates
+  var bill = Costs {}
+  for week in from..to {
+    bill.stonework += @plan.jobs.count(job => is_at_work(job, week)) * rates.team_week
+  }
+
+  for bay in Bay.all {
+    for level in 1..=bay.levels {
+      Lift { waits, stands: decided } = @lift(bay, level)
+      var stands = decided
+      for wait in waits {
+        for week in wait.from..wait.to { stands[week] = bridged.has(wait.verdict) }
+      }
+
+      for week in from..to {
+        if stands[week] {
+          bill.rent += @rent(week)
+          continue
+        }
+
+        if stands.get(week + 1) == true { bill.erection += rates.erection }
+        if stands.get(week - 1) == true { bill.removal += rates.removal }
+      }
+    }
+  }
+
+  bill
 }
 
 // `job` takes the place of the plan's job with its id.

@@ -1,4 +1,7 @@
+import ./building { Bay }
 import ./calendar { Calendar, Season }
+import ./samples { Sketch }
+import ./schedule
 import ./work { Job, Rates, Week, Weeks }
 
 // Weeks 43 to 64 are the winter between the two years.
@@ -62,8 +65,12 @@ fn least_possible_cost(site: Site) -> Int {
 
   var costs = List.filled_by(7, height => if height == 0 { 0 } else { impossible })
   for week in 0..site.weeks() {
-    at_work = site.jobs.filter(job => job.start <= week < job.start + job.weeks)
-    needed = at_work.map(job => Int(job.level)).max() else 0
+    on_site = site.jobs.filter(job => {
+      curing = if job.trade.uses_mortar { Int(job.cure_weeks) } else { 0 }
+      job.start <= week < job.start + job.weeks + curing
+    })
+
+    needed = on_site.map(job => Int(job.level)).max() else 0
     is_closed = site.closures.any(closure => closure.from <= week < closure.to)
     rent = site.rates.weekly_rent + Int(site.calendar.frost[week]) * site.rates.winter_surcharge
     var next = List.filled(7, impossible)
@@ -104,4 +111,16 @@ test "no other scaffold would cost less" (
 
   cost = derive(site, 6).sum(tier => tier.hires.sum(hire => site.hire_cost(hire)))
   expect cost == least_possible_cost(site)
+}
+
+test "no other scaffold would cost less than a plan's rentals, with mortar and any prices" (
+  sketch: Sketch,
+) {
+  plan = sketch.plan()
+  calendar = plan.settings.calendar()
+  rentals = schedule.derive(plan, calendar).rentals
+  for bay in Bay.all {
+    cost = rentals.filter(rental => rental.block.bay == bay).sum(rental => rental.cost)
+    expect cost == least_possible_cost(plan.site(bay, calendar))
+  }
 }
