@@ -28,6 +28,8 @@ pub type Calendar {
   }
 
 fn date_at(first_monday: Int, week: Int, day: Int) -> Date {
+  claim result.day_number() == first_monday + 7 * week + day
+
   Date.from_day_number(first_monday + week * 7 + day)
 }
 
@@ -43,16 +45,33 @@ fn has_frost(season: Season, first_monday: Int, week: Int) -> Bool {
 
 pub fn Calendar.new(first_year: Year, years: YearCount, season: Season) -> Calendar {
   claim result.frost.size == years * weeks_a_year and result.season == season
+  claim result.begins_in(first_year)
 
   first_monday = Date { year: first_year, month: 1, day: 7 }.monday().day_number()
   frost = List.filled_by(years * weeks_a_year, week => has_frost(season, first_monday, week))
   Calendar { first_monday, season, frost }
 }
 
+// Whether week 0 begins on that year's first Monday.
+pub spec fn Calendar.begins_in(self, year: Int) -> Bool {
+  first = @date(0)
+  first.year == year and first.month == 1 and first.day <= 7 and first.weekday() == 1
+}
+
 pub fn Calendar.weeks(self) -> Size { @frost.size }
 
 // Monday is day 0 of its week, and Sunday is day 6.
-pub fn Calendar.date(self, week: Int, day: Int = 0) -> Date { date_at(@first_monday, week, day) }
+pub fn Calendar.date(self, week: Int, day: Int = 0) -> Date {
+  claim result.day_number() == @first_monday + 7 * week + day
+
+  date_at(@first_monday, week, day)
+}
+
+// The plan's days follow one another, with none skipped or repeated.
+pub proof fn days_run_on(calendar: Calendar, week: Int, day: Int) {
+  require 0 <= week < calendar.weeks(), 0 <= day < 7
+  claim calendar.date(0).plus_days(7 * week + day) == calendar.date(week, day: day)
+}
 
 // The week that a date falls in, which may be outside the plan.
 pub fn Calendar.week_of(self, date: Date) -> Int {

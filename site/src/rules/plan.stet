@@ -18,7 +18,11 @@ pub data Settings {
 
 pub fn Settings.weeks(self) -> Int { @years * calendar.weeks_a_year }
 
-pub fn Settings.calendar(self) -> Calendar { Calendar(@first_year, @years, @season) }
+pub fn Settings.calendar(self) -> Calendar {
+  claim result.begins_in(@first_year) and result.weeks() == @weeks() and result.season == @season
+
+  Calendar(@first_year, @years, @season)
+}
 
 pub type Plan {
   pub readonly settings: Settings,

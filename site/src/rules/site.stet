@@ -9,6 +9,12 @@ pub fn Site.weeks(self) -> Size { @calendar.weeks() }
 
 // A job needs its own level and all those beneath it, while it's being worked on or is curing.
 pub fn Site.needs(self, level: Int, week: Int) -> Bool {
+  claim result == any job in @jobs {
+    level <= job.level
+      and job.start <= week
+      and week < job.start + job.weeks + if job.trade.uses_mortar { Int(job.cure_weeks) } else { 0 }
+  }
+
   @jobs.any(job => job.level >= level and job.stay().has(week))
 }
 

@@ -15,11 +15,21 @@ pub fn Span.overlaps(self, other: Span) -> Bool {
 
 // The weeks that both spans have, if there are any.
 pub fn Span.within(self, other: Span) -> Span? {
+  claim every week: Int {
+    (result is some(part) and part.has(week)) == (@has(week) and other.has(week))
+  }
+
   if not @overlaps(other) { return none }
   Span { from: max(@from, other.from), to: min(@to, other.to) }
 }
 
 pub fn covers(spans: [Span], week: Int) -> Bool { spans.any(span => span.has(week)) }
+
+// Most other claims are stated through `has` and `covers`, and would share a slip in either.
+pub proof fn weeks_are_counted_plainly(span: Span, spans: [Span], week: Int) {
+  claim span.has(week) == (span.from <= week and week <= span.to - 1)
+  claim covers(spans, week) == any one in spans { one.from <= week and week <= one.to - 1 }
+}
 
 // Whether every week of the span is marked, and the span couldn't be made any longer.
 pub spec fn is_run(marks: [Bool], span: Span) -> Bool {

@@ -13,6 +13,11 @@ pub table Trade | label: Str      | uses_mortar: Bool {
   survey        | "Survey"        | false
 }
 
+// A slip in that column would let mortar be laid in winter with no flag.
+claim every trade: Trade {
+  trade.uses_mortar == (trade is :repointing | :rebuilding | :sculpture)
+}
+
 pub type Week = Int where 0 <= it <= 6 * calendar.weeks_a_year
 pub type Weeks = Int where 1 <= it <= 6 * calendar.weeks_a_year, "Enter a whole number of weeks."
 
@@ -32,7 +37,11 @@ pub fn Job.curing_weeks(self) -> Int {
   if @trade.uses_mortar { @cure_weeks } else { 0 }
 }
 
-pub fn Job.work(self) -> Span { Span { from: @start, to: @start + @weeks } }
+pub fn Job.work(self) -> Span {
+  claim result.from == @start and result.weeks() == @weeks
+
+  Span { from: @start, to: @start + @weeks }
+}
 
 // The job needs its scaffold until the mortar has cured, since fresh lime has to be kept damp.
 pub fn Job.stay(self) -> Span {
@@ -53,6 +62,8 @@ pub fn Job.footprint(self) -> Span {
 }
 
 pub fn Job.fits(self, plan_weeks: Int) -> Bool {
+  claim result == (@level <= @bay.levels and 1 <= @start and @stay().to < plan_weeks)
+
   @level <= @bay.levels and 0 <= @footprint().from and @footprint().to <= plan_weeks
 }
 
@@ -77,9 +88,17 @@ pub fn Job.is_in_season(self, calendar: Calendar) -> Bool {
 pub data Closure { key id: Int, name: Text, bays: List<Bay>, start: Week, weeks: Weeks }
   where not bays.is_empty()
 
-pub fn Closure.span(self) -> Span { Span { from: @start, to: @start + @weeks } }
+pub fn Closure.span(self) -> Span {
+  claim every week: Int { result.has(week) == (0 <= week - @start < @weeks) }
 
-pub fn Closure.fits(self, plan_weeks: Int) -> Bool { @start + @weeks <= plan_weeks }
+  Span { from: @start, to: @start + @weeks }
+}
+
+pub fn Closure.fits(self, plan_weeks: Int) -> Bool {
+  claim result == (@span().to <= plan_weeks)
+
+  @start + @weeks <= plan_weeks
+}
 
 pub type Euros = Int where 0 <= it <= 1_000_000, "Enter whole euros, from 0 to 1,000,000."
 
