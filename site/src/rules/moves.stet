@@ -1,4 +1,5 @@
 // What dragging does to a job or a closure.
+import ./calendar
 import ./plan { Plan }
 import ./spans { Span }
 import ./work { Closure, Job }
@@ -42,11 +43,19 @@ pub fn Item.room(self, plan_weeks: Int) -> Span {
 
 // An item that's dragged too far stops at the end of the plan.
 pub fn Item.dragged(self, grip: Grip, weeks: Int, plan_weeks: Int) -> Item {
-  require @fits(plan_weeks)
+  require @fits(plan_weeks), plan_weeks <= 6 * calendar.weeks_a_year
   claim result.fits(plan_weeks)
   claim match grip {
     :whole => result.span().weeks() == @span().weeks()
     :end => result.span().from == @span().from
+  }
+
+  // Nothing changes but its weeks.
+  claim match (self, result) {
+    (:job(before), :job(after)) => after == Job { ..before, start: after.start, weeks: after.weeks }
+    (:closure(before), :closure(after)) => after
+      == Closure { ..before, start: after.start, weeks: after.weeks }
+    else => false
   }
 
   (span, room) = (@span(), @room(plan_weeks))

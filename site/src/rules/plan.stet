@@ -50,13 +50,25 @@ pub fn Plan.new(settings: Settings = Settings {}) -> Plan {
   Plan { settings, jobs: [], closures: [] }
 }
 
-pub fn Plan.job(self, id: Int) -> Job? { @jobs.first_where(job => job.id == id) }
+pub fn Plan.job(self, id: Int) -> Job? {
+  claim if result is some(job) { job.id == id and @jobs.has(job) }
+  claim every job in @jobs { job.id != id or result == job }
+
+  @jobs.first_where(job => job.id == id)
+}
 
 pub fn Plan.closure(self, id: Int) -> Closure? {
+  claim if result is some(closure) { closure.id == id and @closures.has(closure) }
+  claim every closure in @closures { closure.id != id or result == closure }
+
   @closures.first_where(closure => closure.id == id)
 }
 
+// A new item with an id that's taken would silently replace an old one.
 pub fn Plan.unused_id(self) -> Int {
+  claim every job in @jobs { job.id != result }
+  claim every closure in @closures { closure.id != result }
+
   ids = @jobs.map(job => job.id) + @closures.map(closure => closure.id)
   (ids.max() else 0) + 1
 }
@@ -66,6 +78,8 @@ pub fn Plan.put_job(edit self, job: Job) {
   claim succeeds == job.fits(old @settings.weeks())
   claim if fails { identical(self, old self) } else { @jobs.has(job) }
   claim every other in old @jobs { other.id == job.id or @jobs.has(other) }
+  claim every other in @jobs { other == job or (old @jobs).has(other) }
+  claim identical(self, Plan { ..old self, jobs: @jobs })
 
   if not job.fits(@settings.weeks()) { fail DoesNotFit {} }
   match @jobs.find_where(other => other.id == job.id) {
@@ -76,6 +90,12 @@ pub fn Plan.put_job(edit self, job: Job) {
 
 // Adds the closure, or replaces the one that has its id.
 pub fn Plan.put_closure(edit self, closure: Closure) {
+  claim succeeds == closure.fits(old @settings.weeks())
+  claim if fails { identical(self, old self) } else { @closures.has(closure) }
+  claim every other in old @closures { other.id == closure.id or @closures.has(other) }
+  claim every other in @closures { other == closure or (old @closures).has(other) }
+  claim identical(self, Plan { ..old self, closures: @closures })
+
   if not closure.fits(@settings.weeks()) { fail DoesNotFit {} }
   match @closures.find_where(other => other.id == closure.id) {
     some(at) => @closures[at] = closure
@@ -84,16 +104,28 @@ pub fn Plan.put_closure(edit self, closure: Closure) {
 }
 
 pub fn Plan.remove_job(edit self, id: Int) {
+  claim every job in old @jobs { job.id == id or @jobs.has(job) }
+  claim every job in @jobs { job.id != id and (old @jobs).has(job) }
+  claim identical(self, Plan { ..old self, jobs: @jobs })
+
   if @jobs.find_where(job => job.id == id) is some(at) { _ = @jobs.remove(at) }
 }
 
 pub fn Plan.remove_closure(edit self, id: Int) {
+  claim every closure in old @closures { closure.id == id or @closures.has(closure) }
+  claim every closure in @closures { closure.id != id and (old @closures).has(closure) }
+  claim identical(self, Plan { ..old self, closures: @closures })
+
   if @closures.find_where(closure => closure.id == id) is some(at) { _ = @closures.remove(at) }
 }
 
 // A plan can't be made so short that it would lose a job or a closure.
 pub fn Plan.set_settings(edit self, settings: Settings) {
   claim identical(@jobs, old @jobs) and identical(@closures, old @closures)
+  claim @settings == if fails { old @settings } else { settings }
+  claim succeeds
+    == ((every job in @jobs { job.fits(settings.weeks()) })
+      and every closure in @closures { closure.fits(settings.weeks()) })
 
   if not @jobs.all(job => job.fits(settings.weeks())) { fail DoesNotFit {} }
   if not @closures.all(closure => closure.fits(settings.weeks())) { fail DoesNotFit {} }

@@ -46,3 +46,12 @@ test "a saved plan reads back, unless it breaks the rules" {
     expect json.try_decode<Plan>(saved.replace(sound, broken)) is none
   }
 }
+
+test "a closure is replaced by its id, and refused if it runs past the plan's last week" {
+  var plan = Plan(settings: Settings { years: 2 })
+  feast = Closure { id: 1, name: "Feast", bays: [:apse], start: 4, weeks: 2 }
+  plan.put_closure(feast)
+  plan.put_closure(Closure { ..feast, start: 102 })
+  expect plan.put_closure(Closure { ..feast, start: 103 }) fails DoesNotFit {}
+  expect plan.closures == [Closure { ..feast, start: 102 }]
+}
