@@ -1,5 +1,6 @@
-import test_tabs { BrowserTab, css, open_tab }
+import test_tabs { BrowserTab, css, open_tab, role }
 import ./pages { open_small_plan }
+import ./rules/samples
 
 with test_tabs
 
@@ -34,4 +35,23 @@ test "an empty plan keeps the settings, and the example can be brought back" {
   tab.click("More")
   tab.click("Load the example")
   expect tab.count(css(".job")) == 14
+}
+
+fn open_edited_file(before: Str, after: Str) -> BrowserTab {
+  tab = open_tab("/")
+  choose_file(tab, json.encode(samples.small_plan()).replace(before, after).bytes)
+  tab
+}
+
+test "a job can be added to a file that has the largest id" {
+  tab = open_edited_file(`"id":5`, `"id":9223372036854775807`)
+  tab.click("Add a job")
+  expect tab.count(css(".job")) == 6 and tab.value("Name") == ""
+}
+
+test "a closure that names its bay twice has one bay, and keeps it" {
+  tab = open_edited_file(`["apse"]`, `["apse","apse"]`)
+  tab.click(css(".bar.closure"))
+  expect tab.texts(css(".diary li"))[1..] == ["Feast keeps 1 bay clear"]
+  expect tab.is_disabled(role(:checkbox, "Apse"))
 }

@@ -70,7 +70,12 @@ pub fn Plan.unused_id(self) -> Int {
   claim every closure in @closures { closure.id != result }
 
   ids = @jobs.map(job => job.id) + @closures.map(closure => closure.id)
-  (ids.max() else 0) + 1
+  if (ids.max() else 0).checked_add(1) is some(next) { return next }
+
+  // A file that was edited by hand can have the largest id of all.
+  var id = 1
+  while ids.has(id) { id += 1 }
+  id
 }
 
 // Adds the job, or replaces the one that has its id.

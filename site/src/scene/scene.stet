@@ -93,7 +93,8 @@ view Diary(week: Int) {
       </li>
     }
     for closure in planner.plan.closures if closure.span().has(week) {
-      <li><b>{closure.name}</b>" keeps {closure.bays.size.with_noun("bay", "bays")} clear"</li>
+      bays = Bay.all.count(bay => closure.bays.has(bay))
+      <li><b>{closure.name}</b>" keeps {bays.with_noun("bay", "bays")} clear"</li>
     }
   </ul>
 }

@@ -108,7 +108,7 @@ pub view ClosureEditor(closure: Closure) {
           <input
             type="checkbox"
             checked={closure.bays.has(bay)}
-            disabled={closure.bays == [bay]}
+            disabled={closure.bays.all(other => other == bay)}
             on.change={set_closed(bay, checked)}
           />
           {bay.label}
