@@ -23,12 +23,19 @@ spec fn is_worth_bridging(site: Site, span: Span) -> Bool {
     and every week in span.from..span.to { not covers(site.closures, week) }
 }
 
+// A closure is the reason for coming down whenever there's one, even if rebuilding is cheaper too.
+spec fn is_weighed(site: Site, gap: Gap) -> Bool {
+  gap.leaving == site.rent(gap.span)
+    and gap.rebuilding == site.rates.removal + site.rates.erection
+    and (gap.verdict == :leave_up) == is_worth_bridging(site, gap.span)
+    and (gap.verdict == :must_clear)
+      == any week in gap.span.from..gap.span.to { covers(site.closures, week) }
+}
+
 // A tie is rebuilt, since leaving it up wouldn't be cheaper.
 fn weigh(site: Site, span: Span) -> Gap {
   require 0 <= span.from and span.to <= site.weeks()
-  claim result.span == span and result.leaving == site.rent(span)
-  claim result.rebuilding == site.rates.removal + site.rates.erection
-  claim (result.verdict == :leave_up) == is_worth_bridging(site, span)
+  claim result.span == span and is_weighed(site, result)
 
   (leaving, rebuilding) = (site.rent(span), site.rates.rebuilding())
   verdict: Verdict = if site.must_be_clear(span) {
@@ -44,10 +51,7 @@ fn weigh(site: Site, span: Span) -> Gap {
 
 // A level stands just when a job needs it, or in an idle gap that's worth bridging.
 spec fn follows_rules(site: Site, level: Int, tier: Tier) -> Bool {
-  (every gap in tier.gaps {
-    site.is_idle_gap(level, gap.span)
-      and (gap.verdict == :leave_up) == is_worth_bridging(site, gap.span)
-  })
+  (every gap in tier.gaps { site.is_idle_gap(level, gap.span) and is_weighed(site, gap) })
     and (every week in 0..site.weeks() {
       if site.is_between_needs(level, week) {
         any gap in tier.gaps { gap.span.has(week) }
