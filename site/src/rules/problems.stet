@@ -9,6 +9,24 @@ pub type Problem = frost | closed(closure: Text) | shared_level(job: Text) | no_
 // How many teams the jobs need in a week.
 pub fn teams_at_work(jobs: [Job], week: Int) -> Int { jobs.count(job => job.work().has(week)) }
 
+spec fn shares_level(job: Job, other: Job) -> Bool {
+  other.id != job.id
+    and other.bay == job.bay
+    and other.level == job.level
+    and other.stay().overlaps(job.stay())
+}
+
+// Whether the other jobs have every team in some week of this one's work.
+spec fn lacks_team(plan: Plan, job: Job) -> Bool {
+  any week in job.start..job.start + job.weeks {
+    teams_taken(plan, job, week) >= plan.settings.teams
+  }
+}
+
+spec fn teams_taken(plan: Plan, job: Job, week: Int) -> Int {
+  plan.jobs.count(other => other.id != job.id and other.start <= week < other.start + other.weeks)
+}
+
 // `job` stands in for the plan's job of the same id, so it can be a move that hasn't been made yet.
 pub fn problems_of(plan: Plan, calendar: Calendar, job: Job) -> List<Problem> {
   require job.fits(calendar.weeks())
@@ -21,6 +39,29 @@ pub fn problems_of(plan: Plan, calendar: Calendar, job: Job) -> List<Problem> {
     }
   }
 
+  // Nothing else is flagged as a closure.
+  claim every problem in result {
+    if problem is :closed(name) {
+      any closure in plan.closures {
+        closure.name == name
+          and closure.bays.has(job.bay)
+          and closure.span().overlaps(job.footprint())
+      }
+    }
+  }
+
+  claim every other in plan.jobs {
+    if shares_level(job, other) { result.has(:shared_level(other.name)) }
+  }
+
+  claim every problem in result {
+    if problem is :shared_level(name) {
+      any other in plan.jobs { other.name == name and shares_level(job, other) }
+    }
+  }
+
+  claim result.has(:no_team) == lacks_team(plan, job)
+
   frost: List<Problem> = if job.is_in_season(calendar) { [] } else { [:frost] }
   closed = plan.closures
     .filter(closure => closure.bays.has(job.bay) and closure.span().overlaps(job.footprint()))
@@ -31,7 +72,21 @@ pub fn problems_of(plan: Plan, calendar: Calendar, job: Job) -> List<Problem> {
 
 // The problems that a job has with other jobs.
 fn conflicts(plan: Plan, job: Job) -> List<Problem> {
-  claim not result.has(:frost)
+  claim every problem in result {
+    match problem {
+      :shared_level(name) => any other in plan.jobs {
+        other.name == name and shares_level(job, other)
+      }
+      :no_team => true
+      else => false
+    }
+  }
+
+  claim every other in plan.jobs {
+    if shares_level(job, other) { result.has(:shared_level(other.name)) }
+  }
+
+  claim result.has(:no_team) == lacks_team(plan, job)
 
   others = plan.jobs.filter(other => other.id != job.id and other.stay().overlaps(job.stay()))
   var found = others
@@ -41,5 +96,42 @@ fn conflicts(plan: Plan, job: Job) -> List<Problem> {
   // The busiest week of a job is one in which it or another job starts.
   starts = [job.start] + others.map(other => other.start).filter(week => job.work().has(week))
   if starts.any(week => teams_at_work(others, week) >= plan.settings.teams) { found.push(:no_team) }
+
+  prove every week in job.start..job.start + job.weeks {
+    teams_at_work(others, week) == teams_taken(plan, job, week)
+  }
+
+  prove every week in starts { job.start <= week < job.start + job.weeks }
+  prove every other in plan.jobs {
+    if other.id != job.id and job.work().has(other.start) { starts.has(other.start) }
+  }
+
+  prove every week in job.start..job.start + job.weeks {
+    if not found.has(:no_team) { teams_taken(plan, job, week) < plan.settings.teams }
+  } by {
+    starts_are_busiest(plan, job, week)
+  }
+
   found
+}
+
+// A week in which no job starts is no busier than the one before it.
+proof fn starts_are_busiest(plan: Plan, job: Job, week: Int) {
+  require job.start <= week < job.start + job.weeks
+  require teams_taken(plan, job, job.start) < plan.settings.teams
+  require every other in plan.jobs {
+    if other.id != job.id and job.work().has(other.start) {
+      teams_taken(plan, job, other.start) < plan.settings.teams
+    }
+  }
+
+  claim teams_taken(plan, job, week) < plan.settings.teams
+  decreases week - job.start
+
+  if week == job.start or plan.jobs.any(other => other.id != job.id and other.start == week) {
+    return
+  }
+
+  starts_are_busiest(plan, job, week - 1)
+  prove teams_taken(plan, job, week) <= teams_taken(plan, job, week - 1)
 }
