@@ -1,7 +1,7 @@
 // Where else a job could go, if every other job stays where it is.
 import ./calendar { Calendar }
 import ./plan { Plan }
-import ./problems { problems_of }
+import ./problems { lacks_team, problems_of, shares_level }
 import ./scaffold
 import ./site { Site }
 import ./work { Job, Week }
@@ -14,10 +14,23 @@ pub fn openings(plan: Plan, calendar: Calendar, job: Job) -> List<Opening> {
     is_trouble_free(plan, calendar, Job { ..job, start: opening.start })
   }
 
+  // No safe start is missed.
+  claim every start: Week {
+    if is_trouble_free(plan, calendar, Job { ..job, start }) {
+      any opening in result { opening.start == start }
+    }
+  }
+
   site = plan.site(job.bay, calendar)
   cost_now = scaffolding_with(site, job)
   var found = List<Opening>()
   for week in 0..calendar.weeks() {
+    invariant every earlier: Week {
+      if earlier < week and is_trouble_free(plan, calendar, Job { ..job, start: earlier }) {
+        any opening in found { opening.start == earlier }
+      }
+    }
+
     start = Week.of(week) else break
     moved = Job { ..job, start }
     if is_trouble_free(plan, calendar, moved) {
@@ -29,7 +42,14 @@ pub fn openings(plan: Plan, calendar: Calendar, job: Job) -> List<Opening> {
 }
 
 fn is_trouble_free(plan: Plan, calendar: Calendar, job: Job) -> Bool {
-  claim if result { job.fits(calendar.weeks()) and job.is_in_season(calendar) }
+  claim result
+    == (job.fits(calendar.weeks())
+      and job.is_in_season(calendar)
+      and (every closure in plan.closures {
+        not (closure.bays.has(job.bay) and closure.span().overlaps(job.footprint()))
+      })
+      and (every other in plan.jobs { not shares_level(job, other) })
+      and not lacks_team(plan, job))
 
   job.fits(calendar.weeks()) and problems_of(plan, calendar, job).is_empty()
 }
@@ -43,9 +63,20 @@ fn scaffolding_with(site: Site, job: Job) -> Int {
 
 // Of openings that cost the same, the one that moves the job least is best.
 pub fn cheapest(openings: [Opening], start: Week) -> Opening? {
+  claim (result is none) == openings.is_empty()
+  claim if result is some(best) {
+    openings.has(best) and every other in openings { best.extra_cost <= other.extra_cost }
+  }
+
   openings.min_by(opening => (opening.extra_cost, (opening.start - start).abs()))
 }
 
 pub fn nearest(openings: [Opening], start: Week) -> Opening? {
+  claim (result is none) == openings.is_empty()
+  claim if result is some(best) {
+    openings.has(best)
+      and every other in openings { (best.start - start).abs() <= (other.start - start).abs() }
+  }
+
   openings.min_by(opening => ((opening.start - start).abs(), opening.extra_cost))
 }

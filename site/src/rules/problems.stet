@@ -9,7 +9,7 @@ pub type Problem = frost | closed(closure: Text) | shared_level(job: Text) | no_
 // How many teams the jobs need in a week.
 pub fn teams_at_work(jobs: [Job], week: Int) -> Int { jobs.count(job => job.work().has(week)) }
 
-spec fn shares_level(job: Job, other: Job) -> Bool {
+pub spec fn shares_level(job: Job, other: Job) -> Bool {
   other.id != job.id
     and other.bay == job.bay
     and other.level == job.level
@@ -17,7 +17,7 @@ spec fn shares_level(job: Job, other: Job) -> Bool {
 }
 
 // Whether the other jobs have every team in some week of this one's work.
-spec fn lacks_team(plan: Plan, job: Job) -> Bool {
+pub spec fn lacks_team(plan: Plan, job: Job) -> Bool {
   any week in job.start..job.start + job.weeks {
     teams_taken(plan, job, week) >= plan.settings.teams
   }
