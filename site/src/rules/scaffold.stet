@@ -18,13 +18,21 @@ fn is_bridged(gaps: [Gap], week: Int) -> Bool {
   gaps.any(gap => gap.verdict == :leave_up and gap.span.has(week))
 }
 
-spec fn is_worth_bridging(site: Site, span: Span) -> Bool {
+pub spec fn is_worth_bridging(site: Site, span: Span) -> Bool {
   site.rent(span) < site.rates.removal + site.rates.erection
     and every week in span.from..span.to { not covers(site.closures, week) }
 }
 
+// Rule 2, with no mention of how a scaffold is worked out.
+pub spec fn should_stand(site: Site, level: Int, week: Int) -> Bool {
+  0 <= week < site.weeks()
+    and (site.needs(level, week) or any gap: Span {
+      gap.has(week) and site.is_idle_gap(level, gap) and is_worth_bridging(site, gap)
+    })
+}
+
 // A closure is the reason for coming down whenever there's one, even if rebuilding is cheaper too.
-spec fn is_weighed(site: Site, gap: Gap) -> Bool {
+pub spec fn is_weighed(site: Site, gap: Gap) -> Bool {
   gap.leaving == site.rent(gap.span)
     and gap.rebuilding == site.rates.removal + site.rates.erection
     and (gap.verdict == :leave_up) == is_worth_bridging(site, gap.span)
@@ -50,7 +58,7 @@ fn weigh(site: Site, span: Span) -> Gap {
 }
 
 // A level stands just when a job needs it, or in an idle gap that's worth bridging.
-spec fn follows_rules(site: Site, level: Int, tier: Tier) -> Bool {
+pub spec fn follows_rules(site: Site, level: Int, tier: Tier) -> Bool {
   (every gap in tier.gaps { site.is_idle_gap(level, gap.span) and is_weighed(site, gap) })
     and (every week in 0..site.weeks() {
       if site.is_between_needs(level, week) {
@@ -63,8 +71,12 @@ spec fn follows_rules(site: Site, level: Int, tier: Tier) -> Bool {
     and every hire in tier.hires { 0 <= hire.from and hire.to <= site.weeks() }
 }
 
+pub spec fn is_unbroken(tier: Tier) -> Bool {
+  every hire in tier.hires { not tier.stands(hire.from - 1) and not tier.stands(hire.to) }
+}
+
 fn derive_tier(site: Site, level: Int) -> Tier {
-  claim follows_rules(site, level, result)
+  claim follows_rules(site, level, result) and is_unbroken(result)
 
   gaps = site.idle_gaps(level).map(span => weigh(site, span))
   standing = List.filled_by(site.weeks(), week => site.needs(level, week) or is_bridged(gaps, week))
@@ -75,6 +87,12 @@ fn derive_tier(site: Site, level: Int) -> Tier {
 pub fn derive(site: Site, levels: Level) -> List<Tier> {
   claim result.size == levels
   claim every i, tier in result { follows_rules(site, i + 1, tier) }
+  claim every i, tier in result {
+    every week: Int { tier.stands(week) == should_stand(site, i + 1, week) }
+  }
+
+  // A level that stays up isn't charged for coming down and going up again.
+  claim every tier in result { is_unbroken(tier) }
 
   // An upper level never stands without those beneath it.
   claim every upper in 0..result.size {
@@ -118,7 +136,29 @@ pub fn derive(site: Site, levels: Level) -> List<Tier> {
     tiers_nest(site, upper + 1, tiers[upper], lower + 1, tiers[lower])
   }
 
+  prove every i, tier in tiers {
+    every week: Int { tier.stands(week) == should_stand(site, i + 1, week) }
+  } by {
+    stands_as_it_should(site, i + 1, tier, week)
+  }
+
   tiers
+}
+
+proof fn stands_as_it_should(site: Site, level: Int, tier: Tier, week: Int) {
+  require follows_rules(site, level, tier)
+  claim tier.stands(week) == should_stand(site, level, week)
+
+  prove every gap: Span {
+    if gap.has(week) and site.is_idle_gap(level, gap) and is_worth_bridging(site, gap) {
+      tier.stands(week)
+    }
+  } by {
+    prove site.is_between_needs(level, week)
+    prove every own in tier.gaps {
+      if own.span.has(week) { own.span == gap }
+    }
+  }
 }
 
 spec fn rests_on(upper: Tier, lower: Tier) -> Bool {

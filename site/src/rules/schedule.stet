@@ -61,9 +61,29 @@ fn stack<T: Equal + Copy + Owned>(
   levels: [List<T>],
   span_of: fn(T) -> Span,
 ) -> List<(Block, T)> {
+  claim every (block, item) in result {
+    block.bay == bay and block.span == span_of(item) and is_stack_of(levels, block, item)
+  }
+
+  claim every i, items in levels {
+    every item in items { is_stacked(result, i + 1, item) }
+  }
+
   var blocks = List<(Block, T)>()
   for i, items in levels {
-    for item in items {
+    invariant every (block, item) in blocks { is_stack_of(levels, block, item) }
+    invariant every lower in 0..i {
+      every item in levels[lower] { is_stacked(blocks, lower + 1, item) }
+    }
+
+    for at, item in items {
+      invariant every (block, own) in blocks { is_stack_of(levels, block, own) }
+      invariant every lower in 0..i {
+        every own in levels[lower] { is_stacked(blocks, lower + 1, own) }
+      }
+
+      invariant every done in items[..at] { is_stacked(blocks, i + 1, done) }
+
       if i > 0 and levels[i - 1].has(item) { continue }
       height = levels[i..].find_where(above => not above.has(item)) else (levels.size - i)
       blocks.push((Block { bay, lowest: i + 1, highest: i + height, span: span_of(item) }, item))
@@ -72,6 +92,19 @@ fn stack<T: Equal + Copy + Owned>(
 
   blocks.sort_by(((block, _)) => block.span.from)
   blocks
+}
+
+// Whether all of the block's levels have the item, and neither the one above nor the one below
+// does.
+spec fn is_stack_of<T: Equal>(levels: [List<T>], block: Block, item: T) -> Bool {
+  1 <= block.lowest <= block.highest <= levels.size
+    and (every i in block.lowest - 1..block.highest { levels[i].has(item) })
+    and (block.lowest == 1 or not levels[block.lowest - 2].has(item))
+    and (block.highest == levels.size or not levels[block.highest].has(item))
+}
+
+spec fn is_stacked<T: Equal>(blocks: [(Block, T)], level: Int, item: T) -> Bool {
+  any (block, own) in blocks { own == item and block.has_level(level) }
 }
 
 pub type Stage = absent | going_up | standing | coming_down
