@@ -72,7 +72,9 @@ pub spec fn follows_rules(site: Site, level: Int, tier: Tier) -> Bool {
 }
 
 pub spec fn is_unbroken(tier: Tier) -> Bool {
-  every hire in tier.hires { not tier.stands(hire.from - 1) and not tier.stands(hire.to) }
+  every hire in tier.hires {
+    0 <= hire.from and not tier.stands(hire.from - 1) and not tier.stands(hire.to)
+  }
 }
 
 fn derive_tier(site: Site, level: Int) -> Tier {

@@ -3,7 +3,11 @@
 import ./building { Bay }
 import ./calendar { Calendar }
 import ./plan { Plan }
-import ./scaffold { Gap, Tier, Verdict }
+import ./promises {
+  is_decided, is_grounded, is_rented, is_right_decision, is_right_for, is_right_rental,
+}
+import ./scaffold { Gap, Tier, Verdict, should_stand }
+import ./site { Site }
 import ./spans { Span }
 
 // Some neighboring levels of a bay, over a stretch of weeks.
@@ -26,29 +30,104 @@ pub data Decision {
 
 pub fn Decision.difference(self) -> Int { (@leaving - @rebuilding).abs() }
 
-pub data Schedule { rentals: List<Rental>, decisions: List<Decision> }
+pub type Schedule { pub readonly rentals: List<Rental>, pub readonly decisions: List<Decision> }
+  claim is_grounded(@rentals)
 
 pub fn derive(plan: Plan, calendar: Calendar) -> Schedule {
-  var rentals = List<Rental>(), decisions = List<Decision>()
-  for bay in Bay.all {
-    site = plan.site(bay, calendar)
-    tiers = scaffold.derive(site, bay.levels)
-    for (block, hire) in stack(bay, tiers.map(tier => tier.hires), hire => hire) {
-      rentals.push(Rental { block, cost: block.levels() * site.hire_cost(hire) })
-    }
+  claim every bay: Bay {
+    is_right_for(plan.site(bay, calendar), bay, result.rentals, result.decisions)
+  }
 
-    for (block, gap) in stack(bay, tiers.map(tier => tier.gaps), gap => gap.span) {
-      decisions.push(decision(block, gap, calendar))
+  bays = Bay.all.map(bay => derive_bay(plan.site(bay, calendar), bay))
+  Schedule {
+    rentals: bays.flat_map(bay => bay.rentals),
+    decisions: bays.flat_map(bay => bay.decisions),
+  }
+}
+
+fn derive_bay(site: Site, bay: Bay) -> Schedule {
+  claim every rental in result.rentals { rental.block.bay == bay }
+  claim every gap in result.decisions { gap.block.bay == bay }
+  claim is_right_for(site, bay, result.rentals, result.decisions)
+
+  tiers = scaffold.derive(site, bay.levels)
+  rentals = rentals_of(site, bay, tiers)
+  prove every rental in rentals {
+    every level in 1..rental.block.highest {
+      every week in rental.block.span.from..rental.block.span.to {
+        is_rented(rentals, bay, level, week)
+      }
+    }
+  } by {
+    prove is_rented(rentals, bay, rental.block.highest, week)
+    prove tiers[rental.block.highest - 1].stands(week)
+    prove tiers[level - 1].stands(week)
+  }
+
+  Schedule { rentals, decisions: decisions_of(site, bay, tiers) }
+}
+
+fn rentals_of(site: Site, bay: Bay, tiers: [Tier]) -> List<Rental> {
+  proved require tiers.size == bay.levels
+  proved require every i, tier in tiers {
+    scaffold.is_unbroken(tier)
+      and every week: Int { tier.stands(week) == should_stand(site, i + 1, week) }
+  }
+
+  claim every rental in result { rental.block.bay == bay and is_right_rental(site, rental) }
+  claim every i, tier in tiers {
+    every week: Int { tier.stands(week) == is_rented(result, bay, i + 1, week) }
+  }
+
+  stack(bay, tiers.map(tier => tier.hires), hire => hire)
+    .map(((block, hire)) => Rental { block, cost: block.levels() * site.hire_cost(hire) })
+}
+
+fn decisions_of(site: Site, bay: Bay, tiers: [Tier]) -> List<Decision> {
+  proved require tiers.size == bay.levels
+  proved require every i, tier in tiers { scaffold.follows_rules(site, i + 1, tier) }
+  claim every gap in result { gap.block.bay == bay and is_right_decision(site, gap) }
+  claim every level in 1..=bay.levels {
+    every week in 0..site.weeks() {
+      if site.is_between_needs(level, week) { is_decided(result, bay, level, week) }
     }
   }
 
-  Schedule { rentals, decisions }
+  stacked = stack(bay, tiers.map(tier => tier.gaps), gap => gap.span)
+  prove every (block, gap) in stacked {
+    every level in block.lowest..=block.highest {
+      tiers[level - 1].gaps.has(gap) and site.is_idle_gap(level, gap.span)
+    }
+  }
+
+  prove every (block, gap) in stacked {
+    tiers[block.lowest - 1].gaps.has(gap) and scaffold.is_weighed(site, gap)
+  }
+
+  decisions = stacked.map(((block, gap)) => decision(site, block, gap))
+  prove every i, tier in tiers {
+    every gap in tier.gaps { is_stacked(stacked, i + 1, gap) }
+  }
+
+  prove every at, (block, _) in stacked { decisions[at].block == block }
+  prove every i, tier in tiers {
+    every gap in tier.gaps {
+      every week in gap.span.from..gap.span.to { is_decided(decisions, bay, i + 1, week) }
+    }
+  }
+
+  decisions
 }
 
-fn decision(block: Block, gap: Gap, calendar: Calendar) -> Decision {
+fn decision(site: Site, block: Block, gap: Gap) -> Decision {
+  proved require 1 <= block.lowest <= block.highest <= block.bay.levels and block.span == gap.span
+  proved require every level in block.lowest..=block.highest { site.is_idle_gap(level, gap.span) }
+  proved require scaffold.is_weighed(site, gap)
+  claim result.block == block and is_right_decision(site, result)
+
   Decision {
     block,
-    winter_weeks: calendar.frost_weeks(gap.span),
+    winter_weeks: site.calendar.frost_weeks(gap.span),
     leaving: block.levels() * gap.leaving,
     rebuilding: block.levels() * gap.rebuilding,
     verdict: gap.verdict,
