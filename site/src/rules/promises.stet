@@ -1,8 +1,10 @@
 // What's claimed of the rentals and decisions that the page draws, prices and exports. Nothing here
 // runs, and schedule.stet has to prove it.
 import ./building { Bay }
+import ./calendar { Calendar }
+import ./plan { Plan }
 import ./scaffold { should_stand }
-import ./schedule { Block, Decision, Rental }
+import ./schedule { Block, Decision, Rental, Schedule }
 import ./site { Site }
 import ./spans
 
@@ -75,4 +77,10 @@ pub spec fn is_right_for(site: Site, bay: Bay, rentals: [Rental], decisions: [De
           and (if site.is_between_needs(level, week) { is_decided(decisions, bay, level, week) })
       }
     }
+}
+
+pub spec fn is_schedule_of(plan: Plan, calendar: Calendar, shown: Schedule) -> Bool {
+  every bay: Bay {
+    is_right_for(plan.site(bay, calendar), bay, shown.rentals, shown.decisions)
+  }
 }

@@ -34,9 +34,7 @@ pub type Schedule { pub readonly rentals: List<Rental>, pub readonly decisions: 
   claim is_grounded(@rentals)
 
 pub fn derive(plan: Plan, calendar: Calendar) -> Schedule {
-  claim every bay: Bay {
-    is_right_for(plan.site(bay, calendar), bay, result.rentals, result.decisions)
-  }
+  claim promises.is_schedule_of(plan, calendar, result)
 
   bays = Bay.all.map(bay => derive_bay(plan.site(bay, calendar), bay))
   Schedule {
@@ -190,6 +188,16 @@ pub type Stage = absent | going_up | standing | coming_down
 
 // If a level comes down and goes back up within one week, it counts as going up.
 pub fn Schedule.stage(self, bay: Bay, level: Int, week: Int) -> Stage {
+  spec before = is_rented(@rentals, bay, level, week - 1)
+  spec now = is_rented(@rentals, bay, level, week)
+  spec after = is_rented(@rentals, bay, level, week + 1)
+  claim match result {
+    :standing => now
+    :going_up => not now and after
+    :coming_down => before and not now and not after
+    :absent => not before and not now and not after
+  }
+
   hires = @rentals
     .filter(rental => rental.block.bay == bay and rental.block.has_level(level))
     .map(rental => rental.block.span)
