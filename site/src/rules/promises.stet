@@ -33,6 +33,21 @@ pub spec fn is_grounded(rentals: [Rental]) -> Bool {
   }
 }
 
+// No level is paid for twice in one week.
+pub spec fn has_no_overlap(rentals: [Rental]) -> Bool {
+  every i, a in rentals {
+    every j, b in rentals { i == j or are_apart(a.block, b.block) }
+  }
+}
+
+pub spec fn are_apart(a: Block, b: Block) -> Bool {
+  a.bay != b.bay
+    or a.highest < b.lowest
+    or b.highest < a.lowest
+    or a.span.to <= b.span.from
+    or b.span.to <= a.span.from
+}
+
 // Each of its levels should stand for all of its weeks, and not in the week before or after.
 pub spec fn is_right_rental(site: Site, rental: Rental) -> Bool {
   (block, span) = (rental.block, rental.block.span)

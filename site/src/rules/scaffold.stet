@@ -79,6 +79,7 @@ pub spec fn is_unbroken(tier: Tier) -> Bool {
 
 fn derive_tier(site: Site, level: Int) -> Tier {
   claim follows_rules(site, level, result) and is_unbroken(result)
+  claim result.hires.all_distinct(hire => hire)
 
   gaps = site.idle_gaps(level).map(span => weigh(site, span))
   standing = List.filled_by(site.weeks(), week => site.needs(level, week) or is_bridged(gaps, week))
@@ -94,7 +95,7 @@ pub fn derive(site: Site, levels: Level) -> List<Tier> {
   }
 
   // A level that stays up isn't charged for coming down and going up again.
-  claim every tier in result { is_unbroken(tier) }
+  claim every tier in result { is_unbroken(tier) and tier.hires.all_distinct(hire => hire) }
 
   // An upper level never stands without those beneath it.
   claim every upper in 0..result.size {

@@ -32,6 +32,7 @@ pub fn Decision.difference(self) -> Int { (@leaving - @rebuilding).abs() }
 
 pub type Schedule { pub readonly rentals: List<Rental>, pub readonly decisions: List<Decision> }
   claim is_grounded(@rentals)
+  claim promises.has_no_overlap(@rentals)
 
 pub fn derive(plan: Plan, calendar: Calendar) -> Schedule {
   claim promises.is_schedule_of(plan, calendar, result)
@@ -72,13 +73,40 @@ fn rentals_of(site: Site, bay: Bay, tiers: [Tier]) -> List<Rental> {
       and every week: Int { tier.stands(week) == should_stand(site, i + 1, week) }
   }
 
+  proved require every tier in tiers { tier.hires.all_distinct(hire => hire) }
   claim every rental in result { rental.block.bay == bay and is_right_rental(site, rental) }
+  claim promises.has_no_overlap(result)
   claim every i, tier in tiers {
     every week: Int { tier.stands(week) == is_rented(result, bay, i + 1, week) }
   }
 
-  stack(bay, tiers.map(tier => tier.hires), hire => hire)
-    .map(((block, hire)) => Rental { block, cost: block.levels() * site.hire_cost(hire) })
+  hires = tiers.map(tier => tier.hires)
+  stacked = stack(bay, hires, hire => hire)
+  prove every level in hires { level.all_distinct(hire => hire) }
+  prove every i, (a, one) in stacked {
+    every j, (b, other) in stacked { i == j or promises.are_apart(a, b) }
+  } by {
+    if i != j {
+      prove (a.lowest, one) != (b.lowest, other)
+      stacks_are_apart(tiers, hires, a, b)
+    }
+  }
+
+  stacked.map(((block, hire)) => Rental { block, cost: block.levels() * site.hire_cost(hire) })
+}
+
+// Two blocks that shared a level and a week would have the same hire, and so the same lowest level.
+proof fn stacks_are_apart(tiers: [Tier], hires: [List<Span>], a: Block, b: Block) {
+  require hires.size == tiers.size
+  require every i, tier in tiers { scaffold.is_unbroken(tier) and hires[i] == tier.hires }
+  require is_stack_of(hires, a, a.span), is_stack_of(hires, b, b.span)
+  require a.lowest != b.lowest or a.span != b.span
+  claim promises.are_apart(a, b)
+
+  if promises.are_apart(a, b) { return }
+  shared = tiers[max(a.lowest, b.lowest) - 1]
+  prove shared.hires.has(a.span) and shared.hires.has(b.span)
+  prove a.span == b.span
 }
 
 fn decisions_of(site: Site, bay: Bay, tiers: [Tier]) -> List<Decision> {
@@ -146,14 +174,24 @@ fn stack<T: Equal + Copy + Owned>(
     every item in items { is_stacked(result, i + 1, item) }
   }
 
+  spec has_no_repeats = every items in levels { items.all_distinct(item => item) }
+  claim if has_no_repeats { result.all_distinct(((block, item)) => (block.lowest, item)) }
+
   var blocks = List<(Block, T)>()
   for i, items in levels {
+    invariant every (block, _) in blocks { block.lowest <= i }
+    invariant if has_no_repeats { blocks.all_distinct(((block, own)) => (block.lowest, own)) }
     invariant every (block, item) in blocks { is_stack_of(levels, block, item) }
     invariant every lower in 0..i {
       every item in levels[lower] { is_stacked(blocks, lower + 1, item) }
     }
 
     for at, item in items {
+      invariant every (block, own) in blocks {
+        block.lowest <= i or (block.lowest == i + 1 and items[..at].has(own))
+      }
+
+      invariant if has_no_repeats { blocks.all_distinct(((block, own)) => (block.lowest, own)) }
       invariant every (block, own) in blocks { is_stack_of(levels, block, own) }
       invariant every lower in 0..i {
         every own in levels[lower] { is_stacked(blocks, lower + 1, own) }

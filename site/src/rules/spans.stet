@@ -45,6 +45,7 @@ pub fn runs(marks: [Bool]) -> List<Span> {
   claim every span in result { is_run(marks, span) }
   claim every week in 0..marks.size { marks[week] == covers(result, week) }
   claim every i in 1..result.size { result[i - 1].to < result[i].from }
+  claim result.all_distinct(span => span)
 
   var found = List<Span>(), from = 0
   for week, is_marked in marks {
