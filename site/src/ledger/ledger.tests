@@ -1,6 +1,8 @@
 import test_tabs { css, role }
-import ../pages { job, open_small_plan, open_with }
+import ../pages { busy_plans, job, open_small_plan, open_with }
+import ../rules/model { Model }
 import ../rules/plan { Plan }
+import ../rules/schedule
 
 with test_tabs
 
@@ -54,4 +56,37 @@ test "each empty table says why" {
   expect tab.is_visible("There's nothing to rent until there's a job.")
   tab.click(role(:tab, "Jobs"))
   expect tab.is_visible("There are no jobs yet.")
+}
+
+fn monday(dates: Model, week: Int) -> Text {
+  day = dates.days[7 * week]
+  "{day.year}-{day.month.zero_pad(2)}-{day.day.zero_pad(2)}"
+}
+
+test "the scaffolder's order has every rental of a busy plan, from its first week to its last" {
+  set_time_limit(120s)
+  plan = busy_plans()[each(0, 1)]
+  (tab, dates) = (open_with(plan), model.of(plan))
+  rentals = schedule.derive(plan, plan.settings.calendar()).rentals
+  expect rentals.any(rental => rental.block.span.from == 1)
+  expect rentals.any(rental => rental.block.span.to == dates.weeks() - 1)
+  expected = rentals.map(rental => {
+    (block, span) = (rental.block, rental.block.span)
+    levels = if block.lowest == block.highest {
+      "level {block.lowest}"
+    } else {
+      "levels {block.lowest}–{block.highest}"
+    }
+
+    visits = "{monday(dates, span.from - 1)},{monday(dates, span.to)}"
+    "\"{block.bay.label}, {levels}\",{visits},{span.to - span.from},{rental.cost}"
+  })
+
+  tab.click(role(:tab, "Rentals"))
+  tab.click("Download for the scaffolder")
+  lines = tab.downloads()[0].text().lines().map(line => Text(line))
+  expect lines[0].ends_with(
+    "Scaffold,Erect in week of,Remove in week of,Weeks on hire,Cost in euros"
+  )
+  expect lines[1..].sorted() == expected.sorted()
 }

@@ -126,3 +126,25 @@ test "a problem leads to its job, and Escape leads back" {
   tab.click(css(".finding"))
   expect tab.value("Name") == "Belfry"
 }
+
+test "a deleted closure lets its scaffold stay, and Undo and Redo go back and forth" {
+  tab = open_small_plan()
+  tab.click(css(".bar.closure"))
+  tab.click("Delete")
+  expect places(tab, "apse", ".standing") == ["weeks 14..24, levels 1-1"]
+  expect tab.count(css(".job")) == 5 and tab.count(css(".bar.closure")) == 0
+  tab.press("ctrl+z")
+  expect places(tab, "apse", "[data-verdict=must_clear]") == ["weeks 16..22, levels 1-1"]
+  tab.press("ctrl+shift+z")
+  expect places(tab, "apse", "[data-verdict=leave_up]") == ["weeks 16..22, levels 1-1"]
+}
+
+test "a closure can last to the end of the plan, and no longer" {
+  tab = open_small_plan()
+  tab.click(css(".bar.closure"))
+  enter(tab, "Weeks clear", "87")
+  expect tab.is_visible("That would run past the end of the plan, so it wasn't changed.")
+  expect tab.is_disabled("Undo")
+  enter(tab, "Weeks clear", "86")
+  expect places(tab, "apse", ".closure") == ["weeks 18..104, levels all-all"]
+}

@@ -1,5 +1,8 @@
 import test_tabs { css }
-import ../pages { job, open_small_plan }
+import ../pages { job, open_small_plan, open_with }
+import ../rules/plan { Plan, Settings }
+import ../rules/samples { small_plan }
+import ../rules/work { Closure, Rates }
 
 with test_tabs
 
@@ -35,4 +38,30 @@ test "a gap's card goes when the gap does" {
   expect tab.is_visible("Winter gap")
   tab.press_in(job("Louvers"), "left")
   expect not tab.is_visible("Winter gap")
+}
+
+test "a tie comes down, and says that nothing would be saved" {
+  // The gap at the tower's third level costs €5,100 in rent.
+  var plan = small_plan()
+  plan.set_settings(Settings {
+    ..plan.settings,
+    rates: Rates { ..plan.settings.rates, removal: 2100 },
+  })
+
+  tab = open_with(plan)
+  tab.click(css("[data-verdict=rebuild]"))
+  expect tab.texts(css(".editor .chosen dt")) == ["Remove and rebuild"]
+  expect tab.texts(css(".verdict")) == ["It comes down, since leaving it up would save nothing."]
+}
+
+test "a closed gap that's cheaper to rebuild anyway isn't one that could be left up" {
+  var plan = small_plan()
+  plan.put_closure(Closure { id: 7, name: "Fair", bays: [:tower], start: 34, weeks: 1 })
+  tab = open_with(plan)
+  tab.press_in("West tower, level 3, idle Aug 2, 2027 to May 7, 2028: must be clear", "enter")
+  expect tab.texts(css(".verdict")) == ["It comes down, since the bay must be clear for “Fair”."]
+
+  // The fair also brings down the two lower levels, which adds €6,400.
+  expect tab.texts(css(".bill .choices div"))
+    == ["Decided gap by gap €45,200", "Always rebuilt €45,400", "Left up wherever allowed €45,200"]
 }

@@ -1,5 +1,8 @@
 import test_tabs { css }
-import ../pages { job, open_small_plan, place, places }
+import ../pages { busy_plans, job, open_small_plan, open_with, place, places }
+import ../rules/building { Bay }
+import ../rules/scaffold { Verdict }
+import ../rules/schedule { Block }
 
 with test_tabs
 
@@ -49,5 +52,26 @@ test "a bar is on the screen where its weeks and level say, at each zoom" {
     week = lane.width / 104.0
     expect (bar.x - lane.x - 70.0 * week).abs() < 1.0 and (bar.width - 4.0 * week).abs() < 1.0
     expect (lane.y + lane.height - bar.y - 3.0 * bar.height).abs() < 1.0
+  }
+}
+
+fn outline(block: Block) -> Text {
+  "weeks {block.span.from}..{block.span.to}, levels {block.lowest}-{block.highest}"
+}
+
+// The claims stop at the schedule, so this carries them on to the screen.
+test "every rental and decision of a busy plan is drawn in its own lane" {
+  set_time_limit(120s)
+  plan = busy_plans()[each(0, 1)]
+  (tab, proved) = (open_with(plan), schedule.derive(plan, plan.settings.calendar()))
+  expect Verdict.all.all(verdict => proved.decisions.any(gap => gap.verdict == verdict))
+  for bay in Bay.all {
+    rentals = proved.rentals.filter(rental => rental.block.bay == bay)
+    expect places(tab, bay.name, ".standing") == rentals.map(rental => outline(rental.block))
+    for verdict in Verdict.all {
+      gaps = proved.decisions.filter(gap => gap.block.bay == bay and gap.verdict == verdict)
+      expect places(tab, bay.name, "[data-verdict={verdict.name}]")
+        == gaps.map(gap => outline(gap.block))
+    }
   }
 }
