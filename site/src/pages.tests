@@ -15,7 +15,9 @@ pub fn open_with(plan: Plan) -> BrowserTab {
 pub fn open_small_plan() -> BrowserTab { open_with(samples.small_plan()) }
 
 // Generated plans of two and of six years. Each has every kind of gap, and a job at both ends.
-pub fn busy_plans() -> List<Plan> { [229, 304].map(number => samples.fixed_sketch(number).plan()) }
+pub fn busy_plans() -> List<Plan> {
+  [229, 304].map(number => samples.fixed_sketch(number).plan())
+}
 
 pub fn job(name: Str) -> Text { css("[data-job='{name}']") }
 

@@ -67,11 +67,7 @@ pub proof fn closed_bays_are_clear(
   }
 
   site = plan.site(bay, calendar)
-  if shown.stage(bay, level, week) != :absent {
-    prove spans.covers(site.closures, week)
-    stands_for_a_job(site, shown, bay, level, week)
-    prove every job in site.jobs { job.bay == bay and plan.jobs.has(job) }
-  }
+  if shown.stage(bay, level, week) != :absent { stands_for_a_job(site, shown, bay, level, week) }
 }
 
 proof fn stands_for_a_job(site: Site, shown: Schedule, bay: Bay, level: Int, week: Week) {
@@ -82,10 +78,6 @@ proof fn stands_for_a_job(site: Site, shown: Schedule, bay: Bay, level: Int, wee
   rented_as_it_should_be(site, shown, bay, level, week - 1)
   rented_as_it_should_be(site, shown, bay, level, week)
   rented_as_it_should_be(site, shown, bay, level, week + 1)
-  prove site.needs(level, week - 1) or site.needs(level, week) or site.needs(level, week + 1)
-  prove every job in site.jobs {
-    job.footprint().has(week) == (job.start - 1 <= week <= job.stay().to)
-  }
 }
 
 proof fn rented_as_it_should_be(site: Site, shown: Schedule, bay: Bay, level: Int, week: Int) {
@@ -121,7 +113,4 @@ proof fn ends_meet_jobs(site: Site, level: Int, span: Span) {
   require should_stand(site, level, span.to - 1), not should_stand(site, level, span.to)
   claim any job in site.jobs { job.level >= level and job.start == span.from }
   claim any job in site.jobs { job.level >= level and job.stay().to == span.to }
-
-  prove site.needs(level, span.from) and not site.needs(level, span.from - 1)
-  prove site.needs(level, span.to - 1) and not site.needs(level, span.to)
 }

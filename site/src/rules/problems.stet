@@ -101,7 +101,6 @@ fn conflicts(plan: Plan, job: Job) -> List<Problem> {
     teams_at_work(others, week) == teams_taken(plan, job, week)
   }
 
-  prove every week in starts { job.start <= week < job.start + job.weeks }
   prove every other in plan.jobs {
     if other.id != job.id and job.work().has(other.start) { starts.has(other.start) }
   }
@@ -133,5 +132,7 @@ proof fn starts_are_busiest(plan: Plan, job: Job, week: Int) {
   }
 
   starts_are_busiest(plan, job, week - 1)
+
+  // Whoever is at work this week was at work last week too.
   prove teams_taken(plan, job, week) <= teams_taken(plan, job, week - 1)
 }

@@ -152,14 +152,12 @@ proof fn stands_as_it_should(site: Site, level: Int, tier: Tier, week: Int) {
   require follows_rules(site, level, tier)
   claim tier.stands(week) == should_stand(site, level, week)
 
+  // A week is in only one idle gap, so it's the one that the tier weighed.
   prove every gap: Span {
-    if gap.has(week) and site.is_idle_gap(level, gap) and is_worth_bridging(site, gap) {
-      tier.stands(week)
-    }
-  } by {
-    prove site.is_between_needs(level, week)
-    prove every own in tier.gaps {
-      if own.span.has(week) { own.span == gap }
+    if gap.has(week) and site.is_idle_gap(level, gap) {
+      every own in tier.gaps {
+        if own.span.has(week) { own.span == gap }
+      }
     }
   }
 }
@@ -193,7 +191,6 @@ proof fn stands_under(site: Site, high: Int, outer: Span, low: Int, lower: Tier,
 
   if site.needs(low, week) { return }
   prove site.needs(low, outer.from - 1) and site.needs(low, outer.to)
-  prove site.is_between_needs(low, week)
   inner = lower.gaps.first_where(gap => gap.span.has(week)) else return
 
   // The lower level is needed at both ends of the outer gap, so its own gap can't reach past them.

@@ -38,10 +38,18 @@ pub fn derive(plan: Plan, calendar: Calendar) -> Schedule {
   claim promises.is_schedule_of(plan, calendar, result)
 
   bays = Bay.all.map(bay => derive_bay(plan.site(bay, calendar), bay))
-  Schedule {
-    rentals: bays.flat_map(bay => bay.rentals),
-    decisions: bays.flat_map(bay => bay.decisions),
+  rentals = bays.flat_map(bay => bay.rentals)
+
+  // Putting the bays together takes nothing from under any of them.
+  prove every part in bays {
+    every rental in part.rentals { rentals.has(rental) }
   }
+
+  prove every rental in rentals {
+    any part in bays { part.rentals.has(rental) }
+  }
+
+  Schedule { rentals, decisions: bays.flat_map(bay => bay.decisions) }
 }
 
 fn derive_bay(site: Site, bay: Bay) -> Schedule {
@@ -59,8 +67,9 @@ fn derive_bay(site: Site, bay: Bay) -> Schedule {
     }
   } by {
     prove is_rented(rentals, bay, rental.block.highest, week)
-    prove tiers[rental.block.highest - 1].stands(week)
-    prove tiers[level - 1].stands(week)
+
+    // The rental's top level is a tier that stands, and tiers rest on each other.
+    prove tiers[rental.block.highest - 1].stands(week) and tiers[level - 1].stands(week)
   }
 
   Schedule { rentals, decisions: decisions_of(site, bay, tiers) }
@@ -82,7 +91,6 @@ fn rentals_of(site: Site, bay: Bay, tiers: [Tier]) -> List<Rental> {
 
   hires = tiers.map(tier => tier.hires)
   stacked = stack(bay, hires, hire => hire)
-  prove every level in hires { level.all_distinct(hire => hire) }
   prove every i, (a, one) in stacked {
     every j, (b, other) in stacked { i == j or promises.are_apart(a, b) }
   } by {
@@ -102,11 +110,6 @@ proof fn stacks_are_apart(tiers: [Tier], hires: [List<Span>], a: Block, b: Block
   require is_stack_of(hires, a, a.span), is_stack_of(hires, b, b.span)
   require a.lowest != b.lowest or a.span != b.span
   claim promises.are_apart(a, b)
-
-  if promises.are_apart(a, b) { return }
-  shared = tiers[max(a.lowest, b.lowest) - 1]
-  prove shared.hires.has(a.span) and shared.hires.has(b.span)
-  prove a.span == b.span
 }
 
 fn decisions_of(site: Site, bay: Bay, tiers: [Tier]) -> List<Decision> {
@@ -182,6 +185,8 @@ fn stack<T: Equal + Copy + Owned>(
     invariant every (block, _) in blocks { block.lowest <= i }
     invariant if has_no_repeats { blocks.all_distinct(((block, own)) => (block.lowest, own)) }
     invariant every (block, item) in blocks { is_stack_of(levels, block, item) }
+
+    // An item that's skipped is already in a block from below, which goes as high as it can.
     invariant every lower in 0..i {
       every item in levels[lower] { is_stacked(blocks, lower + 1, item) }
     }
@@ -190,14 +195,6 @@ fn stack<T: Equal + Copy + Owned>(
       invariant every (block, own) in blocks {
         block.lowest <= i or (block.lowest == i + 1 and items[..at].has(own))
       }
-
-      invariant if has_no_repeats { blocks.all_distinct(((block, own)) => (block.lowest, own)) }
-      invariant every (block, own) in blocks { is_stack_of(levels, block, own) }
-      invariant every lower in 0..i {
-        every own in levels[lower] { is_stacked(blocks, lower + 1, own) }
-      }
-
-      invariant every done in items[..at] { is_stacked(blocks, i + 1, done) }
 
       if i > 0 and levels[i - 1].has(item) { continue }
       height = levels[i..].find_where(above => not above.has(item)) else (levels.size - i)
