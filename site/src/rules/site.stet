@@ -26,6 +26,14 @@ pub fn Site.must_be_clear(self, span: Span) -> Bool {
 
 pub fn Site.rent(self, span: Span) -> Int { @rates.rent(@calendar, span) }
 
+// Every claim about a price goes through `Site.rent`, and would share a slip in it.
+pub proof fn rent_is_paid_by_the_week(site: Site, span: Span) {
+  require 0 <= span.from and span.to <= site.calendar.frost.size
+  claim site.rent(span) == site.calendar.frost[span.from..span.to].sum(is_winter => {
+    site.rates.weekly_rent + if is_winter { Int(site.rates.winter_surcharge) } else { 0 }
+  })
+}
+
 // What it costs to erect one level, rent it for the span, and remove it.
 pub fn Site.hire_cost(self, span: Span) -> Int { @rates.erection + @rent(span) + @rates.removal }
 
