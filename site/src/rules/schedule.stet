@@ -38,18 +38,39 @@ pub fn derive(plan: Plan, calendar: Calendar) -> Schedule {
   claim promises.is_schedule_of(plan, calendar, result)
 
   bays = Bay.all.map(bay => derive_bay(plan.site(bay, calendar), bay))
-  rentals = bays.flat_map(bay => bay.rentals)
+  proof bays_join(bays)
+  Schedule {
+    rentals: bays.flat_map(bay => bay.rentals),
+    decisions: bays.flat_map(bay => bay.decisions),
+  }
+}
 
-  // Putting the bays together takes nothing from under any of them.
-  prove every part in bays {
-    every rental in part.rentals { rentals.has(rental) }
+// Putting the bays together takes nothing from under any of them, and none overlaps another.
+proof fn bays_join(bays: [Schedule]) {
+  require every i, part in bays {
+    every rental in part.rentals { Int(rental.block.bay) == i }
   }
 
-  prove every rental in rentals {
-    any part in bays { part.rentals.has(rental) }
+  spec rentals = bays.flat_map(bay => bay.rentals)
+  claim is_grounded(rentals) and promises.has_no_overlap(rentals)
+  claim every rental in rentals { Int(rental.block.bay) < bays.size }
+
+  last = bays.last() else return
+  others = bays[..bays.size - 1]
+  bays_join(others)
+  prove identical(rentals, others.flat_map(bay => bay.rentals) + last.rentals)
+  rentals_join(others.flat_map(bay => bay.rentals), last.rentals)
+}
+
+proof fn rentals_join(first: [Rental], second: [Rental]) {
+  require is_grounded(first), promises.has_no_overlap(first)
+  require is_grounded(second), promises.has_no_overlap(second)
+  require every a in first {
+    every b in second { a.block.bay != b.block.bay }
   }
 
-  Schedule { rentals, decisions: bays.flat_map(bay => bay.decisions) }
+  claim is_grounded(first + second)
+  claim promises.has_no_overlap(first + second)
 }
 
 fn derive_bay(site: Site, bay: Bay) -> Schedule {
