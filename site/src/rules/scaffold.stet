@@ -195,6 +195,8 @@ proof fn stands_under(site: Site, high: Int, outer: Span, low: Int, lower: Tier,
 
   // The lower level is needed at both ends of the outer gap, so its own gap can't reach past them.
   prove outer.from <= inner.span.from and inner.span.to <= outer.to
+
+  // This is where the proof relies on every level having the same prices.
   part_costs_no_more(site, inner.span, outer)
 }
 

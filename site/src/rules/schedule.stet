@@ -87,8 +87,6 @@ fn derive_bay(site: Site, bay: Bay) -> Schedule {
       }
     }
   } by {
-    prove is_rented(rentals, bay, rental.block.highest, week)
-
     // The rental's top level is a tier that stands, and tiers rest on each other.
     prove tiers[rental.block.highest - 1].stands(week) and tiers[level - 1].stands(week)
   }
