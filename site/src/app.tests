@@ -1,4 +1,4 @@
-import test_tabs { css, open_tab }
+import test_tabs { TabStorageArea, css, open_tab }
 
 with test_tabs
 
@@ -11,7 +11,7 @@ test "a first visit shows the example, with one job that cures into winter" {
 test "a saved plan that's damaged gives way to the example, with a warning" {
   tab = open_tab("/")
   expect not tab.is_visible(css(".alert"))
-  tab.store(:local, "plan", "\{")
+  tab.store(each(TabStorageArea.unsent, TabStorageArea.local), "plan", "\{")
   tab.reload()
   expect tab.is_visible(css(".alert")) and tab.count(css(".job")) == 14
 }

@@ -7,8 +7,8 @@ import ./rules/samples
 pub fn open_with(plan: Plan) -> BrowserTab {
   tab = open_blank_tab()
   tab.resize(1440, 1000)
-  tab.store(:local, "plan", json.encode(plan))
   tab.visit("/")
+  tab.store(:unsent, "plan", json.encode(plan))
   tab
 }
 

@@ -10,7 +10,12 @@ import ./rules/schedule
 import ./rules/spans { Span }
 import ./rules/work { Job }
 
-live saved = storage.slot("plan", example.plan(), on.outside_change: forget_edits())
+// Only `:unsent` keeps the last minute's changes if the browser is killed. Earlier versions of the
+// page saved in `:local`, and that plan stands in until the first change.
+live inherited = storage.slot("plan", example.plan())
+
+live saved =
+  storage.slot("plan", @inherited.value, area: :unsent, on.outside_change: forget_edits())
 
 var history = undo.History<Plan>.new()
 
@@ -29,7 +34,7 @@ pub live costs = costs.of(@plan, @calendar, @schedule)
 pub live saved_total =
   costs.of(@saved_plan, @calendar, schedule.derive(@saved_plan, @calendar)).total()
 
-pub live is_unreadable = @saved.is_unreadable
+pub live is_unreadable = @saved.is_unreadable or (@saved.found is none and @inherited.is_unreadable)
 pub live can_undo = @history.can_undo()
 pub live can_redo = @history.can_redo()
 
