@@ -1,5 +1,5 @@
 import json
-import test_tabs { css, open_blank_tab, open_tab }
+import test_tabs { BrowserTab, css, open_blank_tab, open_tab }
 import ./pages { job, open_small_plan, place }
 import ./rules/plan { Plan }
 import ./rules/samples
@@ -29,4 +29,18 @@ test "a damaged plan from an earlier version isn't warned of once there's a newe
   tab.store(:local, "plan", "\{")
   tab.reload()
   expect tab.count(css(".alert")) == 0 and tab.texts(css(".total")) == ["€74,800"]
+}
+
+// Another tab saves the small plan with one job renamed, while this one is frozen and can't hear.
+fn miss_a_change(tab: BrowserTab) {
+  theirs = json.encode(samples.small_plan()).replace("Portal", "West door")
+  tab.store(:unsent, "plan", theirs, is_heard: false)
+}
+
+test "a tab that has missed another's change doesn't erase it" {
+  tab = open_small_plan()
+  miss_a_change(tab)
+  tab.press_in(job("Louvers"), "right")
+  tab.reload()
+  expect tab.is_visible(job("West door"))
 }
