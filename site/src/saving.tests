@@ -1,6 +1,6 @@
 import json
-import test_tabs { BrowserTab, css, open_blank_tab, open_tab }
-import ./pages { job, open_small_plan, place }
+import test_tabs { BrowserTab, css, open_blank_tab, open_tab, role }
+import ./pages { drag_to_week, job, open_small_plan, place }
 import ./rules/plan { Plan }
 import ./rules/samples
 
@@ -43,4 +43,61 @@ test "a tab that has missed another's change doesn't erase it" {
   tab.press_in(job("Louvers"), "right")
   tab.reload()
   expect tab.is_visible(job("West door"))
+}
+
+// Every way in which the page changes its plan.
+type Change = drag | field | suggestion | add | delete | prices | file | empty | undo | redo
+
+fn make(tab: BrowserTab, change: Change) {
+  match change {
+    :drag => drag_to_week(tab, job("Louvers"), 50.0)
+    :field => tab.type("Trade", "Survey")
+    :suggestion => tab.click(css(".suggestion"))
+    :add => tab.click("Add a job")
+    :delete => tab.click("Delete")
+    :prices => {
+      tab.click("Prices and seasons")
+      tab.type(role(:field, "Teams"), "5")
+      tab.click("Save")
+    }
+    :file => {
+      tab.add_file("plan.json", "application/json", json.encode(Plan()).bytes)
+      tab.type(css("input[type=file]"), "plan.json")
+    }
+    :empty => {
+      tab.click("More")
+      tab.click("Start an empty plan")
+    }
+    :undo => tab.click("Undo")
+    :redo => tab.click("Redo")
+  }
+}
+
+test "no change is made to a plan that's out of date, and the foreman is told and shown the newest" {
+  set_time_limit(180s)
+  change = each(Change.all)
+  tab = open_small_plan()
+
+  // This leaves a job open, with a step to undo and one to redo.
+  tab.click(job("Louvers"))
+  for key in ["right", "right", "ctrl+z"] { tab.press(key) }
+  miss_a_change(tab)
+  theirs = tab.stored(:unsent, "plan")
+  make(tab, change)
+  expect tab.stored(:unsent, "plan") == theirs
+  expect tab.is_visible(job("West door"))
+    and tab.attribute(css("[aria-label=Undo]"), "disabled") is not none
+  expect tab.texts(css("[data-kind]")).map(notice => notice.cut('.').0)
+    == ["Another tab had changed the plan, so that wasn't done"]
+
+  // The prices that were typed are still there to save.
+  if change == :prices { expect tab.value(role(:field, "Teams")) == "5" }
+}
+
+test "while the browser can't save, changes still build on each other, with a warning" {
+  tab = open_small_plan()
+  tab.set_storage_full(true)
+  for _ in 0..2 { tab.press_in(job("Louvers"), "right") }
+  expect place(tab, job("Louvers")) == "weeks 72..76, levels 3-3"
+  expect tab.has_text(role(:alert), "Your changes couldn't be saved on this device.")
 }
