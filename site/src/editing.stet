@@ -28,13 +28,13 @@ pub fn add_closure() {
 
 fn add(item: Item, week: Int?) {
   distance = (week else first_spring()) - item.span().from
-  planner.place(item.dragged(:whole, distance, planner.calendar.weeks()))
+  if not planner.place(item.dragged(:whole, distance, planner.calendar.weeks())) { return }
   selection.choose(selection.choice_of(item))
   Window.focus("item-name")
 }
 
 pub fn delete(item: Item) {
-  planner.change(plan => item.remove_from(edit plan))
+  if not planner.change(plan => item.remove_from(edit plan)) { return }
   selection.clear()
   toasts.show("Deleted “{item.name()}”. Undo brings it back.")
 }

@@ -50,7 +50,7 @@ action open(file: File) {
 }
 
 fn switch_to(other: Plan, notice: Str) {
-  planner.change(plan => plan = copy other)
+  if not planner.change(plan => plan = copy other) { return }
   selection.clear()
   toasts.show("{notice} Undo brings back what was here.")
 }

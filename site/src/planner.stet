@@ -1,6 +1,7 @@
 // The plan that's on the screen, all that follows from it, and the ways to change it.
 import storage
 import extra/undo
+import widgets/toasts
 import ./example
 import ./rules/costs
 import ./rules/moves { Item }
@@ -54,31 +55,46 @@ pub fn problems_of(job: Job) -> List<Problem> { problems.problems_of(@plan, @cal
 
 pub fn show_draft(item: Item?) { @draft = item }
 
-// Makes one change that can be undone. It also ends any drag, whose item may now be out of date.
-pub fn change<E>(make_change: fn(edit Plan) fails E) fails E {
-  @draft = none
-  var changed = copy @saved_plan
+// Makes one change that can be undone. Returns false if the plan was out of date.
+pub fn change<E>(make_change: fn(edit Plan) fails E) -> ignorable Bool fails E {
+  var changed = plan_to_edit() else return false
   make_change(edit changed)
-  if changed == @saved_plan { return }
-  @history.record(@saved_plan)
-  @saved.set(changed)
+  if changed != @saved_plan {
+    @history.record(@saved_plan)
+    @saved.set(changed)
+  }
+
+  true
 }
 
 // Saves an item that's known to fit.
-pub fn place(item: Item) {
+pub fn place(item: Item) -> ignorable Bool {
   change(plan => item.put_in(edit plan)) catch _ { panic("the item doesn't fit") }
 }
 
 pub fn undo() {
-  @draft = none
-  var earlier = copy @saved_plan
+  var earlier = plan_to_edit() else return
   if @history.undo(edit earlier) { @saved.set(earlier) }
 }
 
 pub fn redo() {
-  @draft = none
-  var later = copy @saved_plan
+  var later = plan_to_edit() else return
   if @history.redo(edit later) { @saved.set(later) }
+}
+
+// Every edit begins here. That ends any drag, whose item the edit may change. A tab that was frozen
+// may have missed another's save, and then it catches up instead, so as not to erase that.
+fn plan_to_edit() -> Plan? {
+  @draft = none
+  shown = copy @saved_plan
+  @saved.read_again()
+  if @saved_plan == shown { return shown }
+  toasts.show(
+    "Another tab had changed the plan, so that wasn't done. This is the newest plan.",
+    kind: :error,
+  )
+
+  none
 }
 
 // Once another tab has changed the plan, an undo or a drop here would erase its work.

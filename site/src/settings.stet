@@ -11,12 +11,12 @@ pub view SettingsDialog(on.close) {
   var is_too_short = false
 
   fn save(settings: Settings) {
-    planner.change(plan => plan.set_settings(settings)) catch _ {
+    is_saved = planner.change(plan => plan.set_settings(settings)) catch _ {
       @is_too_short = true
       return
     }
 
-    on.close()
+    if is_saved { on.close() }
   }
 
   <dialog.Dialog class="settings" aria-label="Prices and seasons" on.close={on.close()}>
