@@ -148,3 +148,11 @@ test "a closure can last to the end of the plan, and no longer" {
   enter(tab, "Weeks clear", "86")
   expect places(tab, "apse", ".closure") == ["weeks 18..104, levels all-all"]
 }
+
+test "a name that's been typed is kept when Escape closes its job" {
+  tab = open_small_plan()
+  tab.click("Add a job")
+  tab.type("Name", "Shutters")
+  tab.press("escape")
+  expect tab.count(css(".editor")) == 0 and tab.is_visible(job("Shutters"))
+}
