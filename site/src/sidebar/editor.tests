@@ -1,4 +1,4 @@
-import test_tabs { BrowserTab, css, role }
+import test_tabs { BrowserTab, css, open_tab, role }
 import ../pages { drag_to_week, job, open_small_plan, place, places }
 
 with test_tabs
@@ -155,4 +155,31 @@ test "a name that's been typed is kept when Escape closes its job" {
   tab.type("Name", "Shutters")
   tab.press("escape")
   expect tab.count(css(".editor")) == 0 and tab.is_visible(job("Shutters"))
+}
+
+// Every way of leaving an editor while one of its fields has the focus.
+type Exit = close | escape | other_job | gap | new_job | reload | close_tab
+
+fn leave(tab: BrowserTab, exit: Exit) {
+  match exit {
+    :close => tab.click("Close")
+    :escape => tab.press("escape")
+    :other_job => tab.click(job("Portal"))
+    :gap => tab.click(css("[data-verdict=rebuild]"))
+    :new_job => tab.click("Add a job")
+    :reload => tab.reload()
+    :close_tab => tab.close()
+  }
+}
+
+test "what's been typed is saved, however its editor is left" {
+  set_time_limit(180s)
+  (field, text) = each(("Name", "Shutters"), ("Weeks of work", "9"))
+  tab = open_small_plan()
+  tab.click(job("Louvers"))
+  tab.type(field, text)
+  leave(tab, each(Exit.all))
+  later = open_tab("/")
+  later.click(css("#job-3"))
+  expect later.value(field) == text
 }
