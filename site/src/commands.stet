@@ -1,7 +1,7 @@
 // The page's keyboard shortcuts.
 import widgets/shortcuts { Command }
+import ./editing
 import ./planner
-import ./selection
 import ./timeline/dragging
 
 pub type Shortcut = undo | redo | let_go
@@ -21,6 +21,6 @@ pub fn press(event: KeyEvent) {
   match shortcut {
     :undo => planner.undo()
     :redo => planner.redo()
-    :let_go => if not was_dragging { selection.clear() }
+    :let_go => if not was_dragging { editing.close() }
   }
 }

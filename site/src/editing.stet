@@ -1,4 +1,5 @@
-// Adds and deletes jobs and closures.
+// Adds and deletes jobs and closures, and closes their editor.
+import browser
 import page { Window }
 import widgets/toasts
 import ./planner
@@ -37,4 +38,24 @@ pub fn delete(item: Item) {
   if not planner.change(plan => item.remove_from(edit plan)) { return }
   selection.clear()
   toasts.show("Deleted “{item.name()}”. Undo brings it back.")
+}
+
+// A field is saved when it loses the focus, which it doesn't do if it's simply taken away.
+fn save_typing() {
+  if document.active_element is some(field) and field.matches(".editor input") { field.blur() }
+}
+
+pub action close() {
+  skip if running
+
+  save_typing()
+  await next_draw()
+  selection.clear()
+}
+
+task save_before_leaving {
+  loop {
+    await Window.wait_for(["pagehide"])
+    save_typing()
+  }
 }
