@@ -183,3 +183,11 @@ test "what's been typed is saved, however its editor is left" {
   later.click(css("#job-3"))
   expect later.value(field) == text
 }
+
+test "Close works at the first click, even if what was typed changes the bill" {
+  tab = open_small_plan()
+  tab.click(job("Louvers"))
+  tab.type("Weeks of work", "9")
+  tab.click("Close")
+  expect tab.count(css(".editor")) == 0
+}
