@@ -1,6 +1,8 @@
+import json
 import test_tabs { css }
 import ../pages { drag_to_week, grab, job, open_small_plan, open_with, point_at_week }
 import ../rules/plan { Plan }
+import ../rules/samples
 
 with test_tabs
 
@@ -55,4 +57,18 @@ test "the bill's bars are in proportion to its figures" {
     == ["--share: 85%;", "--share: 100%;", "--share: 87%;"]
   widths = tab.bounding_boxes(css(".shares i")).map(box => box.width)
   expect widths.map(width => (width / widths[0] * 36.0).round()) == [36.0, 18.0, 15.0, 6.0]
+}
+
+// An edit is saved at the press of a button beneath the bill, which mustn't move before the
+// release.
+test "the bill is the same height for any jobs and prices" {
+  set_time_limit(120s)
+  tab = open_small_plan()
+  height = tab.bounding_box(css(".bill")).height
+  for number in 0..40 {
+    plan = samples.fixed_sketch(number).plan()
+    if plan.jobs.is_empty() { continue }
+    tab.store(:unsent, "plan", json.encode(plan))
+    expect tab.bounding_box(css(".bill")).height == height
+  }
 }
