@@ -20,8 +20,11 @@
 .total { display: flex; align-items: center; justify-content: space-between }
 .total b { font: 600 30px/1 var(--font-heading) }
 
+/* A large sum shortens the words beside it, since a second line would move the editor. */
+.bill :is(dt, .remark) { overflow: hidden; text-overflow: ellipsis; white-space: nowrap }
+
 .shares { display: flex; gap: 1px; height: 10px; overflow: hidden; border-radius: 5px }
-.sidebar .parts { grid-template-columns: 1fr 1fr; font-size: 12px }
+.sidebar .parts { grid-template-columns: repeat(2, minmax(0, auto)); font-size: 12px }
 .parts i { display: inline-block; width: 8px; height: 8px; margin-right: 4px; border-radius: 2px }
 .stonework { background: var(--mortar) }
 .erecting { background: var(--going-up) }

@@ -3,6 +3,7 @@ import ../planner
 import ../rules/costs { Costs }
 import ../words
 
+// An edit never adds or drops a line, which would move the editor beneath from under the pointer.
 pub view Bill() {
   live bill = planner.costs
   live change = @bill.total() - planner.saved_total
@@ -18,7 +19,10 @@ pub view Bill() {
       }
     </p>
     <Breakdown bill={@bill}/>
-    if not planner.schedule.decisions.is_empty() { <Policies scaffolding={@bill.scaffolding()}/> }
+    if not planner.plan.jobs.is_empty() {
+      <p class="remark">{compare(@bill)}</p>
+      <Policies scaffolding={@bill.scaffolding()}/>
+    }
   </section>
 }
 
@@ -38,11 +42,12 @@ view Breakdown(bill: Costs) {
       <div><dt><i class={kind}></i>{label}</dt><dd>{words.euros(amount)}</dd></div>
     }
   </dl>
-  if bill.scaffolding() > bill.stonework {
-    <p class="remark">
-      "Scaffolding costs {words.euros(bill.scaffolding() - bill.stonework)} more than stonework."
-    </p>
-  }
+}
+
+fn compare(bill: Costs) -> Text {
+  excess = bill.scaffolding() - bill.stonework
+  if excess == 0 { return "Scaffolding costs the same as stonework." }
+  "Scaffolding costs {words.change(excess)} than stonework."
 }
 
 view Policies(scaffolding: Int) {

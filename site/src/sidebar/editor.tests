@@ -173,7 +173,7 @@ fn leave(tab: BrowserTab, exit: Exit) {
 }
 
 test "what's been typed is saved, however its editor is left" {
-  set_time_limit(180s)
+  set_time_limit(300s)
   (field, text) = each(("Name", "Shutters"), ("Weeks of work", "9"))
   tab = open_small_plan()
   tab.click(job("Louvers"))

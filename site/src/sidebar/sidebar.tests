@@ -1,8 +1,9 @@
 import json
 import test_tabs { css }
 import ../pages { drag_to_week, grab, job, open_small_plan, open_with, point_at_week }
-import ../rules/plan { Plan }
+import ../rules/plan { Plan, Settings }
 import ../rules/samples
+import ../rules/work { Rates }
 
 with test_tabs
 
@@ -14,6 +15,19 @@ test "the bill adds up the small plan" {
   expect tab.is_visible("Scaffolding costs €2,800 more than stonework.")
   expect tab.texts(css(".bill .choices div"))
     == ["Decided gap by gap €38,800", "Always rebuilt €45,400", "Left up wherever allowed €39,900"]
+}
+
+test "the bill also says when scaffolding costs less than stonework, or the same" {
+  // The small plan has 18 weeks of work. With no rent, it erects 3 levels on the tower and 2 on the
+  // apse.
+  (team_week, erection, remark) = each(
+    (3000, 3000, "Scaffolding costs €39,000 less than stonework."),
+    (0, 0, "Scaffolding costs the same as stonework."),
+  )
+  var plan = samples.small_plan()
+  rates = Rates { weekly_rent: 0, winter_surcharge: 0, erection, removal: 0, team_week }
+  plan.set_settings(Settings { ..plan.settings, rates })
+  expect open_with(plan).texts(css(".bill .remark")) == [remark]
 }
 
 test "while a job is dragged, the bill says what the move would change" {
