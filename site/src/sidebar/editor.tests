@@ -191,3 +191,11 @@ test "Close works at the first click, even if what was typed changes the bill" {
   tab.click("Close")
   expect tab.count(css(".editor")) == 0
 }
+
+test "a length that's refused is still reported when another job is picked" {
+  tab = open_small_plan()
+  tab.click(job("Louvers"))
+  tab.type("Weeks of work", "40")
+  tab.click(job("Portal"))
+  expect tab.has_text(css("body"), "would run past the end of the plan")
+}
