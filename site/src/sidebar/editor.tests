@@ -1,4 +1,4 @@
-import test_tabs { BrowserTab, css, open_tab, role }
+import test_tabs { BrowserTab, css, open_tab, role, wait }
 import ../pages { drag_to_week, job, open_small_plan, place, places }
 
 with test_tabs
@@ -198,4 +198,17 @@ test "a length that's refused is still reported when another job is picked" {
   tab.type("Weeks of work", "40")
   tab.click(job("Portal"))
   expect tab.has_text(css("body"), "would run past the end of the plan")
+}
+
+test "a refusal names its item, is seen however the editor is left, and then goes" {
+  set_time_limit(300s)
+  tab = open_small_plan()
+  tab.click(job("Louvers"))
+  tab.type("Weeks of work", "40")
+  leave(tab, each(Exit.close, Exit.escape, Exit.other_job, Exit.gap, Exit.new_job))
+  refusal = "“Louvers” would run past the end of the plan, so it wasn't changed."
+  expect tab.is_visible(refusal)
+  tab.set_frame_rate(4)
+  wait(10s)
+  expect not tab.is_visible(refusal)
 }
