@@ -1,5 +1,6 @@
 // The forms for a job and for a closure. Each field is saved as soon as it's changed.
 import icons { Icon }
+import widgets/toasts
 import ../editing
 import ../planner
 import ../rules/building { Bay, Level }
@@ -11,11 +12,9 @@ import ./findings { Problems }
 import ./suggestions { Suggestions }
 
 pub view JobEditor(job: Job) {
-  var is_refused = false
+  fn save(changed: Job) { try_to_save(:job(changed)) }
 
-  fn save(changed: Job) { @is_refused = not try_to_save(:job(changed)) }
-
-  <Card title="Job" item={Item.job(job)} is_refused={@is_refused}>
+  <Card title="Job" item={Item.job(job)}>
     <div class="fields">
       <NameField name={job.name} on.rename={save(Job { ..job, name: value })}/>
       <label>
@@ -76,17 +75,16 @@ pub view JobEditor(job: Job) {
 }
 
 pub view ClosureEditor(closure: Closure) {
-  var is_refused = false
   live item = Item.closure(closure)
 
-  fn save(changed: Closure) { @is_refused = not try_to_save(:closure(changed)) }
+  fn save(changed: Closure) { try_to_save(:closure(changed)) }
 
   fn set_closed(bay: Bay, is_closed: Bool) {
     bays = Bay.all.filter(other => if other == bay { is_closed } else { closure.bays.has(other) })
     save(Closure { ..closure, bays })
   }
 
-  <Card title="Keep clear" item={@item} is_refused={@is_refused}>
+  <Card title="Keep clear" item={@item}>
     <div class="fields">
       <NameField name={closure.name} on.rename={save(Closure { ..closure, name: value })}/>
       <StartField item={@item} on.pick={save(Closure { ..closure, start: value })}/>
@@ -118,12 +116,17 @@ pub view ClosureEditor(closure: Closure) {
   </Card>
 }
 
-fn try_to_save(item: Item) -> Bool {
-  planner.change(plan => item.put_in(edit plan)) catch _ { return false }
-  true
+// A refusal is a toast, since the click that saves a field may also close its editor.
+fn try_to_save(item: Item) {
+  _ = planner.change(plan => item.put_in(edit plan)) catch _ {
+    toasts.show(
+      "“{item.name()}” would run past the end of the plan, so it wasn't changed.",
+      kind: :error,
+    )
+  }
 }
 
-pub view Card(title: Str, item: Item? = none, is_refused: Bool = false, children: view()) {
+pub view Card(title: Str, item: Item? = none, children: view()) {
   <section class="panel editor" aria-label="Selection">
     <header>
       <h2>{title}</h2>
@@ -142,11 +145,6 @@ pub view Card(title: Str, item: Item? = none, is_refused: Bool = false, children
       </button>
     </header>
     children()
-    if is_refused {
-      <p class="problem" role="alert">
-        "That would run past the end of the plan, so it wasn't changed."
-      </p>
-    }
   </section>
 }
 

@@ -36,13 +36,14 @@ test "a blank name or an impossible length changes nothing" {
   enter(tab, "Name", "  ")
   expect tab.value("Name") == "Louvers"
   enter(tab, "Weeks of work", "34")
-  expect tab.is_visible("That would run past the end of the plan, so it wasn't changed.")
+  expect tab.is_visible("“Louvers” would run past the end of the plan, so it wasn't changed.")
   expect tab.value("Weeks of work") == "4"
   for text in ["0", "-3", "1.5", ""] { enter(tab, "Weeks of work", text) }
   expect tab.is_disabled("Undo")
+  tab.click(css("[data-kind=error] button"))
   enter(tab, "Weeks of work", "33")
   expect place(tab, job("Louvers")) == "weeks 70..103, levels 3-3"
-  expect not tab.is_visible(css(".editor [role=alert]"))
+  expect not tab.is_visible(css("[data-kind=error]"))
 }
 
 test "a half-typed name goes to its own job when another is picked up" {
@@ -143,7 +144,7 @@ test "a closure can last to the end of the plan, and no longer" {
   tab = open_small_plan()
   tab.click(css(".bar.closure"))
   enter(tab, "Weeks clear", "87")
-  expect tab.is_visible("That would run past the end of the plan, so it wasn't changed.")
+  expect tab.is_visible("“Feast” would run past the end of the plan, so it wasn't changed.")
   expect tab.is_disabled("Undo")
   enter(tab, "Weeks clear", "86")
   expect places(tab, "apse", ".closure") == ["weeks 18..104, levels all-all"]
