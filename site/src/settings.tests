@@ -72,3 +72,15 @@ test "saving keeps a price that another tab has changed meanwhile" {
   expect first.value(role(:field, "Euros a week for a team")) == "100"
   expect first.value(role(:field, "Removal")) == "2000"
 }
+
+test "a stray click outside the dialog doesn't throw away its prices" {
+  tab = open_small_plan()
+  tab.click("Prices and seasons")
+  tab.type(role(:field, "Erection"), "5000")
+  tab.point_at(css("dialog"), -20.0, 5.0)
+  tab.pointer_down()
+  tab.pointer_up()
+  expect tab.count(css("dialog")) == 1
+  tab.click("Save")
+  expect tab.texts(css(".parts dd"))[1] == "€30,000"
+}
