@@ -19,7 +19,7 @@ pub view SettingsDialog(on.close) {
     if is_saved { on.close() }
   }
 
-  <dialog.Dialog class="settings" aria-label="Prices and seasons" on.close={on.close()}>
+  <dialog.AlertDialog class="settings" aria-label="Prices and seasons" on.close={on.close()}>
     <form edits={edit @draft} key="settings" on.submit={save(form)}>
       <h2>"Prices and seasons"</h2>
       <fieldset>
@@ -62,7 +62,7 @@ pub view SettingsDialog(on.close) {
         <button class="primary">"Save"</button>
       </footer>
     </form>
-  </dialog.Dialog>
+  </dialog.AlertDialog>
 }
 
 view Months() {

@@ -82,5 +82,7 @@ test "a stray click outside the dialog doesn't throw away its prices" {
   tab.pointer_up()
   expect tab.count(css("dialog")) == 1
   tab.click("Save")
-  expect tab.texts(css(".parts dd"))[1] == "€30,000"
+
+  // At that price the tower's top level stays up too, so five levels are erected.
+  expect tab.texts(css(".parts dd"))[1] == "€25,000"
 }
