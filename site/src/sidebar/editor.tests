@@ -213,3 +213,11 @@ test "a refusal names its item, is seen however the editor is left, and then goe
   wait(10s)
   expect not tab.is_visible(refusal)
 }
+
+test "the arrow keys take a job past the lower bays without bringing it down" {
+  tab = open_small_plan()
+  tab.click(job("Louvers"))
+  tab.type("Height", "30 m, level 5")
+  for _ in 0..3 { tab.press_in("Bay", "down") }
+  expect places(tab, "transept", ".job") == ["weeks 70..74, levels 5-5"]
+}
