@@ -221,3 +221,18 @@ test "the arrow keys take a job past the lower bays without bringing it down" {
   for _ in 0..3 { tab.press_in("Bay", "down") }
   expect places(tab, "transept", ".job") == ["weeks 70..74, levels 5-5"]
 }
+
+test "a job is as near to its chosen height as its bay allows, whatever bays came before" {
+  set_time_limit(120s)
+  tab = open_small_plan()
+  tab.click(job("Louvers"))
+  for (height, level) in [("36 m, level 6", 6), ("12 m, level 2", 2), ("24 m, level 4", 4)] {
+    tab.type("Height", height)
+
+    // This goes east through every bay, and back to the tower.
+    for bay in Bay.all.list() + Bay.all.reversed() {
+      tab.type("Bay", bay.label)
+      expect tab.value("Height") == "{min(level, bay.levels)}"
+    }
+  }
+}
