@@ -12,7 +12,21 @@ import ./findings { Problems }
 import ./suggestions { Suggestions }
 
 pub view JobEditor(job: Job) {
-  fn save(changed: Job) { try_to_save(:job(changed)) }
+  // The job as its last change of bay left it, and the height that it had been given.
+  var last_move: (Job, Level)? = none
+
+  fn save(changed: Job) {
+    @last_move = none
+    try_to_save(:job(changed))
+  }
+
+  // The arrow keys stop at every bay on the way, and a low one mustn't bring the job down for good.
+  fn move_to(bay: Bay) {
+    height = if @last_move is some((left, given)) and left == job { given } else { job.level }
+    moved = Job { ..job, bay, level: min(height, bay.levels) }
+    save(moved)
+    @last_move = (moved, height)
+  }
 
   <Card title="Job" item={Item.job(job)}>
     <div class="fields">
@@ -26,10 +40,7 @@ pub view JobEditor(job: Job) {
       <StartField item={:job(job)} on.pick={save(Job { ..job, start: value })}/>
       <label>
         "Bay"
-        <select
-          value={job.bay}
-          on.change={save(Job { ..job, bay: value, level: min(job.level, value.levels) })}
-        >
+        <select value={job.bay} on.change={move_to(value)}>
           for bay in Bay.all { <option value={bay.name}>{bay.label}</option> }
         </select>
       </label>
