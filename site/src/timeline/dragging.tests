@@ -1,4 +1,4 @@
-import test_tabs { css, open_tab }
+import test_tabs { BrowserTab, css, open_tab }
 import ../pages { drag_to_week, job, open_small_plan, grab, place, places, point_at_week }
 
 with test_tabs
@@ -98,4 +98,19 @@ test "a change in another tab ends this one's drag and its history, and isn't lo
   }
 
   expect first.is_disabled("Undo")
+}
+
+// Whether all of a bar is in the part of the timeline that shows, to the right of the bays' names.
+fn is_in_sight(tab: BrowserTab, bar: Str) -> Bool {
+  (box, window) = (tab.bounding_box(bar), tab.bounding_box(css(".scroller")))
+  names = tab.bounding_box(css(".ruler .lane-name"))
+  names.x + names.width - 1.0 <= box.x and box.x + box.width <= window.x + window.width + 1.0
+}
+
+test "a job that the arrows move along a zoomed timeline stays in sight" {
+  tab = open_small_plan()
+  tab.click("4×")
+  tab.focus(job("Belfry"))
+  for _ in 0..20 { tab.press("right") }
+  expect is_in_sight(tab, job("Belfry"))
 }
