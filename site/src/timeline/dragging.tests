@@ -114,3 +114,15 @@ test "a job that the arrows move along a zoomed timeline stays in sight" {
   for _ in 0..20 { tab.press("right") }
   expect is_in_sight(tab, job("Belfry"))
 }
+
+test "whatever the arrows move or stretch stays in sight, and clear of the bays' names" {
+  set_time_limit(120s)
+  bar = each(job("Plinth"), css(".bar.closure"))
+  tab = open_small_plan()
+  tab.click("4×")
+  tab.focus(bar)
+  for (key, times) in [("right", 14), ("shift+right", 4), ("left", 26)] {
+    for _ in 0..times { tab.press(key) }
+    expect is_in_sight(tab, bar)
+  }
+}
