@@ -1,7 +1,7 @@
 /* The timeline. Its views give each piece weeks and levels, and these rules turn them into places. */
 
 .timeline { --row: 17px; --names: 116px; overflow: hidden }
-.scroller { overflow-x: auto }
+.scroller { overflow-x: auto; scroll-padding-left: var(--names) }
 
 .chart {
   position: relative;

@@ -35,7 +35,7 @@ view Bar(id: HtmlName, item: Item, children: view(), ...button) {
       if event.key is "Delete" | "Backspace" {
         editing.delete(item)
       } else {
-        dragging.nudge(item, event)
+        dragging.nudge(item, id, event)
       }
     }
     ...

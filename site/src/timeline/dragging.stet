@@ -1,5 +1,5 @@
 // Moves jobs and closures along the timeline, by the pointer or the arrow keys.
-import page
+import page { Window }
 import ../planner
 import ../rules/moves { Grip, Item }
 import ../selection { Choice }
@@ -48,8 +48,9 @@ pub fn cancel() {
   planner.show_draft(none)
 }
 
-// The arrows move an item by a week, or with Shift they change its length.
-pub fn nudge(item: Item, event: KeyEvent) {
+// The arrows move an item by a week, or with Shift they change its length. The timeline scrolls to
+// follow its bar.
+pub fn nudge(item: Item, bar: Str, event: KeyEvent) {
   if event.alt or event.ctrl or event.meta { return }
   weeks = match event.key {
     "ArrowLeft" => -1
@@ -61,4 +62,5 @@ pub fn nudge(item: Item, event: KeyEvent) {
   planner.place(
     item.dragged(if event.shift { :end } else { :whole }, weeks, planner.calendar.weeks())
   )
+  Window.scroll_into_view(bar)
 }
