@@ -1,5 +1,7 @@
+import json
 import test_tabs { BrowserTab, css, open_tab }
 import ../pages { drag_to_week, job, open_small_plan, grab, place, places, point_at_week }
+import ../rules/samples
 
 with test_tabs
 
@@ -125,4 +127,15 @@ test "whatever the arrows move or stretch stays in sight, and clear of the bays'
     for _ in 0..times { tab.press(key) }
     expect is_in_sight(tab, bar)
   }
+}
+
+test "the arrows still work after another tab deletes the job that's held" {
+  tab = open_small_plan()
+  grab(tab, job("Louvers"))
+  var theirs = samples.small_plan()
+  theirs.remove_job(3)
+  tab.store(:unsent, "plan", json.encode(theirs))
+  tab.pointer_up()
+  tab.press_in(job("Portal"), "right")
+  expect place(tab, job("Portal")) == "weeks 39..43, levels 2-2"
 }
