@@ -2,6 +2,7 @@ import json
 import test_tabs { BrowserTab, css, open_tab }
 import ../pages { drag_to_week, job, open_small_plan, grab, place, places, point_at_week }
 import ../rules/samples
+import ../rules/work { Job }
 
 with test_tabs
 
@@ -138,4 +139,26 @@ test "the arrows still work after another tab deletes the job that's held" {
   tab.pointer_up()
   tab.press_in(job("Portal"), "right")
   expect place(tab, job("Portal")) == "weeks 39..43, levels 2-2"
+}
+
+test "nothing is held once the button is up, whatever became of its bar" {
+  set_time_limit(120s)
+  (was_moved, is_deleted) = (each(false, true), each(false, true))
+  tab = open_small_plan()
+  grab(tab, job("Louvers"))
+  if was_moved { point_at_week(tab, 50.0) }
+
+  // Another tab deletes the job or takes it to another lane, and later undoes that.
+  var theirs = samples.small_plan()
+  louvers = theirs.job(3) else panic("the small plan has that job")
+  if is_deleted { theirs.remove_job(3) } else { theirs.put_job(Job { ..louvers, bay: :choir }) }
+  tab.store(:unsent, "plan", json.encode(theirs))
+  point_at_week(tab, 55.0)
+  tab.pointer_up()
+  tab.store(:unsent, "plan", json.encode(samples.small_plan()))
+
+  tab.hover(job("Louvers"))
+  expect place(tab, job("Louvers")) == "weeks 70..74, levels 3-3"
+  tab.press_in(job("Louvers"), "right")
+  expect place(tab, job("Louvers")) == "weeks 71..75, levels 3-3"
 }
