@@ -41,6 +41,15 @@ pub fn drop(event: PointerEvent) {
   planner.place(planner.draft else return)
 }
 
+// A bar that another tab's change has taken away never hears its button come up. Such a change also
+// drops the draft, so this never ends a drag that has something to save.
+task let_go {
+  run while @hold is not none and planner.draft is none
+
+  await Window.wait_for(["pointerup", "pointercancel"])
+  @hold = none
+}
+
 pub fn is_holding() -> Bool { @hold is not none }
 
 pub fn cancel() {
