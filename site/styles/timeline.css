@@ -150,6 +150,9 @@
 .job .work { inset: 1px auto 1px 1px; width: calc(var(--work) * var(--week) - 2px); border-radius: 2px }
 .chart .job.flagged { outline: 2px solid var(--alarm); outline-offset: -1px }
 
+/* A job's edge is an outline, which would otherwise hide the mark of the keyboard's focus. */
+.chart .job:focus-visible { z-index: 5; outline: 2px solid var(--foreground); outline-offset: 2px }
+
 .job .bite {
   left: calc(var(--skip) * var(--week));
   width: calc(var(--bitten) * var(--week));
