@@ -1,5 +1,8 @@
+import json
 import test_tabs { BrowserTab, css, open_tab, role }
+import ./example
 import ./pages { job, open_small_plan, places }
+import ./rules/building { Bay }
 
 with test_tabs
 
@@ -85,4 +88,34 @@ test "a stray click outside the dialog doesn't throw away its prices" {
 
   // At that price the tower's top level stays up too, so five levels are erected.
   expect tab.texts(css(".parts dd"))[1] == "€25,000"
+}
+
+// When each job and closure begins and ends, as in "Easter, Apr 3, 2028 to Apr 23, 2028".
+fn dates(tab: BrowserTab) -> List<Text> {
+  Bay.all.flat_map(bay => {
+    lane = ".lane[data-bay={bay.name}]"
+    List.filled_by(tab.count(css("{lane} .bar")), i => {
+      tab.name_of(css("{lane} .track > :nth-child({i + 1} of .bar)"))
+    })
+  })
+}
+
+test "making room at the front keeps every date, rental and price, and is one step of Undo" {
+  tab = open_tab("/")
+  tab.click("Rentals")
+  (before, rentals) = (dates(tab), tab.texts(css(".ledger tbody tr")))
+  expect before.has("Gargoyles, Apr 10, 2028 to Jul 2, 2028")
+  expect before.has("Easter, Apr 3, 2028 to Apr 23, 2028") and not rentals.is_empty()
+
+  // The first Mondays of 2024 and 2025 are 53 weeks apart.
+  for (first_year, years) in [("2026", "4"), ("2024", "6")] {
+    set(tab, [("First year", first_year), ("Years", years)])
+    expect tab.texts(css(".year b"))[0] == first_year
+    expect dates(tab) == before
+    expect tab.texts(css(".ledger tbody tr")) == rentals
+    expect tab.texts(css(".total")) == ["€746,530"]
+  }
+
+  for _ in 0..2 { tab.click("Undo") }
+  expect tab.stored(:unsent, "plan") == json.encode(example.plan()) and tab.is_disabled("Undo")
 }
