@@ -5,7 +5,7 @@ import ./costs { Costs }
 import ./plan { Plan }
 import ./problems { Problem }
 import ./scaffold { Verdict }
-import ./work { Job }
+import ./work { Closure, Job }
 
 pub data Model { plan: Plan, days: List<Day>, winter: List<Bool> }
 pub data Day { year: Int, month: Int, day: Int }
@@ -58,6 +58,22 @@ pub fn Model.weeks(self) -> Int { @winter.size }
 // A job needs a week on each side for the scaffolders.
 pub fn Model.has_room_for(self, job: Job) -> Bool {
   job.start >= 1 and last_week(job) <= @weeks() - 2
+}
+
+// The week of another plan that begins on the same day as this plan's week.
+fn Model.same_week(self, week: Int, other: Model) -> Int? {
+  (try other.days.find(@days[7 * week])) / 7
+}
+
+// The job on the same dates in another plan, if there's room for it there.
+pub fn Model.carry_job(self, job: Job, other: Model) -> Job? {
+  carried = Job { ..job, start: try @same_week(job.start, other) }
+  if other.has_room_for(carried) { carried } else { none }
+}
+
+pub fn Model.carry_closure(self, closure: Closure, other: Model) -> Closure? {
+  if @same_week(closure.start + closure.weeks - 1, other) is none { return none }
+  Closure { ..closure, start: try @same_week(closure.start, other) }
 }
 
 // The highest level that a job needs in a week, or 0.

@@ -126,7 +126,19 @@ pub fn Plan.remove_closure(edit self, id: Int) {
 
 // A plan can't be made so short that it would lose a job or a closure.
 pub fn Plan.set_settings(edit self, settings: Settings) {
-  claim identical(@jobs, old @jobs) and identical(@closures, old @closures)
+  // Nothing is lost, and nothing about it changes but the number of the week that has its date.
+  claim @jobs.size == old @jobs.size and @closures.size == old @closures.size
+  claim every i, job in old @jobs {
+    @settings.calendar().date(@jobs[i].start) == (old @settings).calendar().date(job.start)
+      and @jobs[i] == Job { ..job, start: @jobs[i].start }
+  }
+
+  claim every i, closure in old @closures {
+    @settings.calendar().date(@closures[i].start) == (old @settings).calendar().date(closure.start)
+      and @closures[i] == Closure { ..closure, start: @closures[i].start }
+  }
+
+  claim if fails { identical(self, old self) }
   claim @settings == if fails { old @settings } else { settings }
   claim succeeds
     == ((every job in @jobs { job.fits(settings.weeks()) })

@@ -1,3 +1,5 @@
+import ./model
+import ./samples
 import ./work { Week }
 
 fn survey(id: Int, start: Week) -> Job {
@@ -54,4 +56,31 @@ test "a closure is replaced by its id, and refused if it runs past the plan's la
   plan.put_closure(Closure { ..feast, start: 102 })
   expect plan.put_closure(Closure { ..feast, start: 103 }) fails DoesNotFit {}
   expect plan.closures == [Closure { ..feast, start: 102 }]
+}
+
+test "new years keep every date, or else change nothing" {
+  var moved = 0, refused = 0
+  for number in 0..samples.fixed_sketches {
+    plan = samples.fixed_sketch(number).plan()
+    before = model.of(plan)
+    for step in -4..=2 {
+      first_year = Year.of(plan.settings.first_year + step) else continue
+      settings = Settings { first_year, years: 2 + (number / 5 + step).floor_mod(5) }
+      after = model.of(Plan(settings: settings))
+      jobs = plan.jobs.filter_map(job => before.carry_job(job, after))
+      closures = plan.closures.filter_map(closure => before.carry_closure(closure, after))
+      var changed = copy plan
+      if jobs.size == plan.jobs.size and closures.size == plan.closures.size {
+        changed.set_settings(settings)
+        expect changed == Plan { settings, jobs, closures }
+        moved += Int(jobs != plan.jobs)
+      } else {
+        expect changed.set_settings(settings) fails DoesNotFit {}
+        expect changed == plan
+        refused += 1
+      }
+    }
+  }
+
+  expect moved > 100 and refused > 100
 }
