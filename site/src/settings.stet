@@ -8,11 +8,14 @@ import ./rules/plan { Settings }
 pub view SettingsDialog(on.close) {
   // allow(unchecked-edit): the draft takes in another tab's changes as soon as they're saved.
   var draft = Draft.of(planner.settings)
-  var is_too_short = false
+
+  // The names of the jobs and closures that the last Save had no room for.
+  var cut_off: List<Text> = []
 
   fn save(settings: Settings) {
-    is_saved = planner.change(plan => plan.set_settings(settings)) catch _ {
-      @is_too_short = true
+    @cut_off = []
+    is_saved = planner.change(plan => plan.set_settings(settings)) catch cut {
+      @cut_off = cut.jobs.map(job => job.name) + cut.closures.map(closure => closure.name)
       return
     }
 
@@ -52,10 +55,16 @@ pub view SettingsDialog(on.close) {
         <label>"First year" <input inputmode="numeric" value={edit @draft.first_year}/></label>
         <label>"Years" <input inputmode="numeric" value={edit @draft.years}/></label>
       </fieldset>
-      if @is_too_short {
-        <p class="problem" role="alert">
-          "That would cut off a job or a closure. Move it earlier first."
-        </p>
+      if not @cut_off.is_empty() {
+        <div class="alert danger cut-off" role="alert">
+          <p>
+            "Nothing was saved, since these would fall outside the plan. A job needs room for its "
+            "curing, and a week on each side for its scaffold."
+          </p>
+          <ul>
+            for i, name in @cut_off key i { <li>{name}</li> }
+          </ul>
+        </div>
       }
       <footer>
         <button type="button" on.click={on.close()}>"Cancel"</button>

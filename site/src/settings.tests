@@ -40,12 +40,12 @@ test "with one team, jobs that overlap are flagged" {
 
 test "a plan can be lengthened, but not shortened past a job" {
   tab = open_small_plan()
-  set(tab, [("First year", "2030"), ("Years", "3")])
-  expect tab.texts(css(".year b")) == ["2030", "2031", "2032"]
+  set(tab, [("Years", "3")])
+  expect tab.texts(css(".year b")) == ["2027", "2028", "2029"]
   tab.click(job("Louvers"))
-  tab.type("Starts", "Jun 7, 2032")
+  tab.type("Starts", "Jun 4, 2029")
   set(tab, [("Years", "2")])
-  expect tab.is_visible("That would cut off a job or a closure. Move it earlier first.")
+  expect tab.texts(css("dialog li")) == ["Louvers"]
   tab.click("Cancel")
   expect tab.count(css(".year")) == 3
 }
@@ -118,4 +118,34 @@ test "making room at the front keeps every date, rental and price, and is one st
 
   for _ in 0..2 { tab.click("Undo") }
   expect tab.stored(:unsent, "plan") == json.encode(example.plan()) and tab.is_disabled("Undo")
+}
+
+test "a later first year is refused, prices and all, until the jobs before it have gone" {
+  tab = open_tab("/")
+  early: List<Text> = [
+    "Survey the top", "Repoint the belfry", "Flying buttress", "Rose window", "Chapel walls",
+  ]
+  entries = [("First year", "2028"), ("Years", "3"), ("Rent a week", "200")]
+  set(tab, entries)
+  expect tab.texts(css("dialog li")) == early
+  for (field, text) in entries { expect tab.value(role(:field, field)) == text }
+  tab.click("Cancel")
+  expect tab.is_disabled("Undo") and tab.stored(:unsent, "plan") is none
+  tab.click("Prices and seasons")
+  expect tab.value(role(:field, "Rent a week")) == "160" and tab.count(css("dialog li")) == 0
+  tab.click("Cancel")
+
+  for name in early { tab.press_in(job(name), "delete") }
+  expect tab.texts(css(".total")) == ["€497,900"]
+  set(tab, entries[..2])
+  expect tab.texts(css(".year b")) == ["2028", "2029", "2030"]
+  expect dates(tab).has("Clerestory glass, Jan 10, 2028 to Apr 9, 2028")
+  expect tab.texts(css(".total")) == ["€497,900"]
+}
+
+test "an earlier first year with the same length names all that would fall off the end" {
+  tab = open_tab("/")
+  set(tab, [("First year", "2026"), ("Years", "3")])
+  expect tab.texts(css("dialog li"))
+    == ["Parapet", "Gutters", "Pinnacles", "Clean the chevet", "Light show"]
 }

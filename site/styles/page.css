@@ -27,6 +27,8 @@ html, body { background: var(--paper) }
 
 .settings fieldset { display: grid; grid-template-columns: repeat(2, minmax(0, 1fr)); gap: 8px 12px; align-items: start }
 .settings legend { font: 600 15px var(--font-heading); color: var(--primary-text) }
+.cut-off { display: grid; gap: 6px }
+.cut-off ul { columns: 2; margin: 0; overflow-wrap: anywhere }
 
 /* The tables */
 

@@ -3,6 +3,7 @@ import json { Json }
 import ./building { Bay }
 import ./calendar { Calendar, Season, Year, YearCount }
 import ./site { Site }
+import ./spans { Span }
 import ./work { Closure, Job, Rates }
 
 pub type Teams = Int where 1 <= it <= 20, "Enter 1 to 20 teams."
@@ -124,7 +125,15 @@ pub fn Plan.remove_closure(edit self, id: Int) {
   if @closures.find_where(closure => closure.id == id) is some(at) { _ = @closures.remove(at) }
 }
 
-// A plan can't be made so short that it would lose a job or a closure.
+// Whether these years have every day of a span that's counted in another plan's weeks.
+spec fn Settings.has_dates(self, span: Span, other: Settings) -> Bool {
+  @calendar().date(0).day_number() <= other.calendar().date(span.from).day_number()
+    and other.calendar().date(span.to).day_number() <= @calendar().date(@weeks()).day_number()
+}
+
+// What would fall off either end of the plan if its years were changed.
+pub data CutOff { jobs: List<Job>, closures: List<Closure> }
+
 pub fn Plan.set_settings(edit self, settings: Settings) {
   // Nothing is lost, and nothing about it changes but the number of the week that has its date.
   claim @jobs.size == old @jobs.size and @closures.size == old @closures.size
@@ -138,15 +147,35 @@ pub fn Plan.set_settings(edit self, settings: Settings) {
       and @closures[i] == Closure { ..closure, start: @closures[i].start }
   }
 
-  claim if fails { identical(self, old self) }
-  claim @settings == if fails { old @settings } else { settings }
+  claim if fails { identical(self, old self) } else { @settings == settings }
   claim succeeds
-    == ((every job in @jobs { job.fits(settings.weeks()) })
-      and every closure in @closures { closure.fits(settings.weeks()) })
+    == ((every job in old @jobs { settings.has_dates(job.footprint(), old @settings) })
+      and every closure in old @closures { settings.has_dates(closure.span(), old @settings) })
 
-  if not @jobs.all(job => job.fits(settings.weeks())) { fail DoesNotFit {} }
-  if not @closures.all(closure => closure.fits(settings.weeks())) { fail DoesNotFit {} }
-  @settings = settings
+  claim if fails CutOff(cut) {
+    every job: Job {
+      cut.jobs.has(job) == (@jobs.has(job) and not settings.has_dates(job.footprint(), @settings))
+    }
+  }
+
+  claim if fails CutOff(cut) {
+    every closure: Closure {
+      cut.closures.has(closure)
+        == (@closures.has(closure) and not settings.has_dates(closure.span(), @settings))
+    }
+  }
+
+  // The new years, as the present ones number their weeks.
+  first = @settings.calendar().week_of(settings.calendar().date(0))
+  room = Span { from: first, to: first + settings.weeks() }
+  jobs = @jobs.filter(job => not room.contains(job.footprint()))
+  closures = @closures.filter(closure => not room.contains(closure.span()))
+  if not jobs.is_empty() or not closures.is_empty() { fail CutOff { jobs, closures } }
+  self = Plan {
+    settings,
+    jobs: @jobs.map(job => Job { ..job, start: job.start - first }),
+    closures: @closures.map(closure => Closure { ..closure, start: closure.start - first }),
+  }
 }
 
 pub fn Plan.site(self, bay: Bay, calendar: Calendar) -> Site {

@@ -19,12 +19,25 @@ test "putting a job again replaces it" {
 test "a plan isn't shortened past its last job or closure" {
   var plan = Plan()
   plan.put_job(survey(1, 102))
-  expect plan.set_settings(Settings { years: 2 }) fails DoesNotFit {}
+  expect plan.set_settings(Settings { years: 2 }) fails CutOff { jobs: [_], closures: [] }
   plan.put_job(survey(1, 101))
   plan.put_closure(Closure { id: 2, name: "Feast", bays: [:apse], start: 104, weeks: 1 })
-  expect plan.set_settings(Settings { years: 2 }) fails DoesNotFit {}
+  expect plan.set_settings(Settings { years: 2 }) fails CutOff { jobs: [], closures: [_] }
   plan.remove_closure(2)
   plan.set_settings(Settings { years: 2 })
+}
+
+test "a later first year has to leave a week to erect a scaffold, even after a year of 53" {
+  var plan = Plan(settings: Settings { first_year: 2029 })
+  later = Settings { first_year: 2030 }
+  feast = Closure { id: 2, name: "Feast", bays: [:apse], start: 52, weeks: 1 }
+  plan.put_job(survey(1, 53))
+  plan.put_closure(feast)
+  expect plan.set_settings(later) fails CutOff { jobs: [_], closures: [_] }
+  plan.put_job(survey(1, 54))
+  plan.put_closure(Closure { ..feast, start: 53 })
+  plan.set_settings(later)
+  expect plan.jobs == [survey(1, 1)] and plan.closures == [Closure { ..feast, start: 0 }]
 }
 
 test "a saved closure has to have a bay, or it couldn't be seen or removed" {
@@ -58,6 +71,11 @@ test "a closure is replaced by its id, and refused if it runs past the plan's la
   expect plan.closures == [Closure { ..feast, start: 102 }]
 }
 
+fn refusal(edit plan: Plan, settings: Settings) -> CutOff? {
+  plan.set_settings(settings) catch cut { return cut }
+  none
+}
+
 test "new years keep every date, or else change nothing" {
   var moved = 0, refused = 0
   for number in 0..samples.fixed_sketches {
@@ -75,7 +93,12 @@ test "new years keep every date, or else change nothing" {
         expect changed == Plan { settings, jobs, closures }
         moved += Int(jobs != plan.jobs)
       } else {
-        expect changed.set_settings(settings) fails DoesNotFit {}
+        expected = CutOff {
+          jobs: plan.jobs.filter(job => before.carry_job(job, after) is none),
+          closures: plan.closures.filter(closure => before.carry_closure(closure, after) is none),
+        }
+
+        expect refusal(edit changed, settings) == expected
         expect changed == plan
         refused += 1
       }

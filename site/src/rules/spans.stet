@@ -7,6 +7,8 @@ pub fn Span.weeks(self) -> Int { @to - @from }
 
 pub fn Span.has(self, week: Int) -> Bool { @from <= week < @to }
 
+pub fn Span.contains(self, other: Span) -> Bool { @from <= other.from and other.to <= @to }
+
 pub fn Span.overlaps(self, other: Span) -> Bool {
   claim result == any week in @from..@to { other.has(week) }
 
