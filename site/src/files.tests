@@ -1,13 +1,8 @@
 import test_tabs { BrowserTab, css, open_tab, role }
-import ./pages { open_small_plan }
+import ./pages { choose_file, open_small_plan }
 import ./rules/samples
 
 with test_tabs
-
-fn choose_file(tab: BrowserTab, contents: [u8]) {
-  tab.add_file("plan.json", "application/json", contents)
-  tab.type(css("input[type=file]"), "plan.json")
-}
 
 test "a plan that's saved to a file opens in another browser" {
   tab = open_small_plan()
@@ -54,4 +49,27 @@ test "a closure that names its bay twice has one bay, and keeps it" {
   tab.click(css(".bar.closure"))
   expect tab.texts(css(".diary li"))[1..] == ["Feast keeps 1 bay clear"]
   expect tab.is_disabled(role(:checkbox, "Apse"))
+}
+
+fn choose(tab: BrowserTab, command: Str) {
+  tab.click("More")
+  tab.click(command)
+}
+
+test "starting an empty plan asks first, and offers a file that brings the plan back" {
+  tab = open_tab("/")
+  tab.click("Add a job")
+  choose(tab, "Start an empty plan")
+  tab.press("escape")
+  tab.reload()
+  expect tab.count(css(".job")) == 15
+
+  choose(tab, "Start an empty plan")
+  expect tab.texts(css("dialog b")) == ["15 jobs and 2 closures"]
+  tab.click(css("dialog button", text: "Save to a file"))
+  expect tab.count(css(".job")) == 15
+  tab.click("Replace")
+  expect tab.count(css(".bar")) == 0
+  choose_file(tab, tab.downloads()[0].body)
+  expect tab.count(css("dialog")) == 0 and tab.count(css(".job")) == 15
 }

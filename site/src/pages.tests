@@ -19,6 +19,11 @@ pub fn busy_plans() -> List<Plan> {
   [229, 304].map(number => samples.fixed_sketch(number).plan())
 }
 
+pub fn choose_file(tab: BrowserTab, contents: [u8]) {
+  tab.add_file("plan.json", "application/json", contents)
+  tab.type(css("input[type=file]"), "plan.json")
+}
+
 pub fn job(name: Str) -> Text { css("[data-job='{name}']") }
 
 // Reads back where a piece of the timeline is drawn, as in "weeks 20..30, levels 1-2".
