@@ -1,5 +1,5 @@
 import test_tabs { BrowserTab, css, open_tab, role }
-import ./pages { choose_file, open_small_plan }
+import ./pages { choose, choose_file, open_small_plan }
 import ./rules/samples
 
 with test_tabs
@@ -49,11 +49,6 @@ test "a closure that names its bay twice has one bay, and keeps it" {
   tab.click(css(".bar.closure"))
   expect tab.texts(css(".diary li"))[1..] == ["Feast keeps 1 bay clear"]
   expect tab.is_disabled(role(:checkbox, "Apse"))
-}
-
-fn choose(tab: BrowserTab, command: Str) {
-  tab.click("More")
-  tab.click(command)
 }
 
 test "starting an empty plan asks first, and offers a file that brings the plan back" {

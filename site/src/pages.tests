@@ -19,6 +19,11 @@ pub fn busy_plans() -> List<Plan> {
   [229, 304].map(number => samples.fixed_sketch(number).plan())
 }
 
+pub fn choose(tab: BrowserTab, command: Str) {
+  tab.click("More")
+  tab.click(command)
+}
+
 pub fn choose_file(tab: BrowserTab, contents: [u8]) {
   tab.add_file("plan.json", "application/json", contents)
   tab.type(css("input[type=file]"), "plan.json")
