@@ -5,9 +5,15 @@ import ./commands
 import ./ledger/ledger { Ledger }
 import ./masthead { Masthead }
 import ./planner
+import ./replacing { ReplaceDialog }
 import ./scene/scene { Scene }
 import ./sidebar/sidebar { Sidebar }
 import ./timeline/timeline { Timeline }
+
+// A plan is replaced only if it has none of the foreman's work, or the answer about it was yes.
+claim before planner.replace(seen, _) {
+  replacing.has_own_work(seen) returned false or replacing.ask(seen, _) returned true
+}
 
 view Page() {
   <div class="app" on.keydown={commands.press(event)}>
@@ -23,6 +29,7 @@ view Page() {
     </main>
     <Sidebar/>
     <Ledger/>
+    <ReplaceDialog/>
     <toasts.ToastList/>
     <tooltips.Tooltips/>
   </div>

@@ -35,7 +35,7 @@ fn add(item: Item, week: Int?) {
 }
 
 pub fn delete(item: Item) {
-  if not planner.change(plan => item.remove_from(edit plan)) { return }
+  if not planner.remove(item) { return }
   selection.clear()
   toasts.show("Deleted “{item.name()}”. Undo brings it back.")
 }

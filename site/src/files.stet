@@ -1,4 +1,4 @@
-// Saves the plan to a file, or replaces it with another. Undo brings back a plan that's replaced.
+// Saves the plan to a file, or offers to replace it with another.
 import browser
 import icons { Icon }
 import json
@@ -7,8 +7,8 @@ import widgets/menus
 import widgets/toasts
 import ./example
 import ./planner
+import ./replacing
 import ./rules/plan { Plan }
-import ./selection
 
 pub view FileButtons() {
   <uploads.FileButton
@@ -24,17 +24,23 @@ pub view FileButtons() {
     view label() { <Icon name={icons.ellipsis}/> }
     <menus.MenuItem on.click={download()}>"Save to a file"</menus.MenuItem>
     <menus.MenuItem
-      on.click={switch_to(Plan(settings: planner.settings), "Removed every job and closure.")}
+      on.click={replacing.offer(
+        Plan(settings: planner.settings),
+        "Start an empty plan?",
+        "Removed every job and closure.",
+      )}
     >
       "Start an empty plan"
     </menus.MenuItem>
-    <menus.MenuItem on.click={switch_to(example.plan(), "Loaded the example.")}>
+    <menus.MenuItem
+      on.click={replacing.offer(example.plan(), "Load the example?", "Loaded the example.")}
+    >
       "Load the example"
     </menus.MenuItem>
   </menus.Menu>
 }
 
-fn download() {
+pub fn download() {
   Files.download(File([json.encode(planner.saved_plan)], "masonry-plan.json"))
 }
 
@@ -43,14 +49,8 @@ action open(file: File) {
 
   text = await Files.read_text(file) else ""
   match json.try_decode<Plan>(text) {
-    some(opened) => switch_to(opened, "Opened the plan.")
+    some(opened) => replacing.offer(opened, "Open this file?", "Opened the plan.")
     none =>
       toasts.show("That file isn't a plan from this page, so nothing was changed.", kind: :error)
   }
-}
-
-fn switch_to(other: Plan, notice: Str) {
-  if not planner.change(plan => plan = copy other) { return }
-  selection.clear()
-  toasts.show("{notice} Undo brings back what was here.")
 }

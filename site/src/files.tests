@@ -26,6 +26,7 @@ test "an empty plan keeps the settings, and the example can be brought back" {
   tab = open_small_plan()
   tab.click("More")
   tab.click("Start an empty plan")
+  tab.click("Replace")
   expect tab.texts(css(".year")) == ["2027 €0", "2028 €0"] and tab.count(css(".bar")) == 0
   tab.click("More")
   tab.click("Load the example")

@@ -5,7 +5,7 @@ import widgets/toasts
 import ./example
 import ./rules/costs
 import ./rules/moves { Item }
-import ./rules/plan { Plan }
+import ./rules/plan { Plan, Settings }
 import ./rules/problems { Problem }
 import ./rules/schedule
 import ./rules/spans { Span }
@@ -19,6 +19,9 @@ live saved =
   storage.slot("plan", @inherited.value, area: :unsent, on.outside_change: forget_edits())
 
 var history = undo.History<Plan>.new()
+
+// How many times this tab has heard that another changed the plan.
+pub var outside_changes = 0
 
 // An item where it would be if the drag that's under way ended now. It's shown, but isn't saved.
 pub var draft: Item? = none
@@ -56,7 +59,7 @@ pub fn problems_of(job: Job) -> List<Problem> { problems.problems_of(@plan, @cal
 pub fn show_draft(item: Item?) { @draft = item }
 
 // Makes one change that can be undone. Returns false if the plan was out of date.
-pub fn change<E>(make_change: fn(edit Plan) fails E) -> ignorable Bool fails E {
+fn change<E>(make_change: fn(edit Plan) fails E) -> ignorable Bool fails E {
   var changed = plan_to_edit() else return false
   make_change(edit changed)
   if changed != @saved_plan {
@@ -67,9 +70,20 @@ pub fn change<E>(make_change: fn(edit Plan) fails E) -> ignorable Bool fails E {
   true
 }
 
+pub fn put(item: Item) -> Bool { change(plan => item.put_in(edit plan)) }
+
 // Saves an item that's known to fit.
 pub fn place(item: Item) -> ignorable Bool {
-  change(plan => item.put_in(edit plan)) catch _ { panic("the item doesn't fit") }
+  put(item) catch _ { panic("the item doesn't fit") }
+}
+
+pub fn remove(item: Item) -> Bool { change(plan => item.remove_from(edit plan)) }
+
+pub fn set_settings(settings: Settings) -> Bool { change(plan => plan.set_settings(settings)) }
+
+// Does nothing unless the plan is still `seen`. A claim in app.stet says when this may be called.
+pub fn replace(seen: Plan, other: Plan) -> Bool {
+  @saved_plan == seen and change(plan => plan = copy other)
 }
 
 pub fn undo() {
@@ -82,12 +96,14 @@ pub fn redo() {
   if @history.redo(edit later) { @saved.set(later) }
 }
 
+pub fn catch_up() { @saved.read_again() }
+
 // Every edit begins here. That ends any drag, whose item the edit may change. A tab that was frozen
 // may have missed another's save, and then it catches up instead, so as not to erase that.
-fn plan_to_edit() -> Plan? {
+pub fn plan_to_edit() -> Plan? {
   @draft = none
   shown = copy @saved_plan
-  @saved.read_again()
+  catch_up()
   if @saved_plan == shown { return shown }
   toasts.show(
     "Another tab had changed the plan, so that wasn't done. This is the newest plan.",
@@ -101,4 +117,5 @@ fn plan_to_edit() -> Plan? {
 fn forget_edits() {
   @draft = none
   @history.clear()
+  @outside_changes += 1
 }

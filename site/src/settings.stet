@@ -14,7 +14,7 @@ pub view SettingsDialog(on.close) {
 
   fn save(settings: Settings) {
     @cut_off = []
-    is_saved = planner.change(plan => plan.set_settings(settings)) catch cut {
+    is_saved = planner.set_settings(settings) catch cut {
       @cut_off = cut.jobs.map(job => job.name) + cut.closures.map(closure => closure.name)
       return
     }

@@ -129,7 +129,7 @@ pub view ClosureEditor(closure: Closure) {
 
 // A refusal is a toast, since the click that saves a field may also close its editor.
 fn try_to_save(item: Item) {
-  _ = planner.change(plan => item.put_in(edit plan)) catch _ {
+  _ = planner.put(item) catch _ {
     toasts.show(
       "“{item.name()}” would run past the end of the plan, so it wasn't changed.",
       kind: :error,
