@@ -122,3 +122,11 @@ test "a tab that still shows the example doesn't replace work that it hasn't hea
   each(Way.all).begin(tab)
   expect stored(tab) == small_plan() and tab.count(css(".job")) == 5
 }
+
+test "Ctrl+Z doesn't change the plan behind the question" {
+  tab = open_tab("/")
+  tab.click("Add a job")
+  choose(tab, "Start an empty plan")
+  for key in ["ctrl+z", "escape"] { tab.press(key) }
+  expect tab.count(css(".job")) == 15
+}
