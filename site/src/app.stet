@@ -2,6 +2,7 @@
 import widgets/toasts
 import widgets/tooltips
 import ./commands
+import ./damaged { DamageWarnings }
 import ./ledger/ledger { Ledger }
 import ./masthead { Masthead }
 import ./planner
@@ -19,11 +20,7 @@ view Page() {
   <div class="app" on.keydown={commands.press(event)}>
     <Masthead/>
     <main>
-      if planner.is_unreadable {
-        <p class="alert warning" role="alert">
-          "The plan that was saved in this browser couldn't be read, so this is the example."
-        </p>
-      }
+      <DamageWarnings/>
       <Scene/>
       <Timeline/>
     </main>

@@ -1,4 +1,5 @@
 // The plan that's on the screen, all that follows from it, and the ways to change it.
+import page { StorageArea }
 import storage
 import extra/undo
 import widgets/toasts
@@ -11,12 +12,14 @@ import ./rules/schedule
 import ./rules/spans { Span }
 import ./rules/work { Job }
 
+pub const storage_key = "plan"
+
 // Only `:unsent` keeps the last minute's changes if the browser is killed. Earlier versions of the
 // page saved in `:local`, and that plan stands in until the first change.
-live inherited = storage.slot("plan", example.plan())
+live inherited = storage.slot(storage_key, example.plan())
 
 live saved =
-  storage.slot("plan", @inherited.value, area: :unsent, on.outside_change: forget_edits())
+  storage.slot(storage_key, @inherited.value, area: :unsent, on.outside_change: forget_edits())
 
 var history = undo.History<Plan>.new()
 
@@ -38,7 +41,6 @@ pub live costs = costs.of(@plan, @calendar, @schedule)
 pub live saved_total =
   costs.of(@saved_plan, @calendar, schedule.derive(@saved_plan, @calendar)).total()
 
-pub live is_unreadable = @saved.is_unreadable or (@saved.found is none and @inherited.is_unreadable)
 pub live can_undo = @history.can_undo()
 pub live can_redo = @history.can_redo()
 
@@ -94,6 +96,15 @@ pub fn undo() {
 pub fn redo() {
   var later = plan_to_edit() else return
   if @history.redo(edit later) { @saved.set(later) }
+}
+
+// Erases a damaged text. If that's in a slot, the plan on the screen may be the last one that could
+// be read there, and be stored nowhere, so it's saved.
+pub fn erase(area: StorageArea, key: Str) {
+  catch_up()
+  shown = copy @saved_plan
+  _ = Storage.set(area, key, none)
+  if key == storage_key { @saved.set(shown) }
 }
 
 pub fn catch_up() { @saved.read_again() }

@@ -24,11 +24,11 @@ test "a plan that an earlier version saved is shown, and gives way to its change
   expect place(tab, job("Louvers")) == "weeks 71..75, levels 3-3"
 }
 
-test "a damaged plan from an earlier version isn't warned of once there's a newer one" {
+test "a damaged plan from an earlier version is still warned of beside a newer one" {
   tab = open_small_plan()
   tab.store(:local, "plan", "\{")
   tab.reload()
-  expect tab.count(css(".alert")) == 0 and tab.texts(css(".total")) == ["€74,800"]
+  expect tab.count(css(".alert")) == 1 and tab.texts(css(".total")) == ["€74,800"]
 }
 
 // Another tab saves the small plan with one job renamed, while this one is frozen and can't hear.

@@ -23,6 +23,9 @@ html, body { background: var(--paper) }
 
 .panel { background: var(--sheet); border: 1px solid var(--rule); border-radius: 10px }
 
+.damaged { display: flex; flex-wrap: wrap; gap: 8px; align-items: center }
+.damaged p { flex: 1 1 24rem; margin: 0 }
+
 /* The dialog for prices and seasons */
 
 .settings fieldset { display: grid; grid-template-columns: repeat(2, minmax(0, 1fr)); gap: 8px 12px; align-items: start }
