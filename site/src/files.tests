@@ -1,5 +1,6 @@
 import test_tabs { BrowserTab, css, open_tab, role }
-import ./pages { choose, choose_file, open_small_plan }
+import ./example
+import ./pages { choose, choose_file, job, open_small_plan }
 import ./rules/samples
 
 with test_tabs
@@ -68,4 +69,31 @@ test "starting an empty plan asks first, and offers a file that brings the plan 
   expect tab.count(css(".bar")) == 0
   choose_file(tab, tab.downloads()[0].body)
   expect tab.count(css("dialog")) == 0 and tab.count(css(".job")) == 15
+}
+
+fn refusal(field: Str) -> Text {
+  "That file has a field that this page doesn't know, “{field}”, so nothing was changed."
+}
+
+// The example's file, with Flying buttress a week earlier, and `curing` in place of its own.
+fn earlier_buttress(curing: Str) -> List<u8> {
+  json.encode(example.plan())
+    .replace(`"start":27,"weeks":13,"cure_weeks":8`, `"start":26,"weeks":13` + curing)
+    .into_bytes()
+}
+
+test "a misspelled curing time is refused, and one that's left out is four weeks" {
+  tab = open_tab("/")
+  choose_file(tab, earlier_buttress(`,"cure_week":8`))
+  expect tab.texts(css(".total")) == ["€746,530"]
+  expect tab.is_visible(refusal("cure_week")) and tab.count(css("dialog")) == 0
+
+  choose_file(tab, earlier_buttress(`,"cure_weeks":8`))
+  expect tab.texts(css(".total")) == ["€747,010"]
+  expect tab.texts(css(".finding")) == ["Flying buttress Its curing runs 4 weeks into winter."]
+
+  choose_file(tab, earlier_buttress(""))
+  tab.click("Replace")
+  tab.click(job("Flying buttress"))
+  expect tab.value("Weeks to cure") == "4" and tab.count(css(".flagged")) == 0
 }
