@@ -97,3 +97,44 @@ test "a misspelled curing time is refused, and one that's left out is four weeks
   tab.click(job("Flying buttress"))
   expect tab.value("Weeks to cure") == "4" and tab.count(css(".flagged")) == 0
 }
+
+test "a file is refused whichever of its fields is misspelled" {
+  set_time_limit(120s)
+  tab = open_small_plan()
+  var plan = samples.small_plan()
+  for id in 3..=5 { plan.remove_job(id) }
+  text = json.encode(plan)
+  var tried = 0
+  for end in 0..text.size {
+    if not text[end..].starts_with(`":`) { continue }
+    name = text[..end].cut_last('"').1 else panic("a name begins with a quote")
+    choose_file(tab, "{text[..end]}{end}{text[end..]}".bytes)
+    expect tab.is_visible(refusal("{name}{end}"))
+    tab.click("Dismiss")
+    tried += 1
+  }
+
+  expect tried == 36 and tab.count(css("dialog")) == 0 and tab.is_disabled("Undo")
+}
+
+test "the first unknown field in the file is named, whatever else is wrong with it" {
+  tab = open_small_plan()
+  for text in [
+    `{"jobs":[{"start":-1},{"zinc":null}],"apse":1,"settings":{"lime":1}}`,
+    `{"zinc":{"lime":1},"jobs":[{"apse":1}]}`,
+    `{"closures":[{"bays":[{"zinc":[]}],"trade":"survey"}]}`,
+  ] {
+    choose_file(tab, text.bytes)
+    expect tab.is_visible(refusal("zinc"))
+    tab.click("Dismiss")
+  }
+}
+
+test "a job's field isn't known in a closure" {
+  tab = open_edited_file(`"bays"`, `"cure_weeks":4,"bays"`)
+  expect tab.is_visible(refusal("cure_weeks")) and tab.count(css(".job")) == 14
+}
+
+test "a file that writes a whole number with a point opens" {
+  expect open_edited_file(`"start":20`, `"start":20.0`).texts(css(".total")) == ["€74,800"]
+}
