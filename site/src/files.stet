@@ -48,9 +48,41 @@ action open(file: File) {
   queue if running
 
   text = await Files.read_text(file) else ""
+  if first_unknown_field(text) is some(name) {
+    toasts.show(
+      "That file has a field that this page doesn't know, “{name}”, so nothing was changed.",
+      kind: :error,
+    )
+
+    return
+  }
+
   match json.try_decode<Plan>(text) {
     some(opened) => replacing.offer(opened, "Open this file?", "Opened the plan.")
     none =>
       toasts.show("That file isn't a plan from this page, so nothing was changed.", kind: :error)
   }
+}
+
+// The example's file has every field that a plan can have. `json.decode_strict` won't do here,
+// since it stops at a file's first fault of any kind, and refuses a number such as 8.0.
+fn first_unknown_field(text: Str) -> Text? {
+  file = json.parse(text) catch _ { return none }
+  known = json.parse(json.encode(example.plan())) catch _ { panic("the example isn't JSON") }
+  first_extra_field(file.root(), known.root())
+}
+
+fn first_extra_field(value: json.Node, known: json.Node) -> Text? {
+  if value.as_object() is some(fields) {
+    for field in fields {
+      known_field = known.get(field.name) else return field.name
+      if first_extra_field(field.value, known_field) is some(extra) { return extra }
+    }
+  } else if value.as_list() is some(items) and known.as_list() is not none {
+    for item in items {
+      if first_extra_field(item, known.item(0)) is some(extra) { return extra }
+    }
+  }
+
+  none
 }
