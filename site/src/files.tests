@@ -138,3 +138,8 @@ test "a job's field isn't known in a closure" {
 test "a file that writes a whole number with a point opens" {
   expect open_edited_file(`"start":20`, `"start":20.0`).texts(css(".total")) == ["€74,800"]
 }
+
+test "a long unknown name stays inside its notice" {
+  tab = open_edited_file("teams", "x".repeat(200))
+  expect tab.is_visible(refusal("x".repeat(200))) and not tab.overflows_horizontally(css(".toast"))
+}

@@ -23,6 +23,8 @@ html, body { background: var(--paper) }
 
 .panel { background: var(--sheet); border: 1px solid var(--rule); border-radius: 10px }
 
+.toast { overflow-wrap: anywhere }
+
 .damaged { display: flex; flex-wrap: wrap; gap: 8px; align-items: center }
 .damaged p { flex: 1 1 24rem; margin: 0 }
 
