@@ -1,6 +1,7 @@
 // Helpers that the page tests share.
 import json
 import test_tabs { BrowserTab, css, open_blank_tab }
+import ./example
 import ./rules/plan { Plan }
 import ./rules/samples
 
@@ -11,6 +12,8 @@ pub fn open_with(plan: Plan) -> BrowserTab {
   tab.store(:unsent, "plan", json.encode(plan))
   tab
 }
+
+pub fn open_example() -> BrowserTab { open_with(example.plan()) }
 
 pub fn open_small_plan() -> BrowserTab { open_with(samples.small_plan()) }
 

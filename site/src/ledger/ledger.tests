@@ -40,9 +40,10 @@ test "the jobs are listed with their flags, and a name opens its job" {
   tab.click(job("Belfry"))
   tab.type("Starts", "Sep 6, 2027")
   tab.click(role(:tab, "Jobs"))
-  expect tab.texts(css(rows))[2..4] == [
+  expect tab.texts(css(rows))[2..] == [
     "Belfry West tower, level 3 Sep 6, 2027 Oct 17, 2027 Nov 14, 2027 €12,000 Out of season",
-    "Portal West tower, level 2 Sep 27, 2027 Oct 24, 2027 €8,000",
+    "Portal West tower, level 2 Sep 27, 2027 Oct 24, 2027 €8,000 Clashes",
+    "Louvers West tower, level 3 May 8, 2028 Jun 4, 2028 €8,000",
   ]
 
   tab.click(css(".ledger button", text: "Portal"))

@@ -8,9 +8,9 @@ fn openings_of(plan: Plan, id: Int) -> List<Opening> {
 }
 
 test "a mortar job's openings keep its curing in season, and its level free" {
-  // Louvers has the same level in weeks 70 to 73.
+  // Portal is at work beneath it from week 38, and Louvers has the same level in weeks 70 to 73.
   starts = openings_of(small_plan(), 1).map(opening => Int(opening.start))
-  expect starts == List.filled_by(21, i => 13 + i) + List.filled_by(12, i => 74 + i)
+  expect starts == List.filled_by(20, i => 13 + i) + List.filled_by(12, i => 74 + i)
 }
 
 test "the cheapest opening shares another job's scaffold" {

@@ -194,5 +194,12 @@ pub fn Model.problems(self, job: Job) -> List<Problem> {
     }
   }
 
+  for other in others {
+    if other.bay != job.bay or other.level == job.level { continue }
+    if stay.any(week => is_at_work(job, week) and is_at_work(other, week)) {
+      found.push(:overhead(other.name, job.level < other.level))
+    }
+  }
+
   found
 }

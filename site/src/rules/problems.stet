@@ -4,7 +4,12 @@ import ./calendar { Calendar }
 import ./plan { Plan }
 import ./work { Job }
 
-pub type Problem = frost | closed(closure: Text) | shared_level(job: Text) | no_team
+pub type Problem =
+  | frost
+  | closed(closure: Text)
+  | shared_level(job: Text)
+  | no_team
+  | overhead(job: Text, is_above: Bool)
 
 // How many teams the jobs need in a week.
 pub fn teams_at_work(jobs: [Job], week: Int) -> Int { jobs.count(job => job.work().has(week)) }
@@ -14,6 +19,14 @@ pub spec fn shares_level(job: Job, other: Job) -> Bool {
     and other.bay == job.bay
     and other.level == job.level
     and other.stay().overlaps(job.stay())
+}
+
+// Whether one team would be at work above the other. Curing doesn't count.
+pub spec fn is_overhead(job: Job, other: Job) -> Bool {
+  other.id != job.id
+    and other.bay == job.bay
+    and other.level != job.level
+    and other.work().overlaps(job.work())
 }
 
 // Whether the other jobs have every team in some week of this one's work.
@@ -62,15 +75,28 @@ pub fn problems_of(plan: Plan, calendar: Calendar, job: Job) -> List<Problem> {
 
   claim result.has(:no_team) == lacks_team(plan, job)
 
+  claim every name: Text {
+    every is_above: Bool {
+      result.has(:overhead(name, is_above)) == any other in plan.jobs {
+        is_overhead(job, other) and other.name == name and is_above == (other.level > job.level)
+      }
+    }
+  }
+
   frost: List<Problem> = if job.is_in_season(calendar) { [] } else { [:frost] }
   closed = plan.closures
     .filter(closure => closure.bays.has(job.bay) and closure.span().overlaps(job.footprint()))
     .map(closure => Problem.closed(closure.name))
 
-  frost + closed + conflicts(plan, job)
+  overhead = plan.jobs
+    .filter(other => other.bay == job.bay and other.level != job.level and other.id != job.id)
+    .filter(other => other.work().overlaps(job.work()))
+    .map(other => Problem.overhead(other.name, other.level > job.level))
+
+  frost + closed + conflicts(plan, job) + overhead
 }
 
-// The problems that a job has with other jobs.
+// The problems that a job has with others that want its level or its team.
 fn conflicts(plan: Plan, job: Job) -> List<Problem> {
   claim every problem in result {
     match problem {

@@ -35,6 +35,15 @@ test "a level isn't free until its mortar has cured" {
   expect problems_among([pointing, Job { ..cleaning(2, :apse, 27, 2), level: 1 }]) == [[], []]
 }
 
+test "jobs at two levels of a bay are flagged while both are worked on, and not while one cures" {
+  pointing = Job { ..cleaning(1, :apse, 20, 4), trade: :repointing }
+  start = each(17..26)
+  found = problems_among([pointing, Job { ..cleaning(2, :apse, start, 2), level: 1 }])
+  flagged: List<List<Problem>> = [[:overhead("Job 2", false)], [:overhead("Job 1", true)]]
+  expect found == if 19 <= start <= 23 { flagged } else { [[], []] }
+  expect problems_among([pointing, Job { ..cleaning(2, :choir, start, 2), level: 1 }]) == [[], []]
+}
+
 test "two teams can't do three jobs in the same week" {
   (long, early) = (cleaning(1, :apse, 20, 10), cleaning(2, :choir, 20, 4))
   expect problems_among([long, early, cleaning(3, :tower, 24, 4)]) == [[], [], []]

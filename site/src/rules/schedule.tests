@@ -106,6 +106,7 @@ test "generated plans reach the cases that matter" {
       ),
       ("no team", flags.any(found => found == [:no_team])),
       ("a shared level", flags.any(found => found is [:shared_level(_)])),
+      ("work overhead", flags.any(found => found is [:overhead(_, _)])),
       ("a closed bay", flags.any(found => found is [:closed(_)])),
     ]
 

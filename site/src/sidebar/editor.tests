@@ -121,7 +121,7 @@ test "a new closure brings down the scaffold in its gap, and always keeps one ba
 test "a problem leads to its job, and Escape leads back" {
   tab = open_small_plan()
   tab.click(job("Belfry"))
-  tab.type("Starts", "Sep 6, 2027")
+  tab.type("Starts", "Oct 25, 2027")
   tab.press("escape")
   expect tab.is_visible("1 job needs attention")
   tab.click(css(".finding"))

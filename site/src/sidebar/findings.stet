@@ -43,6 +43,8 @@ fn explain(problem: Problem, job: Job) -> Text {
     :closed(closure) => "Its scaffold is in the way of “{closure}”."
     :shared_level(other) => "It shares its level with “{other}”."
     :no_team => "No team is free for all of it. You have {planner.settings.teams}."
+    :overhead(other, true) => "“{other}” is at work overhead."
+    :overhead(other, false) => "It's at work overhead of “{other}”."
   }
 }
 

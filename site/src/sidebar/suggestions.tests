@@ -16,9 +16,9 @@ test "the nearest safe start takes a job's curing out of winter" {
   tab = open_small_plan()
   tab.click(job("Belfry"))
   tab.type("Starts", "Sep 6, 2027")
-  expect tab.count(css(".flagged")) == 1
+  expect tab.texts(css(".flagged")) == ["Belfry", "Portal"]
   tab.click(css(".suggestion:first-child"))
-  expect place(tab, job("Belfry")) == "weeks 33..43, levels 3-3"
+  expect place(tab, job("Belfry")) == "weeks 32..42, levels 3-3"
   expect tab.count(css(".flagged")) == 0
 }
 
@@ -26,8 +26,8 @@ test "the strip marks the safe starts in the job's own lane, until it's closed" 
   tab = open_small_plan()
   tab.click(job("Belfry"))
   marks = places(tab, "tower", ".opening")
-  expect marks.size == 33 and tab.count(css(".opening")) == 33
-  expect marks[0].starts_with("weeks 13..14") and marks[32].starts_with("weeks 85..86")
+  expect marks.size == 32 and tab.count(css(".opening")) == 32
+  expect marks[0].starts_with("weeks 13..14") and marks[31].starts_with("weeks 85..86")
   tab.click("Close")
   expect tab.count(css(".opening")) == 0
 }

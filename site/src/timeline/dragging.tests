@@ -24,6 +24,9 @@ test "the scaffold follows a job while it's dragged, and the drop is one step th
 
 test "a job is flagged from the first week that its curing meets winter" {
   tab = open_small_plan()
+
+  // Portal would be at work beneath it.
+  tab.press_in(job("Portal"), "delete")
   drag_to_week(tab, job("Belfry"), 33.0)
   expect tab.count(css(".flagged")) == 0 and tab.count(css(".bite")) == 0
   drag_to_week(tab, job("Belfry"), 34.0)
