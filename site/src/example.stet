@@ -22,6 +22,15 @@ const jobs: List<(Text, Trade, Bay, Level, Week, Weeks, Weeks)> = [
   ("Clean the chevet", :cleaning, :apse, 3, 133, 12, 4),
 ]
 
+// Each job, and the one that it waits for.
+const links: List<(Text, Text)> = [
+  ("Repoint the belfry", "Survey the top"),
+  ("Gargoyles", "Repoint the belfry"),
+  ("Clean the portal", "Gargoyles"),
+  ("Clerestory glass", "Flying buttress"),
+  ("Clean the chevet", "Chapel walls"),
+]
+
 const closures: List<Closure> = [
   Closure { id: 15, name: "Easter", bays: [:transept, :choir], start: 65, weeks: 3 },
   Closure { id: 16, name: "Light show", bays: [:tower, :west_nave], start: 128, weeks: 11 },
@@ -38,5 +47,15 @@ pub fn plan() -> Plan {
     example.put_closure(closure) catch _ { panic("an example closure doesn't fit") }
   }
 
+  for (name, awaited) in links {
+    example.set_awaited(id_of(example, name), [id_of(example, awaited)]) catch _ {
+      panic("the example has a loop")
+    }
+  }
+
   example
+}
+
+fn id_of(example: Plan, name: Str) -> Int {
+  example.jobs.first_where(job => job.name == name)?.id else panic("the example has no such job")
 }

@@ -103,6 +103,7 @@ test "a file is refused whichever of its fields is misspelled" {
   tab = open_small_plan()
   var plan = samples.small_plan()
   for id in 3..=5 { plan.remove_job(id) }
+  plan.set_awaited(2, [1])
   text = json.encode(plan)
   var tried = 0
   for end in 0..text.size {
@@ -114,7 +115,7 @@ test "a file is refused whichever of its fields is misspelled" {
     tried += 1
   }
 
-  expect tried == 36 and tab.count(css("dialog")) == 0 and tab.is_disabled("Undo")
+  expect tried == 39 and tab.count(css("dialog")) == 0 and tab.is_disabled("Undo")
 }
 
 test "the first unknown field in the file is named, whatever else is wrong with it" {

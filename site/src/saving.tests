@@ -1,6 +1,6 @@
 import json
 import test_tabs { BrowserTab, css, open_blank_tab, open_tab, role }
-import ./pages { drag_to_week, job, open_small_plan, place }
+import ./pages { choose_file, drag_to_week, job, open_small_plan, place }
 import ./rules/plan { Plan }
 import ./rules/samples
 
@@ -100,4 +100,24 @@ test "while the browser can't save, changes still build on each other, with a wa
   for _ in 0..2 { tab.press_in(job("Louvers"), "right") }
   expect place(tab, job("Louvers")) == "weeks 72..76, levels 3-3"
   expect tab.has_text(role(:alert), "Your changes couldn't be saved on this device.")
+}
+
+test "a plan from before there were links or pins opens with none, and keeps its dates and bill" {
+  old_plan = `{"settings":{"first_year":2027,"years":2,"season":{"first":4,"last":10},"teams":2,`
+    + `"rates":{"weekly_rent":100,"winter_surcharge":50,"erection":3000,"removal":1000,`
+    + `"team_week":2000}},"jobs":[{"id":1,"name":"Belfry","trade":"repointing","bay":"tower",`
+    + `"level":3,"start":20,"weeks":6,"cure_weeks":4}],"closures":[]}`
+
+  tab = open_tab("/")
+  if each(true, false) {
+    tab.store(:unsent, "plan", old_plan)
+  } else {
+    choose_file(tab, old_plan.bytes)
+  }
+
+  expect place(tab, job("Belfry")) == "weeks 20..30, levels 3-3"
+  expect tab.texts(css(".total")) == ["€27,000"]
+  tab.press_in(job("Belfry"), "right")
+  saved = json.decode<Plan>(tab.stored(:unsent, "plan") else "")
+  expect saved.links == [] and saved.job(1)?.start == 21
 }

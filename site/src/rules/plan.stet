@@ -2,6 +2,7 @@
 import json { Json }
 import ./building { Bay }
 import ./calendar { Calendar, Season, Year, YearCount }
+import ./order { Link }
 import ./site { Site }
 import ./spans { Span }
 import ./work { Closure, Job, Rates }
@@ -29,6 +30,7 @@ pub type Plan {
   pub readonly settings: Settings,
   pub readonly jobs: List<Job>,
   pub readonly closures: List<Closure>,
+  pub readonly links: List<Link> = [],
 }
   // Nothing runs off either end of the plan, or above the top of its bay.
   claim every job in @jobs { job.fits(@settings.weeks()) }
@@ -42,8 +44,16 @@ pub type Plan {
   claim every i, a in @closures {
     every j, b in @closures { i == j or a.id != b.id }
   }
+  // No job waits for one that isn't there, or for itself, even through others.
+  // allow(slow-guard): a job has few links.
+  claim every link in @links { joins_jobs(link, @jobs) }
+  claim not order.has_loop(@links)
 
 pub Plan is Json
+
+pub fn joins_jobs(link: Link, jobs: [Job]) -> Bool {
+  jobs.any(job => job.id == link.job) and jobs.any(job => job.id == link.waits_for)
+}
 
 pub data DoesNotFit {}
 
@@ -112,9 +122,56 @@ pub fn Plan.put_closure(edit self, closure: Closure) {
 pub fn Plan.remove_job(edit self, id: Int) {
   claim every job in old @jobs { job.id == id or @jobs.has(job) }
   claim every job in @jobs { job.id != id and (old @jobs).has(job) }
-  claim identical(self, Plan { ..old self, jobs: @jobs })
+  claim identical(self, Plan { ..old self, jobs: @jobs, links: @links })
 
+  // Its links go with it, and none is added.
+  claim every link: Link {
+    @links.has(link) == ((old @links).has(link) and link.job != id and link.waits_for != id)
+  }
+
+  links = @links.filter(link => link.job != id and link.waits_for != id)
+  proof order.fewer_links_make_no_loop(links, @links)
+  @links = links
   if @jobs.find_where(job => job.id == id) is some(at) { _ = @jobs.remove(at) }
+}
+
+// The ids of the jobs that this one waits for.
+pub fn Plan.awaited_by(self, id: Int) -> List<Int> {
+  claim every other: Int {
+    result.has(other) == @links.has(Link { job: id, waits_for: other })
+  }
+
+  @links.filter(link => link.job == id).map(link => link.waits_for)
+}
+
+// A loop's jobs are in the order of `order.find_loop`.
+pub type BadLink = no_such_job(Link) | makes_loop(ids: List<Int>)
+
+// Has a job wait for just these others.
+pub fn Plan.set_awaited(edit self, id: Int, others: [Int]) {
+  spec wanted = (old @links).filter(link => link.job != id)
+    + others.map(other => Link { job: id, waits_for: other })
+  claim succeeds
+    == ((every link in wanted { joins_jobs(link, @jobs) }) and not order.has_loop(wanted))
+  claim if fails { identical(self, old self) } else { @links == wanted }
+  claim identical(self, Plan { ..old self, links: @links })
+
+  links =
+    @links.filter(link => link.job != id) + others.map(other => Link { job: id, waits_for: other })
+  if find_bad_link(@jobs, links, first: id) is some(bad) { fail bad }
+  @links = links
+}
+
+pub fn find_bad_link(jobs: [Job], links: [Link], first: Int? = none) -> BadLink? {
+  claim (result is none)
+    == ((every link in links { joins_jobs(link, jobs) }) and not order.has_loop(links))
+
+  if links.first_where(link => not joins_jobs(link, jobs)) is some(link) {
+    return :no_such_job(link)
+  }
+
+  if order.has_loop(links) { return :makes_loop(order.find_loop(links, first: first)) }
+  none
 }
 
 pub fn Plan.remove_closure(edit self, id: Int) {
@@ -147,6 +204,7 @@ pub fn Plan.set_settings(edit self, settings: Settings) {
       and @closures[i] == Closure { ..closure, start: @closures[i].start }
   }
 
+  claim @links == old @links
   claim if fails { identical(self, old self) } else { @settings == settings }
   claim succeeds
     == ((every job in old @jobs { settings.has_dates(job.footprint(), old @settings) })
@@ -175,6 +233,7 @@ pub fn Plan.set_settings(edit self, settings: Settings) {
     settings,
     jobs: @jobs.map(job => Job { ..job, start: job.start - first }),
     closures: @closures.map(closure => Closure { ..closure, start: closure.start - first }),
+    links: @links,
   }
 }
 

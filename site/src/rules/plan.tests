@@ -90,7 +90,7 @@ test "new years keep every date, or else change nothing" {
       var changed = copy plan
       if jobs.size == plan.jobs.size and closures.size == plan.closures.size {
         changed.set_settings(settings)
-        expect changed == Plan { settings, jobs, closures }
+        expect changed == Plan { settings, jobs, closures, links: plan.links }
         moved += Int(jobs != plan.jobs)
       } else {
         expected = CutOff {
@@ -106,4 +106,37 @@ test "new years keep every date, or else change nothing" {
   }
 
   expect moved > 100 and refused > 100
+}
+
+// Jobs 1 to 4, of which each waits for the one before.
+fn chain() -> Plan {
+  var plan = Plan()
+  for id in 1..=4 { plan.put_job(survey(id, 10 * id)) }
+  for id in 2..=4 { plan.set_awaited(id, [id - 1]) }
+  plan
+}
+
+test "a link that makes a loop, or leads to no job, is refused" {
+  var plan = chain()
+  expect plan.set_awaited(2, [1, 4]) fails BadLink.makes_loop([2, 4, 3])
+  expect plan.set_awaited(2, [2]) fails BadLink.makes_loop([2])
+  expect plan.set_awaited(2, [5]) fails BadLink.no_such_job(Link { job: 2, waits_for: 5 })
+  expect plan.set_awaited(5, [2]) fails BadLink.no_such_job(Link { job: 5, waits_for: 2 })
+  expect plan == chain()
+  plan.set_awaited(4, [1, 3])
+  expect plan.awaited_by(4) == [1, 3]
+}
+
+test "deleting a job removes its links, and adds none" {
+  var plan = chain()
+  plan.remove_job(2)
+  plan.put_job(survey(2, 20))
+  expect plan.links == [Link { job: 4, waits_for: 3 }]
+}
+
+test "saved links read back, unless one makes a loop or leads to no job" {
+  saved = json.encode(chain())
+  expect json.try_decode<Plan>(saved) == chain()
+  awaited = each(2, 4, 5)
+  expect json.try_decode<Plan>(saved.replace(`"waits_for":1`, "\"waits_for\":{awaited}")) is none
 }

@@ -57,6 +57,8 @@ pub fn Sketch.plan(self) -> Plan {
     plan.put_closure(closure) catch _ { panic("a generated closure doesn't fit") }
   }
 
+  for _ in 0..dice.below(@jobs + 1) { draw_link(edit dice, edit plan) }
+
   plan
 }
 
@@ -144,4 +146,12 @@ fn draw_closure(edit dice: Rng, plan: Plan) -> Closure {
   weeks = draw_length(edit dice, plan.settings.weeks())
   start = draw_start(edit dice, 0, plan.settings.weeks() - weeks, other)
   Closure { id, name: "Feast {id}", bays, start, weeks }
+}
+
+// Most links agree with their jobs' dates. One that would make a loop is left out.
+fn draw_link(edit dice: Rng, edit plan: Plan) {
+  var pair = dice.sample(plan.jobs, 2)
+  if not one_in(edit dice, 4) { pair.sort_by(job => job.start) }
+  [earlier, later] = pair else return
+  plan.set_awaited(later.id, plan.awaited_by(later.id) + [earlier.id]) catch _ { return }
 }
