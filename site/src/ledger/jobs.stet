@@ -34,6 +34,7 @@ fn row_of(job: Job) -> JobRow {
     status: match planner.problems_of(job).first() {
       none => ""
       some(:frost) => "Out of season"
+      some(:too_soon_after(_, _) | :too_late_for(_, _)) => "Out of order"
       some(_) => "Clashes"
     },
   }

@@ -1,7 +1,7 @@
 // Where else a job could go, if every other job stays where it is.
 import ./calendar { Calendar }
 import ./plan { Plan }
-import ./problems { is_overhead, lacks_team, problems_of, shares_level }
+import ./problems { is_out_of_order, is_overhead, lacks_team, problems_of, shares_level }
 import ./scaffold
 import ./site { Site }
 import ./work { Job, Week }
@@ -49,7 +49,9 @@ fn is_trouble_free(plan: Plan, calendar: Calendar, job: Job) -> Bool {
         not (closure.bays.has(job.bay) and closure.span().overlaps(job.footprint()))
       })
       and (every other in plan.jobs {
-        not shares_level(job, other) and not is_overhead(job, other)
+        not shares_level(job, other)
+          and not is_overhead(job, other)
+          and not is_out_of_order(plan, job, other)
       })
       and not lacks_team(plan, job))
 

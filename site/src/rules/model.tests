@@ -201,5 +201,23 @@ pub fn Model.problems(self, job: Job) -> List<Problem> {
     }
   }
 
+  for other in others {
+    weeks = @weeks_out_of_order(other, job)
+    if weeks > 0 { found.push(:too_soon_after(other.name, weeks)) }
+  }
+
+  for other in others {
+    weeks = @weeks_out_of_order(job, other)
+    if weeks > 0 { found.push(:too_late_for(other.name, weeks)) }
+  }
+
   found
+}
+
+// The weeks from a job's start on in which one that it waits for still isn't over.
+fn Model.weeks_out_of_order(self, awaited: Job, job: Job) -> Int {
+  if not @plan.links.any(link => link.job == job.id and link.waits_for == awaited.id) { return 0 }
+  var week: Int = job.start
+  while week <= last_week(awaited) { week += 1 }
+  week - job.start
 }

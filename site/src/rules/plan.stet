@@ -144,6 +144,15 @@ pub fn Plan.awaited_by(self, id: Int) -> List<Int> {
   @links.filter(link => link.job == id).map(link => link.waits_for)
 }
 
+// The ids of the jobs that wait for this one.
+pub fn Plan.waiting_for(self, id: Int) -> List<Int> {
+  claim every other: Int {
+    result.has(other) == @links.has(Link { job: other, waits_for: id })
+  }
+
+  @links.filter(link => link.waits_for == id).map(link => link.job)
+}
+
 // A loop's jobs are in the order of `order.find_loop`.
 pub type BadLink = no_such_job(Link) | makes_loop(ids: List<Int>)
 

@@ -1,6 +1,7 @@
 // What's wrong with a job where it stands. A problem is flagged, and never stops an edit, since a
 // foreman has to pass through bad plans on the way to a good one.
 import ./calendar { Calendar }
+import ./order { Link }
 import ./plan { Plan }
 import ./work { Job }
 
@@ -10,6 +11,8 @@ pub type Problem =
   | shared_level(job: Text)
   | no_team
   | overhead(job: Text, is_above: Bool)
+  | too_soon_after(job: Text, weeks: Int)
+  | too_late_for(job: Text, weeks: Int)
 
 // How many teams the jobs need in a week.
 pub fn teams_at_work(jobs: [Job], week: Int) -> Int { jobs.count(job => job.work().has(week)) }
@@ -27,6 +30,19 @@ pub spec fn is_overhead(job: Job, other: Job) -> Bool {
     and other.bay == job.bay
     and other.level != job.level
     and other.work().overlaps(job.work())
+}
+
+// How many weeks too soon a job starts, if it waits for the other's work and curing to end.
+pub spec fn weeks_too_soon(plan: Plan, job: Job, other: Job) -> Int {
+  if not plan.links.has(Link { job: job.id, waits_for: other.id }) { return 0 }
+  other.start
+    + other.weeks
+    + (if other.trade.uses_mortar { Int(other.cure_weeks) } else { 0 })
+    - job.start
+}
+
+pub spec fn is_out_of_order(plan: Plan, job: Job, other: Job) -> Bool {
+  weeks_too_soon(plan, job, other) > 0 or weeks_too_soon(plan, other, job) > 0
 }
 
 // Whether the other jobs have every team in some week of this one's work.
@@ -83,6 +99,22 @@ pub fn problems_of(plan: Plan, calendar: Calendar, job: Job) -> List<Problem> {
     }
   }
 
+  claim every name: Text {
+    every weeks: Int {
+      result.has(:too_soon_after(name, weeks)) == any other in plan.jobs {
+        other.name == name and 0 < weeks and weeks == weeks_too_soon(plan, job, other)
+      }
+    }
+  }
+
+  claim every name: Text {
+    every weeks: Int {
+      result.has(:too_late_for(name, weeks)) == any other in plan.jobs {
+        other.name == name and 0 < weeks and weeks == weeks_too_soon(plan, other, job)
+      }
+    }
+  }
+
   frost: List<Problem> = if job.is_in_season(calendar) { [] } else { [:frost] }
   closed = plan.closures
     .filter(closure => closure.bays.has(job.bay) and closure.span().overlaps(job.footprint()))
@@ -93,7 +125,19 @@ pub fn problems_of(plan: Plan, calendar: Calendar, job: Job) -> List<Problem> {
     .filter(other => other.work().overlaps(job.work()))
     .map(other => Problem.overhead(other.name, other.level > job.level))
 
-  frost + closed + conflicts(plan, job) + overhead
+  frost + closed + conflicts(plan, job) + overhead + out_of_order(plan, job)
+}
+
+fn out_of_order(plan: Plan, job: Job) -> List<Problem> {
+  (awaited, waiting) = (plan.awaited_by(job.id), plan.waiting_for(job.id))
+  too_soon = plan.jobs
+    .filter(other => awaited.has(other.id) and job.start < other.stay().to)
+    .map(other => Problem.too_soon_after(other.name, other.stay().to - job.start))
+  too_late = plan.jobs
+    .filter(other => waiting.has(other.id) and other.start < job.stay().to)
+    .map(other => Problem.too_late_for(other.name, job.stay().to - other.start))
+
+  too_soon + too_late
 }
 
 // The problems that a job has with others that want its level or its team.

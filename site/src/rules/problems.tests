@@ -44,6 +44,22 @@ test "jobs at two levels of a bay are flagged while both are worked on, and not 
   expect problems_among([pointing, Job { ..cleaning(2, :choir, start, 2), level: 1 }]) == [[], []]
 }
 
+test "a job that waits, in any bay, may start in the week after the curing ends" {
+  var plan = Plan()
+  plan.put_job(Job { ..cleaning(1, :apse, 20, 4), trade: :repointing })
+  (start, weeks) = each((2, 26), (27, 1), (28, 0))
+  plan.put_job(cleaning(2, :choir, start, 2))
+
+  // A file that was edited by hand can have a link twice.
+  plan.set_awaited(2, [1, 1])
+  flagged: List<List<Problem>> = [
+    [:too_late_for("Job 2", weeks)],
+    [:too_soon_after("Job 1", weeks)],
+  ]
+  expect plan.jobs.map(job => problems_of(plan, plan.settings.calendar(), job))
+    == if weeks > 0 { flagged } else { [[], []] }
+}
+
 test "two teams can't do three jobs in the same week" {
   (long, early) = (cleaning(1, :apse, 20, 10), cleaning(2, :choir, 20, 4))
   expect problems_among([long, early, cleaning(3, :tower, 24, 4)]) == [[], [], []]

@@ -107,6 +107,8 @@ test "generated plans reach the cases that matter" {
       ("no team", flags.any(found => found == [:no_team])),
       ("a shared level", flags.any(found => found is [:shared_level(_)])),
       ("work overhead", flags.any(found => found is [:overhead(_, _)])),
+      ("a start that's too soon", flags.any(found => found is [:too_soon_after(_, _)])),
+      ("one week too soon", flags.any(found => found.any(flag => flag is :too_soon_after(_, 1)))),
       ("a closed bay", flags.any(found => found is [:closed(_)])),
     ]
 
