@@ -1,14 +1,17 @@
 // Saves the plan to a file, or offers to replace it with another.
 import browser
 import icons { Icon }
-import json
+import json { Json }
 import uploads
 import widgets/menus
 import widgets/toasts
 import ./example
 import ./planner
 import ./replacing
-import ./rules/plan { Plan }
+import ./rules/order { Link }
+import ./rules/plan { Plan, find_bad_link }
+import ./rules/work { Job }
+import ./words
 
 pub view FileButtons() {
   <uploads.FileButton
@@ -59,9 +62,20 @@ action open(file: File) {
 
   match json.try_decode<Plan>(text) {
     some(opened) => replacing.offer(opened, "Open this file?", "Opened the plan.")
-    none =>
-      toasts.show("That file isn't a plan from this page, so nothing was changed.", kind: :error)
+    none => toasts.show("That file {fault_of(text)}, so nothing was changed.", kind: :error)
   }
+}
+
+// A file's jobs and links, which unlike a Plan's can be read even if the links are wrong.
+data LinkedJobs is Json { jobs: List<Job>, links: List<Link> }
+
+fn fault_of(text: Str) -> Text {
+  if json.try_decode<LinkedJobs>(text) is some(file)
+      and find_bad_link(file.jobs, file.links) is some(bad) {
+    return "has {words.bad_link(bad, file.jobs)}"
+  }
+
+  "isn't a plan from this page"
 }
 
 // The example's file has every field that a plan can have. `json.decode_strict` won't do here,

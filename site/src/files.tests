@@ -144,3 +144,30 @@ test "a long unknown name stays inside its notice" {
   tab = open_edited_file("teams", "x".repeat(200))
   expect tab.is_visible(refusal("x".repeat(200))) and not tab.overflows_horizontally(css(".toast"))
 }
+
+test "a file with a loop, or a link to a job that isn't there, is refused and says which" {
+  tab = open_small_plan()
+  for (link, fault) in [
+    (
+      `{"job":1,"waits_for":4}`,
+      "a loop in which “Survey the top” waits for “Clean the portal”, which waits for “Gargoyles”, which waits for “Repoint the belfry”, which waits for “Survey the top”",
+    ),
+    (`{"job":11,"waits_for":11}`, "a loop in which “Gutters” waits for itself"),
+    (
+      `{"job":11,"waits_for":15}`,
+      "a link in which “Gutters” waits for a job that isn't there (id 15)",
+    ),
+    (
+      `{"job":99,"waits_for":11}`,
+      "a link in which a job that isn't there (id 99) waits for “Gutters”",
+    ),
+  ] {
+    choose_file(
+      tab,
+      json.encode(example.plan()).replace(`"links":[`, `"links":[` + link + ",").bytes,
+    )
+    expect tab.is_visible("That file has {fault}, so nothing was changed.")
+    expect tab.count(css("dialog")) == 0 and tab.count(css(".job")) == 5
+    tab.click("Dismiss")
+  }
+}

@@ -81,6 +81,8 @@ pub fn place(item: Item) -> ignorable Bool {
 
 pub fn remove(item: Item) -> Bool { change(plan => item.remove_from(edit plan)) }
 
+pub fn set_awaited(id: Int, others: [Int]) -> Bool { change(plan => plan.set_awaited(id, others)) }
+
 pub fn set_settings(settings: Settings) -> Bool { change(plan => plan.set_settings(settings)) }
 
 // Does nothing unless the plan is still `seen`. A claim in app.stet says when this may be called.

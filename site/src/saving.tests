@@ -46,12 +46,16 @@ test "a tab that has missed another's change doesn't erase it" {
 }
 
 // Every way in which the page changes its plan.
-type Change = drag | field | suggestion | add | delete | prices | file | empty | undo | redo
+type Change = drag | field | link | suggestion | add | delete | prices | file | empty | undo | redo
 
 fn make(tab: BrowserTab, change: Change) {
   match change {
     :drag => drag_to_week(tab, job("Louvers"), 50.0)
     :field => tab.type("Trade", "Survey")
+    :link => {
+      tab.type("Waits for", "Belfry")
+      tab.click(css("[role=option]"))
+    }
     :suggestion => tab.click(css(".suggestion"))
     :add => tab.click("Add a job")
     :delete => tab.click("Delete")

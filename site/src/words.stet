@@ -1,9 +1,11 @@
 // How the page writes sums, dates and findings.
 import locale
 import ./rules/calendar { Calendar }
+import ./rules/plan { BadLink }
 import ./rules/scaffold { Verdict }
 import ./rules/schedule { Block }
 import ./rules/spans { Span }
+import ./rules/work { Job }
 
 pub fn euros(amount: Int) -> Text { locale.money(amount, "EUR", decimals: 0) }
 
@@ -31,4 +33,20 @@ pub table verdict(verdict: Verdict) -> Str {
   :leave_up   => "Stays up"
   :rebuild    => "Comes down"
   :must_clear => "Must be clear"
+}
+
+pub fn bad_link(bad: BadLink, jobs: [Job]) -> Text {
+  match bad {
+    :no_such_job(link) => "a link in which {job_name(link.job, jobs)} waits for {job_name(link.waits_for, jobs)}"
+    :makes_loop([id]) => "a loop in which {job_name(id, jobs)} waits for itself"
+    :makes_loop(ids) => {
+      names = ids.map(id => job_name(id, jobs))
+      "a loop in which {names[0]} waits for {(names[1..] + names[..1]).join(", which waits for ")}"
+    }
+  }
+}
+
+fn job_name(id: Int, jobs: [Job]) -> Text {
+  job = jobs.first_where(it => it.id == id) else return "a job that isn't there (id {id})"
+  "“{job.name}”"
 }

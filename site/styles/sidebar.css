@@ -68,6 +68,10 @@
 .editor .fields label:has([type=checkbox]) { gap: 6px }
 .editor .fields :is(select, input:not([type=checkbox])) { width: 100%; min-height: 30px; height: 30px; padding-block: 0; font-size: 13px }
 
+.waits { display: grid; gap: 2px }
+.editor .fields .waits input { width: auto; min-height: 24px; height: 24px }
+.waits [role=option] { flex-wrap: wrap; gap: 0 8px; overflow-wrap: anywhere }
+
 .suggestions { display: grid; gap: 6px }
 .sidebar .suggestion { justify-content: space-between; height: auto; padding: 5px 10px; font-size: 13px; text-align: left }
 .suggestion small { display: block; color: var(--muted-foreground); font-size: 11px; font-weight: 400 }

@@ -10,6 +10,7 @@ import ../selection
 import ../words
 import ./findings { Problems }
 import ./suggestions { Suggestions }
+import ./waits { WaitsField }
 
 pub view JobEditor(job: Job) {
   // The job as its last change of bay left it, and the height that it had been given.
@@ -72,6 +73,7 @@ pub view JobEditor(job: Job) {
           />
         </label>
       }
+      <WaitsField job={job}/>
     </div>
     <p class="remark ending">
       "Work ends on {words.sunday(planner.calendar, job.work().to - 1)}"

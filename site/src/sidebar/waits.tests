@@ -1,0 +1,82 @@
+import test_tabs { BrowserTab, css }
+import ../pages { job, open_example, places }
+
+with test_tabs
+
+fn wait_for(tab: BrowserTab, name: Str, other: Str) {
+  tab.click(job(name))
+  tab.type(css("#waits-for"), other)
+  tab.click(css("[role=option]"))
+}
+
+fn awaited(tab: BrowserTab, name: Str) -> List<Text> {
+  tab.click(job(name))
+  tab.texts(css(".waits .chip")).map(chip => chip.replace(" ×", ""))
+}
+
+test "a job can wait for several, in any bay, and each link is saved and can be undone" {
+  tab = open_example()
+  wait_for(tab, "Gargoyles", "parapet")
+  expect awaited(tab, "Gargoyles") == ["Repoint the belfry", "Parapet"]
+  expect tab.texts(css(".flagged")) == ["Gargoyles", "Flying buttress", "Parapet"]
+  tab.click("Undo")
+  expect awaited(tab, "Gargoyles") == ["Repoint the belfry"]
+  tab.click("Redo")
+  tab.reload()
+  expect awaited(tab, "Gargoyles") == ["Repoint the belfry", "Parapet"]
+}
+
+test "a safe start keeps a job in order, and out from under another" {
+  tab = open_example()
+  belfry = "Cheapest safe start May 10, 2027 €320 less"
+  tab.click(job("Survey the top"))
+
+  // These are the weeks of Jan 11 to Apr 26, 2027.
+  expect places(tab, "tower", ".opening")
+    == List.filled_by(16, i => "weeks {i + 1}..{i + 2}, levels all-all")
+  expect tab.texts(css(".suggestion")) == ["Cheapest safe start Apr 26, 2027 €1,600 less"]
+  tab.click(job("Repoint the belfry"))
+  expect tab.texts(css(".suggestion")) == [belfry]
+  tab.click(css(".waits .chip-remove"))
+  expect tab.texts(css(".suggestion")) == [belfry]
+  tab.click(job("Survey the top"))
+  expect tab.texts(css(".suggestion")) == ["Cheapest safe start Aug 30, 2027 €4,800 less"]
+}
+
+test "a link that would make a loop is refused, naming the loop's jobs" {
+  tab = open_example()
+  wait_for(tab, "Survey the top", "Clean the portal")
+  expect tab.is_visible(
+    "That link wasn't made, since the plan would have a loop in which “Survey the top” waits for “Clean the portal”, which waits for “Gargoyles”, which waits for “Repoint the belfry”, which waits for “Survey the top”."
+  )
+  expect awaited(tab, "Survey the top") == [] and tab.is_disabled("Undo")
+}
+
+test "a deleted job takes its links with it, and one Undo brings them back" {
+  tab = open_example()
+  tab.press_in(job("Repoint the belfry"), "delete")
+  expect awaited(tab, "Gargoyles") == [] and tab.texts(css(".total")) == ["€701,250"]
+  tab.click("Undo")
+  expect awaited(tab, "Gargoyles") == ["Repoint the belfry"]
+  expect awaited(tab, "Repoint the belfry") == ["Survey the top"]
+}
+
+test "a new job doesn't inherit the links of a deleted one" {
+  tab = open_example()
+  tab.click("Add a job")
+  wait_for(tab, "Gutters", "New job")
+  expect awaited(tab, "Gutters") == ["New job"]
+  tab.press_in(job("New job"), "delete")
+  tab.click("Add a job")
+  expect awaited(tab, "Gutters") == []
+}
+
+test "the list has every other job, and Escape closes it before it closes the card" {
+  tab = open_example()
+  tab.click(job("Gutters"))
+  tab.press_in("Waits for", "down")
+  expect tab.count(css("[role=option]")) == 13
+  expect tab.texts(css("[role=option]"))[0] == "Survey the top West tower, Apr 12, 2027"
+  tab.press("escape")
+  expect not tab.is_visible(css("[role=listbox]")) and tab.count(css(".editor")) == 1
+}
