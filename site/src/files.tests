@@ -115,7 +115,7 @@ test "a file is refused whichever of its fields is misspelled" {
     tried += 1
   }
 
-  expect tried == 39 and tab.count(css("dialog")) == 0 and tab.is_disabled("Undo")
+  expect tried == 41 and tab.count(css("dialog")) == 0 and tab.is_disabled("Undo")
 }
 
 test "the first unknown field in the file is named, whatever else is wrong with it" {

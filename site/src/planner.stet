@@ -74,9 +74,9 @@ fn change<E>(make_change: fn(edit Plan) fails E) -> ignorable Bool fails E {
 
 pub fn put(item: Item) -> Bool { change(plan => item.put_in(edit plan)) }
 
-// Saves an item that's known to fit.
+// Saves an item that's known to fit, and to move no pinned job.
 pub fn place(item: Item) -> ignorable Bool {
-  put(item) catch _ { panic("the item doesn't fit") }
+  put(item) catch _ { panic("the item doesn't fit, or is pinned") }
 }
 
 pub fn remove(item: Item) -> Bool { change(plan => item.remove_from(edit plan)) }

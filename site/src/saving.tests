@@ -46,7 +46,19 @@ test "a tab that has missed another's change doesn't erase it" {
 }
 
 // Every way in which the page changes its plan.
-type Change = drag | field | link | suggestion | add | delete | prices | file | empty | undo | redo
+type Change =
+  | drag
+  | field
+  | link
+  | pin
+  | suggestion
+  | add
+  | delete
+  | prices
+  | file
+  | empty
+  | undo
+  | redo
 
 fn make(tab: BrowserTab, change: Change) {
   match change {
@@ -56,6 +68,7 @@ fn make(tab: BrowserTab, change: Change) {
       tab.type("Waits for", "Belfry")
       tab.click(css("[role=option]"))
     }
+    :pin => tab.click("Pin its start")
     :suggestion => tab.click(css(".suggestion"))
     :add => tab.click("Add a job")
     :delete => tab.click("Delete")
@@ -123,5 +136,5 @@ test "a plan from before there were links or pins opens with none, and keeps its
   expect tab.texts(css(".total")) == ["€27,000"]
   tab.press_in(job("Belfry"), "right")
   saved = json.decode<Plan>(tab.stored(:unsent, "plan") else "")
-  expect saved.links == [] and saved.job(1)?.start == 21
+  expect saved.links == [] and saved.job(1)?.start == 21 and saved.job(1)?.is_pinned == false
 }

@@ -37,7 +37,8 @@ pub table verdict(verdict: Verdict) -> Str {
 
 pub fn bad_link(bad: BadLink, jobs: [Job]) -> Text {
   match bad {
-    :no_such_job(link) => "a link in which {job_name(link.job, jobs)} waits for {job_name(link.waits_for, jobs)}"
+    :no_such_job(link) =>
+      "a link in which {job_name(link.job, jobs)} waits for {job_name(link.waits_for, jobs)}"
     :makes_loop([id]) => "a loop in which {job_name(id, jobs)} waits for itself"
     :makes_loop(ids) => {
       names = ids.map(id => job_name(id, jobs))

@@ -172,6 +172,13 @@
 
 .job .name svg { display: inline; width: 11px; height: 11px; margin-right: 2px; vertical-align: -1px; color: #a81810 }
 
+/* A pin is stuck through the start of its bar, where it shows however short the job is. */
+.timeline .pin { display: grid; place-content: center; width: 14px; height: 14px; border-radius: 50%; background: var(--foreground); color: var(--sheet) }
+.timeline .pin svg { width: 10px; height: 10px; fill: currentColor }
+.job .pin { top: calc(50% - 7px); left: -9px }
+.chart .job.pinned { cursor: pointer }
+.job.pinned .name { left: 8px }
+
 .chart .closure, .legend .closed {
   border-radius: 0;
   background: color-mix(in srgb, var(--closed) 20%, transparent);

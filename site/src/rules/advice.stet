@@ -14,13 +14,15 @@ pub fn openings(plan: Plan, calendar: Calendar, job: Job) -> List<Opening> {
     is_trouble_free(plan, calendar, Job { ..job, start: opening.start })
   }
 
-  // No safe start is missed.
+  // No start is suggested for a pinned job, and no other job's safe start is missed.
+  claim if job.is_pinned { result.is_empty() }
   claim every start: Week {
-    if is_trouble_free(plan, calendar, Job { ..job, start }) {
+    if not job.is_pinned and is_trouble_free(plan, calendar, Job { ..job, start }) {
       any opening in result { opening.start == start }
     }
   }
 
+  if job.is_pinned { return [] }
   site = plan.site(job.bay, calendar)
   cost_now = scaffolding_with(site, job)
   var found = List<Opening>()

@@ -67,6 +67,7 @@ test "the openings are just the starts that the model finds no fault with" (sket
   expected = model.of(plan)
   var starts = List<Int>()
   for start in 0..expected.weeks() {
+    if job.is_pinned { break }
     moved = Job { ..job, start }
     if expected.has_room_for(moved) and expected.problems(moved).is_empty() { starts.push(start) }
   }

@@ -23,6 +23,8 @@ pub fn Item.span(self) -> Span {
   }
 }
 
+pub fn Item.is_pinned(self) -> Bool { self is :job(job) and job.is_pinned }
+
 pub fn Item.fits(self, plan_weeks: Int) -> Bool {
   match self {
     :job(job) => job.fits(plan_weeks)
@@ -50,6 +52,8 @@ pub fn Item.dragged(self, grip: Grip, weeks: Int, plan_weeks: Int) -> Item {
     :end => result.span().from == @span().from
   }
 
+  claim if @is_pinned() { result.span().from == @span().from }
+
   // Nothing changes but its weeks.
   claim match (self, result) {
     (:job(before), :job(after)) => after == Job { ..before, start: after.start, weeks: after.weeks }
@@ -60,6 +64,7 @@ pub fn Item.dragged(self, grip: Grip, weeks: Int, plan_weeks: Int) -> Item {
 
   (span, room) = (@span(), @room(plan_weeks))
   (start, length) = match grip {
+    :whole if @is_pinned() => return self
     :whole => ((span.from + weeks).clamp(room.from, room.to - span.weeks()), span.weeks())
     :end => (span.from, (span.weeks() + weeks).clamp(1, room.to - span.from))
   }

@@ -56,6 +56,7 @@ pub fn joins_jobs(link: Link, jobs: [Job]) -> Bool {
 }
 
 pub data DoesNotFit {}
+pub data IsPinned {}
 
 pub fn Plan.new(settings: Settings = Settings {}) -> Plan {
   Plan { settings, jobs: [], closures: [] }
@@ -91,7 +92,11 @@ pub fn Plan.unused_id(self) -> Int {
 
 // Adds the job, or replaces the one that has its id.
 pub fn Plan.put_job(edit self, job: Job) {
-  claim succeeds == job.fits(old @settings.weeks())
+  spec moves_a_pin = any other in old @jobs {
+    other.id == job.id and other.is_pinned and other.start != job.start
+  }
+
+  claim succeeds == (job.fits(old @settings.weeks()) and not moves_a_pin)
   claim if fails { identical(self, old self) } else { @jobs.has(job) }
   claim every other in old @jobs { other.id == job.id or @jobs.has(other) }
   claim every other in @jobs { other == job or (old @jobs).has(other) }
@@ -99,6 +104,7 @@ pub fn Plan.put_job(edit self, job: Job) {
 
   if not job.fits(@settings.weeks()) { fail DoesNotFit {} }
   match @jobs.find_where(other => other.id == job.id) {
+    some(at) if @jobs[at].is_pinned and @jobs[at].start != job.start => fail IsPinned {}
     some(at) => @jobs[at] = job
     none => @jobs.push(job)
   }

@@ -140,3 +140,23 @@ test "saved links read back, unless one makes a loop or leads to no job" {
   awaited = each(2, 4, 5)
   expect json.try_decode<Plan>(saved.replace(`"waits_for":1`, "\"waits_for\":{awaited}")) is none
 }
+
+test "a pinned job can change in all but its start, until it's unpinned" {
+  var plan = Plan()
+  pinned = Job { ..survey(1, 10), is_pinned: true }
+  plan.put_job(pinned)
+  expect plan.put_job(Job { ..pinned, start: 11 }) fails IsPinned {}
+  expect plan.put_job(survey(1, 11)) fails IsPinned {}
+  plan.put_job(Job {
+    ..pinned,
+    name: "Plinth",
+    trade: :repointing,
+    bay: :choir,
+    level: 1,
+    weeks: 9,
+  })
+
+  plan.put_job(survey(1, 10))
+  plan.put_job(survey(1, 11))
+  expect plan.jobs == [survey(1, 11)]
+}

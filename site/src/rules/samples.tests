@@ -58,6 +58,11 @@ pub fn Sketch.plan(self) -> Plan {
   }
 
   for _ in 0..dice.below(@jobs + 1) { draw_link(edit dice, edit plan) }
+  for job in copy plan.jobs {
+    plan.put_job(Job { ..job, is_pinned: one_in(edit dice, 6) }) catch _ {
+      panic("a pin moves nothing")
+    }
+  }
 
   plan
 }

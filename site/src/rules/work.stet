@@ -31,6 +31,8 @@ pub data Job {
   weeks: Weeks,
   // This only counts for a trade that uses mortar, and is kept if the trade changes and back.
   cure_weeks: Weeks = 4,
+  // A pinned job keeps its start.
+  is_pinned: Bool = false,
 }
 
 pub fn Job.curing_weeks(self) -> Int {

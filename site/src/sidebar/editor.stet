@@ -5,6 +5,7 @@ import ../editing
 import ../planner
 import ../rules/building { Bay, Level }
 import ../rules/moves { Item }
+import ../rules/plan { DoesNotFit, IsPinned }
 import ../rules/work { Closure, Job, Trade, Week }
 import ../selection
 import ../words
@@ -73,6 +74,14 @@ pub view JobEditor(job: Job) {
           />
         </label>
       }
+      <label class="whole-row">
+        <input
+          type="checkbox"
+          checked={job.is_pinned}
+          on.change={save(Job { ..job, is_pinned: checked })}
+        />
+        "Pin its start"
+      </label>
       <WaitsField job={job}/>
     </div>
     <p class="remark ending">
@@ -131,11 +140,13 @@ pub view ClosureEditor(closure: Closure) {
 
 // A refusal is a toast, since the click that saves a field may also close its editor.
 fn try_to_save(item: Item) {
-  _ = planner.put(item) catch _ {
-    toasts.show(
-      "“{item.name()}” would run past the end of the plan, so it wasn't changed.",
-      kind: :error,
-    )
+  _ = planner.put(item) catch refusal {
+    reason = match refusal {
+      DoesNotFit(_) => "would run past the end of the plan"
+      IsPinned(_) => "is pinned"
+    }
+
+    toasts.show("“{item.name()}” {reason}, so it wasn't changed.", kind: :error)
   }
 }
 
@@ -184,7 +195,7 @@ view StartField(item: Item, on.pick: Week) {
 
   <label>
     "Starts"
-    <select value={@start} on.change={on.pick(value)}>
+    <select value={@start} disabled={item.is_pinned()} on.change={on.pick(value)}>
       for week in @room.from..=@room.to - item.span().weeks() {
         <option value="{week}">{words.monday(planner.calendar, week)}</option>
       }

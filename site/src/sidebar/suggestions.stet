@@ -8,7 +8,9 @@ import ../words
 pub view Suggestions() {
   job = selection.saved_job else return
 
-  if advice.cheapest(selection.openings, job.start) is some(cheapest)
+  if job.is_pinned {
+    <p class="remark advice">"It's pinned, so no start is suggested. Unpin it to move it."</p>
+  } else if advice.cheapest(selection.openings, job.start) is some(cheapest)
       and advice.nearest(selection.openings, job.start) is some(nearest) {
     <Moves job={job} cheapest={cheapest} nearest={nearest}/>
   } else {

@@ -48,14 +48,16 @@ view Bar(id: HtmlName, item: Item, children: view(), ...button) {
 pub view JobBar(job: Job) {
   live problems = planner.problems_of(job)
   flag = if @problems.is_empty() { "" } else { ", needs attention" }
+  pin = if job.is_pinned { ", pinned" } else { "" }
 
   <Bar
     id="job-{job.id}"
     item={:job(job)}
     class="job leveled"
     class.mortar={job.trade.uses_mortar}
+    class.pinned={job.is_pinned}
     class.flagged={not @problems.is_empty()}
-    aria-label="{job.name}, {words.dates(planner.calendar, job.work())}{flag}"
+    aria-label="{job.name}, {words.dates(planner.calendar, job.work())}{pin}{flag}"
     data-job={job.name}
     style.--to={job.stay().to}
     style.--lowest={job.level}
@@ -71,6 +73,7 @@ pub view JobBar(job: Job) {
       }
       {job.name}
     </span>
+    if job.is_pinned { <span class="pin"><Icon name={icons.pin}/></span> }
   </Bar>
 }
 

@@ -1,6 +1,8 @@
 import json
 import test_tabs { BrowserTab, css, open_tab }
-import ../pages { drag_to_week, job, open_small_plan, grab, place, places, point_at_week }
+import ../pages {
+  drag_to_week, job, open_example, open_small_plan, grab, place, places, point_at_week,
+}
 import ../rules/samples
 import ../rules/work { Job }
 
@@ -164,4 +166,53 @@ test "nothing is held once the button is up, whatever became of its bar" {
   expect place(tab, job("Louvers")) == "weeks 70..74, levels 3-3"
   tab.press_in(job("Louvers"), "right")
   expect place(tab, job("Louvers")) == "weeks 71..75, levels 3-3"
+}
+
+test "a pinned job keeps its start, through drags, keys, new years and a reload, but can be stretched" {
+  set_time_limit(120s)
+  tab = open_example()
+  gargoyles = job("Gargoyles")
+  tab.click(gargoyles)
+  tab.click("Pin its start")
+  expect tab.count(css(".job .pin")) == 1 and tab.is_disabled("Starts")
+  expect tab.count(css(".suggestion, .opening")) == 0
+    and tab.has_text(css(".advice"), "It's pinned")
+  drag_to_week(tab, gargoyles, 20.0)
+  for key in ["right", "left", "left"] { tab.press_in(gargoyles, key) }
+  expect tab.name_of(gargoyles) == "Gargoyles, Apr 10, 2028 to Jul 2, 2028, pinned"
+
+  // None of that was a change, so Undo takes out the pin.
+  tab.click("Undo")
+  expect tab.count(css(".job .pin")) == 0 and tab.is_disabled("Undo")
+  tab.click("Redo")
+  tab.press_in(gargoyles, "shift+right")
+  tab.click("Prices and seasons")
+  tab.type("First year", "2026")
+  tab.type("Years", "4")
+  tab.click("Save")
+  tab.reload()
+  tab.click(gargoyles)
+  expect tab.name_of(gargoyles) == "Gargoyles, Apr 10, 2028 to Jul 9, 2028, pinned"
+  expect tab.value("Weeks of work") == "13" and tab.has_text(css(".chip"), "Repoint the belfry")
+  tab.click("Pin its start")
+  tab.press_in(gargoyles, "right")
+  expect tab.name_of(gargoyles) == "Gargoyles, Apr 17, 2028 to Jul 16, 2028"
+}
+
+test "a job that another tab pins in the middle of a drag stays, and can be stretched by its handle" {
+  tab = open_small_plan()
+  grab(tab, job("Belfry"))
+  point_at_week(tab, 15.0)
+  var theirs = samples.small_plan()
+  theirs.put_job(Job { ..theirs.jobs[0], is_pinned: true })
+  tab.store(:unsent, "plan", json.encode(theirs), is_heard: each(true, false))
+  point_at_week(tab, 14.0)
+  tab.pointer_up()
+  expect place(tab, job("Belfry")) == "weeks 20..30, levels 3-3"
+  tab.hover(css("[data-job=Belfry] .handle"))
+  tab.pointer_down()
+  point_at_week(tab, 38.0)
+  tab.pointer_up()
+  expect place(tab, job("Belfry")) == "weeks 20..43, levels 3-3"
+  expect tab.texts(css(".flagged")) == ["Belfry", "Portal"]
 }

@@ -1,4 +1,5 @@
 // The years run from left to right, with a lane for each bay and a row for each level.
+import icons { Icon }
 import locale
 import ../planner
 import ../rules/building { Bay }
@@ -100,5 +101,6 @@ view Legend() {
     <li><i class="idle"></i>"Left up idle"</li>
     <li><i class="closed"></i>"Keep clear"</li>
     <li><i class="frost"></i>"Winter"</li>
+    <li><span class="pin"><Icon name={icons.pin}/></span>"Pinned"</li>
   </ul>
 }
