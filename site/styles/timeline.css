@@ -20,10 +20,11 @@
   width: calc(100% * (var(--to) - var(--from)) / var(--plan-weeks));
 }
 
+/* A level has extra rows if its jobs overlap. --raised counts those under a piece, and --taller those in it. */
 .leveled {
   top: auto;
-  bottom: calc((var(--lowest) - 1) * var(--row));
-  height: calc((var(--highest) - var(--lowest) + 1) * var(--row));
+  bottom: calc((var(--lowest) - 1 + var(--raised)) * var(--row));
+  height: calc((var(--highest) - var(--lowest) + 1 + var(--taller, 0)) * var(--row));
 }
 
 .backdrop { position: absolute; inset: 0 0 0 var(--names); pointer-events: none }
@@ -44,7 +45,7 @@
 /* Lanes */
 
 .lane { display: grid; grid-template-columns: var(--names) 1fr; border-bottom: 1px solid var(--rule) }
-.track { position: relative; height: calc((var(--levels) + 0.5) * var(--row)) }
+.track { position: relative; height: calc((var(--rows) + 0.5) * var(--row)) }
 .track > div { pointer-events: none }
 
 .lane-name {
@@ -60,7 +61,7 @@
 
 .lane-name b { align-self: center; font: 600 13px/1.15 var(--font-heading) }
 .heights { flex: none; margin: 0; padding: 0; list-style: none; color: var(--muted-foreground) }
-.heights li { margin: 0; font-size: 9px; line-height: var(--row); text-align: right }
+.heights li { margin: 0; font-size: 9px; line-height: calc((1 + var(--taller)) * var(--row)); text-align: right }
 
 .ruler .track { height: 42px; cursor: col-resize }
 .year { padding: 3px 7px; color: var(--muted-foreground); font-size: 12px; white-space: nowrap }

@@ -1,4 +1,4 @@
-// Every job, including any that's too short to read on the timeline or is hidden by another.
+// Every job, including any that's too short to read on the timeline.
 import fields
 import locale
 import time { Date }

@@ -9,6 +9,7 @@ import ../rules/work { Closure, Job }
 import ../selection
 import ../words
 import ./dragging
+import ./layout
 
 // A bar's only part that takes the pointer is its handle, so a press on a part is a press on that.
 view Bar(id: HtmlName, item: Item, children: view(), ...button) {
@@ -62,6 +63,7 @@ pub view JobBar(job: Job) {
     style.--to={job.stay().to}
     style.--lowest={job.level}
     style.--highest={job.level}
+    style.--raised={layout.rows_of(job.bay).extra_under(job)}
   >
     <span class="work"></span>
     if job.trade.uses_mortar { <FrostBite job={job}/> }

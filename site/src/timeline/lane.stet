@@ -7,19 +7,24 @@ import ../selection
 import ../words
 import ./bars { ClosureBar, JobBar }
 import ./dragging
+import ./layout { rows_of }
 
 pub view Lane(bay: Bay) {
   <div
     class="lane"
     data-bay={bay.name}
-    style.--levels={bay.levels}
+    style.--rows={rows_of(bay).count()}
     role="group"
     aria-label={bay.label}
   >
     <div class="lane-name">
       <b>{bay.label}</b>
       <ol class="heights" aria-hidden="true">
-        for level in reverse 1..=bay.levels { <li>"{level * building.meters_a_level} m"</li> }
+        for level in reverse 1..=bay.levels {
+          <li style.--taller={rows_of(bay).extra_in(level, level)}>
+            "{level * building.meters_a_level} m"
+          </li>
+        }
       </ol>
     </div>
     <div class="track" on.dblclick={add_job_at(bay, event)}>
@@ -38,10 +43,11 @@ pub view Lane(bay: Bay) {
   </div>
 }
 
-// A lane is half a row taller than its levels.
+// A lane is half a row taller than its rows.
 fn add_job_at(bay: Bay, event: PointerEvent) {
-  rows_up = (1.0 - event.y / event.height) * (F64(bay.levels) + 0.5)
-  level = rows_up.ceil().to_int_clamped(1, bay.levels)
+  rows = rows_of(bay)
+  rows_up = (1.0 - event.y / event.height) * (F64(rows.count()) + 0.5)
+  level = rows.level_of(rows_up.ceil().to_int_clamped(1, rows.count()))
   week = dragging.week_at(event).floor().to_int_clamped(0, planner.calendar.weeks())
   editing.add_job(bay: bay, level: level, week: week)
 }
@@ -62,6 +68,8 @@ view Piece(kind: Literal, block: Block, from: Int, to: Int) {
     style.--to={to}
     style.--lowest={block.lowest}
     style.--highest={block.highest}
+    style.--raised={rows_of(block.bay).extra_in(1, block.lowest - 1)}
+    style.--taller={rows_of(block.bay).extra_in(block.lowest, block.highest)}
   ></div>
 }
 
@@ -78,6 +86,8 @@ view IdleGap(gap: Decision) {
     style.--to={block.span.to}
     style.--lowest={block.lowest}
     style.--highest={block.highest}
+    style.--raised={rows_of(block.bay).extra_in(1, block.lowest - 1)}
+    style.--taller={rows_of(block.bay).extra_in(block.lowest, block.highest)}
     on.click={selection.choose(:gap(block))}
   >
     // The closure that's drawn in a gap already says why its scaffold comes down.

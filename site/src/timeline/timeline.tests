@@ -1,8 +1,10 @@
-import test_tabs { css }
+import test_tabs { BrowserTab, css }
 import ../pages { busy_plans, job, open_small_plan, open_with, place, places }
 import ../rules/building { Bay }
+import ../rules/samples
 import ../rules/scaffold { Verdict }
 import ../rules/schedule { Block }
+import ../rules/work { Job }
 
 with test_tabs
 
@@ -74,4 +76,42 @@ test "every rental and decision of a busy plan is drawn in its own lane" {
         == gaps.map(gap => outline(gap.block))
     }
   }
+}
+
+// The small plan, with two more jobs on just the level and weeks of Portal.
+fn open_crowded_plan() -> BrowserTab {
+  var plan = samples.small_plan()
+  for (id, name) in [(7, "Porch"), (8, "Tympanum")] {
+    plan.put_job(Job { ..plan.jobs[1], id, name })
+  }
+
+  open_with(plan)
+}
+
+test "jobs on the same level and weeks can each be seen and clicked, inside their scaffold" {
+  tab = open_crowded_plan()
+  ground = tab.bounding_box(css("[data-bay=tower] .track"))
+  for (name, row) in [("Portal", 2), ("Porch", 3), ("Tympanum", 4), ("Belfry", 5)] {
+    bar = tab.bounding_box(job(name))
+    expect (ground.y + ground.height - bar.y, bar.height) == (17.0 * F64(row), 17.0)
+    tab.click(job(name))
+    expect tab.value("Name") == name
+  }
+
+  for kind in [".standing", ".gap"] {
+    boxes = tab.bounding_boxes(css("[data-bay=tower] {kind}"))[..2]
+    expect boxes.map(box => (ground.y + ground.height - box.y, box.height))
+      == [(68.0, 68.0), (85.0, 17.0)]
+  }
+
+  expect tab.bounding_boxes(css("[data-bay=tower] .heights li")).map(box => box.height)
+    == [17.0, 17.0, 17.0, 17.0, 51.0, 17.0]
+}
+
+test "a double click in a lane with extra rows adds a job at the level that's there" {
+  tab = open_crowded_plan()
+
+  // The middle of the lane is in its fifth row.
+  tab.double_click(css("[data-bay=tower] .track"))
+  expect place(tab, job("New job")).ends_with("levels 3-3")
 }
