@@ -1,6 +1,6 @@
 /* The timeline. Its views give each piece weeks and levels, and these rules turn them into places. */
 
-.timeline { --row: 17px; --names: 116px; overflow: hidden }
+.timeline { --row: 17px; --names: 116px; --ruler: 42px; overflow: hidden }
 .scroller { overflow-x: auto; scroll-padding-left: var(--names) }
 
 .chart {
@@ -63,7 +63,7 @@
 .heights { flex: none; margin: 0; padding: 0; list-style: none; color: var(--muted-foreground) }
 .heights li { margin: 0; font-size: 9px; line-height: calc((1 + var(--taller)) * var(--row)); text-align: right }
 
-.ruler .track { height: 42px; cursor: col-resize }
+.ruler .track { height: var(--ruler); cursor: col-resize }
 .year { padding: 3px 7px; color: var(--muted-foreground); font-size: 12px; white-space: nowrap }
 .year b { margin-right: 4px; color: var(--foreground); font: 600 15px var(--font-heading) }
 .month { top: 25px; padding-left: 3px; border-left: 1px solid var(--rule); color: var(--muted-foreground); font-size: 10px }
@@ -173,10 +173,10 @@
 
 .job .name svg { display: inline; width: 11px; height: 11px; margin-right: 2px; vertical-align: -1px; color: #a81810 }
 
-/* A pin is stuck through the start of its bar, where it shows however short the job is. */
+/* A pin is stuck through the corner of its bar, where it shows however short the job is. */
 .timeline .pin { display: grid; place-content: center; width: 14px; height: 14px; border-radius: 50%; background: var(--foreground); color: var(--sheet) }
 .timeline .pin svg { width: 10px; height: 10px; fill: currentColor }
-.job .pin { top: calc(50% - 7px); left: -9px }
+.job .pin { top: -8px; left: -7px }
 .chart .job.pinned { cursor: pointer }
 .job.pinned .name { left: 8px }
 
@@ -188,6 +188,25 @@
 
 .chart .closure, .chart .closure.selected { z-index: 1; color: var(--closed) }
 .closure .name { inset: 0; display: grid; place-content: center; font-weight: 600; white-space: nowrap; writing-mode: vertical-rl; rotate: 180deg; overflow: hidden }
+
+/* The selected job's links, which lie over all the lanes */
+
+.links {
+  position: absolute;
+  top: calc(var(--ruler) + 1px);
+  left: var(--names);
+  z-index: 5;
+  width: calc(100% - var(--names));
+  height: calc(100% - var(--ruler) - 1px);
+  pointer-events: none;
+}
+
+/* Safari has no context-stroke. */
+.links marker { fill: var(--foreground); fill: context-stroke }
+.link-arrow { fill: var(--foreground); stroke: var(--foreground); stroke-width: 1.5px }
+.link-arrow line { marker-end: url(#arrowhead) }
+.link-arrow.broken { fill: var(--alarm); stroke: var(--alarm) }
+.link-arrow.broken line { stroke-dasharray: 5 2 }
 
 /* The legend and the zoom */
 

@@ -7,6 +7,7 @@ import ../scene/playhead
 import ../words
 import ./dragging
 import ./lane { Lane }
+import ./links { Links }
 
 var zoom = 1
 
@@ -41,6 +42,7 @@ pub view Timeline() {
         </div>
         <Ruler/>
         for bay in Bay.all { <Lane bay={bay}/> }
+        <Links/>
       </div>
     </div>
   </section>
