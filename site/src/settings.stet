@@ -4,6 +4,7 @@ import locale
 import widgets/dialog
 import ./planner
 import ./rules/plan { Settings }
+import ./scene/playhead
 
 pub view SettingsDialog(on.close) {
   // allow(unchecked-edit): the draft takes in another tab's changes as soon as they're saved.
@@ -14,11 +15,13 @@ pub view SettingsDialog(on.close) {
 
   fn save(settings: Settings) {
     @cut_off = []
+    (shown, first_year) = (copy playhead.monday, planner.settings.first_year)
     is_saved = planner.set_settings(settings) catch cut {
       @cut_off = cut.jobs.map(job => job.name) + cut.closures.map(closure => closure.name)
       return
     }
 
+    if planner.settings.first_year != first_year { playhead.keep(shown) }
     if is_saved { on.close() }
   }
 

@@ -1,8 +1,9 @@
 import json
 import test_tabs { BrowserTab, css, open_tab, role }
 import ./example
-import ./pages { job, open_small_plan, places }
+import ./pages { job, open_small_plan, open_with, places }
 import ./rules/building { Bay }
+import ./rules/plan { Plan }
 
 with test_tabs
 
@@ -148,4 +149,25 @@ test "an earlier first year with the same length names all that would fall off t
   set(tab, [("First year", "2026"), ("Years", "3")])
   expect tab.texts(css("dialog li"))
     == ["Parapet", "Gutters", "Pinnacles", "Clean the chevet", "Light show"]
+}
+
+test "the picture keeps its date when the first year changes, whatever is selected" {
+  set_time_limit(120s)
+  tab = open_small_plan()
+  tab.click(each(css("h1"), job("Louvers"), css("[data-verdict=rebuild]")))
+  tab.type("Week shown", "50")
+  set(tab, [("First year", "2024"), ("Years", "6")])
+  expect tab.texts(css(".caption h2")) == ["Week of Dec 20, 2027"]
+  tab.click("Undo")
+  expect tab.texts(css(".caption h2")) == ["Week of Dec 20, 2027"]
+}
+
+test "the picture keeps a date that wasn't chosen, or else shows the nearest that the plan has" {
+  tab = open_with(Plan())
+  set(tab, [("First year", "2026")])
+  expect tab.texts(css(".caption h2")) == ["Week of Jan 4, 2027"]
+  set(tab, [("First year", "2028")])
+  expect tab.texts(css(".caption h2")) == ["Week of Jan 3, 2028"]
+  set(tab, [("First year", "2020")])
+  expect tab.texts(css(".caption h2")) == ["Week of Dec 26, 2022"]
 }

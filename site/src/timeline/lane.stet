@@ -79,7 +79,7 @@ view IdleGap(gap: Decision) {
 
   <button
     class="plain gap timed leveled"
-    class.selected={selection.choice == selection.Choice.gap(block)}
+    class.selected={selection.choice == selection.choice_of_gap(block)}
     data-verdict={gap.verdict.name}
     aria-label="{words.place(block)}, idle {dates}: {verdict.lower_ascii()}"
     style.--from={block.span.from}
@@ -88,7 +88,7 @@ view IdleGap(gap: Decision) {
     style.--highest={block.highest}
     style.--raised={rows_of(block.bay).extra_in(1, block.lowest - 1)}
     style.--taller={rows_of(block.bay).extra_in(block.lowest, block.highest)}
-    on.click={selection.choose(:gap(block))}
+    on.click={selection.choose(selection.choice_of_gap(block))}
   >
     // The closure that's drawn in a gap already says why its scaffold comes down.
     if gap.verdict != :must_clear {
