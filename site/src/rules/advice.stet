@@ -1,9 +1,8 @@
 // Where else a job could go, if every other job stays where it is.
 import ./calendar { Calendar }
 import ./plan { Plan }
+import ./pricing { Pricing }
 import ./problems { is_out_of_order, is_overhead, lacks_team, problems_of, shares_level }
-import ./scaffold
-import ./site { Site }
 import ./work { Job, Week }
 
 // A week in which a job could start with no problem, and what that would add to the plan's cost.
@@ -23,8 +22,10 @@ pub fn openings(plan: Plan, calendar: Calendar, job: Job) -> List<Opening> {
   }
 
   if job.is_pinned { return [] }
+
+  // A move changes neither the stonework nor any other bay, so only this bay needs to be priced.
   site = plan.site(job.bay, calendar)
-  cost_now = scaffolding_with(site, job)
+  added = Pricing(site).added_costs(site.jobs.filter(other => other.id != job.id), job)
   var found = List<Opening>()
   for week in 0..calendar.weeks() {
     invariant every earlier: Week {
@@ -36,7 +37,7 @@ pub fn openings(plan: Plan, calendar: Calendar, job: Job) -> List<Opening> {
     start = Week.of(week) else break
     moved = Job { ..job, start }
     if is_trouble_free(plan, calendar, moved) {
-      found.push(Opening { start, extra_cost: scaffolding_with(site, moved) - cost_now })
+      found.push(Opening { start, extra_cost: added[start] - added[job.start] })
     }
   }
 
@@ -58,13 +59,6 @@ fn is_trouble_free(plan: Plan, calendar: Calendar, job: Job) -> Bool {
       and not lacks_team(plan, job))
 
   job.fits(calendar.weeks()) and problems_of(plan, calendar, job).is_empty()
-}
-
-// A move changes neither the stonework nor any other bay, so only this bay needs to be priced.
-fn scaffolding_with(site: Site, job: Job) -> Int {
-  changed = Site { ..site, jobs: site.jobs.filter(other => other.id != job.id) + [job] }
-  scaffold.derive(changed, job.bay.levels)
-    .sum(tier => tier.hires.sum(hire => changed.hire_cost(hire)))
 }
 
 // Of openings that cost the same, the one that moves the job least is best.
