@@ -38,8 +38,7 @@ pub live schedule = schedule.derive(@plan, @calendar)
 pub live costs = costs.of(@plan, @calendar, @schedule)
 
 // What the plan cost before the drag began.
-pub live saved_total =
-  costs.of(@saved_plan, @calendar, schedule.derive(@saved_plan, @calendar)).total()
+pub live saved_total = costs.total_of(@saved_plan, @calendar)
 
 pub live can_undo = @history.can_undo()
 pub live can_redo = @history.can_redo()

@@ -44,7 +44,7 @@ pub fn openings(plan: Plan, calendar: Calendar, job: Job) -> List<Opening> {
   found
 }
 
-fn is_trouble_free(plan: Plan, calendar: Calendar, job: Job) -> Bool {
+pub fn is_trouble_free(plan: Plan, calendar: Calendar, job: Job) -> Bool {
   claim result
     == (job.fits(calendar.weeks())
       and job.is_in_season(calendar)

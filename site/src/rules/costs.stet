@@ -14,6 +14,10 @@ pub fn of(plan: Plan, calendar: Calendar, schedule: Schedule) -> Costs {
   during(Span { from: 0, to: calendar.weeks() }, plan, calendar, schedule)
 }
 
+pub fn total_of(plan: Plan, calendar: Calendar) -> Int {
+  of(plan, calendar, schedule.derive(plan, calendar)).total()
+}
+
 // Each cost falls in the week when its work is done.
 pub fn during(period: Span, plan: Plan, calendar: Calendar, schedule: Schedule) -> Costs {
   rates = plan.settings.rates

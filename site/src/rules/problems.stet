@@ -206,3 +206,7 @@ proof fn starts_are_busiest(plan: Plan, job: Job, week: Int) {
   // Whoever is at work this week was at work last week too.
   prove teams_taken(plan, job, week) <= teams_taken(plan, job, week - 1)
 }
+
+pub fn flagged_jobs(plan: Plan, calendar: Calendar) -> List<Job> {
+  plan.jobs.filter(job => not problems_of(plan, calendar, job).is_empty())
+}

@@ -63,6 +63,9 @@ pub fn Job.footprint(self) -> Span {
   Span { from: @start - 1, to: @stay().to + 1 }
 }
 
+// Whether a plan that's proposed from that week may move the job.
+pub fn Job.is_free(self, from: Week) -> Bool { not @is_pinned and from <= @start }
+
 pub fn Job.fits(self, plan_weeks: Int) -> Bool {
   claim result == (@level <= @bay.levels and 1 <= @start and @stay().to < plan_weeks)
 

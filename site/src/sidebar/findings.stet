@@ -7,7 +7,7 @@ import ../selection
 import ../words
 
 pub view Findings() {
-  live flagged = planner.plan.jobs.filter(job => not planner.problems_of(job).is_empty())
+  live flagged = problems.flagged_jobs(planner.plan, planner.calendar)
 
   <section class="panel findings" aria-label="Problems">
     if planner.plan.jobs.is_empty() {

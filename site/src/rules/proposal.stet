@@ -1,0 +1,133 @@
+// A better plan, in which only the starts of some jobs have changed.
+import ./advice { is_trouble_free, openings }
+import ./calendar { Calendar }
+import ./costs { total_of }
+import ./plan { Plan }
+import ./problems { flagged_jobs }
+import ./work { Job, Week }
+
+// `job` is as it stands now.
+pub data Move { job: Job, start: Week }
+
+// All but the calendar and the plans is what the foreman is shown.
+pub type Proposal {
+  calendar: Calendar,
+  pub readonly before: Plan,
+  pub readonly after: Plan,
+  pub readonly moves: List<Move>,
+  pub readonly old_total: Int,
+  pub readonly new_total: Int,
+  pub readonly still_flagged: List<Job>,
+}
+  claim differ_only_in_starts(@before, @after)
+  claim lists_each_move(@moves, @before, @after)
+  claim @old_total == total_of(@before, @calendar) and @new_total == total_of(@after, @calendar)
+  claim @still_flagged == flagged_jobs(@after, @calendar)
+
+pub fn differ_only_in_starts(before: Plan, after: Plan) -> Bool {
+  after.settings == before.settings
+    and after.closures == before.closures
+    and after.links == before.links
+    and after.jobs.size == before.jobs.size
+    and every i, job in before.jobs { after.jobs[i] == Job { ..job, start: after.jobs[i].start } }
+}
+
+spec fn lists_each_move(moves: [Move], before: Plan, after: Plan) -> Bool {
+  every move: Move {
+    moves.has(move) == any i, job in before.jobs {
+      move.job == job and move.start == after.jobs[i].start and move.start != job.start
+    }
+  }
+}
+
+// Each job that has moved was free to, doesn't start before that week, and has no flag.
+pub fn is_fair(before: Plan, after: Plan, calendar: Calendar, from: Week) -> Bool {
+  differ_only_in_starts(before, after) and every i, job in after.jobs {
+    job.start == before.jobs[i].start
+      or (not before.jobs[i].is_pinned
+        and from <= min(before.jobs[i].start, job.start)
+        and is_trouble_free(after, calendar, job))
+  }
+}
+
+// No job that's free has a safe start, from that week on, that would clear its flags or save money.
+spec fn is_settled(plan: Plan, calendar: Calendar, from: Week, job: Job) -> Bool {
+  job.is_pinned or job.start < from or every opening in openings(plan, calendar, job) {
+    opening.start < from or (is_trouble_free(plan, calendar, job) and opening.extra_cost >= 0)
+  }
+}
+
+// It's none if no better plan was found.
+pub fn propose(plan: Plan, calendar: Calendar, from: Week) -> Proposal? {
+  claim if result is some(found) {
+    found.before == plan
+      and found.calendar == calendar
+      and is_fair(plan, found.after, calendar, from)
+  }
+
+  claim if result is some(found) {
+    (found.still_flagged.size, found.new_total)
+      < (flagged_jobs(plan, calendar).size, found.old_total)
+  }
+
+  claim if result is some(found) {
+    every job in found.after.jobs { is_settled(found.after, calendar, from, job) }
+  }
+
+  after = settled(plan, calendar, from)
+  if not is_fair(plan, after, calendar, from) { panic("the proposal breaks a rule") }
+  (old_total, new_total) = (total_of(plan, calendar), total_of(after, calendar))
+  still_flagged = flagged_jobs(after, calendar)
+  if (still_flagged.size, new_total) >= (flagged_jobs(plan, calendar).size, old_total) {
+    return none
+  }
+
+  var moves = List<Move>()
+  for i, job in plan.jobs {
+    if after.jobs[i].start != job.start { moves.push(Move { job, start: after.jobs[i].start }) }
+  }
+
+  Proposal { calendar, before: plan, after, moves, old_total, new_total, still_flagged }
+}
+
+// Moves one job at a time until none has a better start. That comes to an end, since each move
+// clears a flag or saves money, and adds no flag.
+fn settled(take plan: Plan, calendar: Calendar, from: Week) -> Plan {
+  claim every job in result.jobs { is_settled(result, calendar, from, job) }
+
+  loop {
+    unsettled = plan.jobs.filter(job => better_start(plan, calendar, from, job) is not none)
+    if unsettled.is_empty() { return plan }
+    for job in unsettled {
+      start = better_start(plan, calendar, from, job) else continue
+      plan.put_job(Job { ..job, start }) catch _ { panic("a safe start was refused") }
+    }
+  }
+}
+
+fn better_start(plan: Plan, calendar: Calendar, from: Week, job: Job) -> Week? {
+  claim (result is none) == is_settled(plan, calendar, from, job)
+
+  if not job.is_free(from) { return none }
+  allowed = openings(plan, calendar, job).filter(opening => opening.start >= from)
+  best = try advice.cheapest(allowed, job.start)
+  if best.extra_cost >= 0 and is_trouble_free(plan, calendar, job) { return none }
+  best.start
+}
+
+pub data OutOfDate {}
+
+pub fn Proposal.accept_in(self, edit plan: Plan) {
+  claim succeeds == (old plan == @before)
+  claim if fails { identical(plan, old plan) }
+
+  // Only the starts that were listed change, and the total is the one that was shown.
+  claim if succeeds {
+    differ_only_in_starts(old plan, plan)
+      and lists_each_move(@moves, old plan, plan)
+      and total_of(plan, @calendar) == @new_total
+  }
+
+  if plan != @before { fail OutOfDate {} }
+  plan = @after
+}
