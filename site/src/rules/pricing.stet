@@ -39,6 +39,17 @@ fn Pricing.idle(self, jobs_by_start: [Job], level: Int) -> List<Span> {
   found
 }
 
+pub fn Pricing.cost(self, jobs: [Job]) -> Int {
+  jobs_by_start = jobs.sorted_by(job => job.start)
+  var cost = 0
+  for level in 1..=(jobs.map(job => Int(job.level)).max() else 0) {
+    cost += @rent_before[@weeks]
+      - @idle(jobs_by_start, level).sum(idle => @saving(idle.from, idle.to))
+  }
+
+  cost
+}
+
 // What a job would add to the cost of the others' scaffold, by the week in which it starts. The
 // figure means nothing for a start at which it wouldn't fit.
 pub fn Pricing.added_costs(self, others: [Job], job: Job) -> List<Int> {

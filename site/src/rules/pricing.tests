@@ -14,6 +14,7 @@ test "at every start, a job adds what the derived scaffold says" (sketch: Sketch
   site = plan.site(job.bay, plan.settings.calendar())
   others = site.jobs.filter(other => other.id != job.id)
   without = derived_cost(site, others)
+  expect Pricing(site).cost(others) == without
   for start, added in Pricing(site).added_costs(others, job) {
     moved = Job { ..job, start }
     if moved.fits(site.weeks()) {
