@@ -4,6 +4,7 @@ import ./calendar { Calendar }
 import ./costs { total_of }
 import ./plan { Plan }
 import ./problems { flagged_jobs }
+import ./search
 import ./work { Job, Week }
 
 // `job` is as it stands now.
@@ -58,7 +59,12 @@ spec fn is_settled(plan: Plan, calendar: Calendar, from: Week, job: Job) -> Bool
 }
 
 // It's none if no better plan was found.
-pub fn propose(plan: Plan, calendar: Calendar, from: Week) -> Proposal? {
+pub fn propose(
+  plan: Plan,
+  calendar: Calendar,
+  from: Week,
+  effort: Int = search.usual_effort,
+) -> Proposal? {
   claim if result is some(found) {
     found.before == plan
       and found.calendar == calendar
@@ -74,7 +80,7 @@ pub fn propose(plan: Plan, calendar: Calendar, from: Week) -> Proposal? {
     every job in found.after.jobs { is_settled(found.after, calendar, from, job) }
   }
 
-  after = settled(plan, calendar, from)
+  after = settled(search.improve(plan, calendar, from, effort: effort), calendar, from)
   if not is_fair(plan, after, calendar, from) { panic("the proposal breaks a rule") }
   (old_total, new_total) = (total_of(plan, calendar), total_of(after, calendar))
   still_flagged = flagged_jobs(after, calendar)

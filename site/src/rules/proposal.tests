@@ -1,5 +1,7 @@
 import ./model { Model }
-import ./samples { Sketch }
+import ./building { Bay }
+import ./plan { Settings }
+import ./samples { Crowd, Sketch }
 
 // The model's count of flagged jobs, and its total.
 fn standing(plan: Plan) -> (Int, Int) {
@@ -42,7 +44,7 @@ test "a proposal keeps every rule, and leaves no job with a better start" (
   set_time_limit(120s)
   plan = sketch.plan()
   from: Week = Int(week else 0) % plan.settings.weeks()
-  check(plan, from, propose(plan, plan.settings.calendar(), from))
+  check(plan, from, propose(plan, plan.settings.calendar(), from, effort: 500))
 }
 
 test "a proposal isn't accepted in a plan that has changed" {
@@ -55,4 +57,64 @@ test "a proposal isn't accepted in a plan that has changed" {
 
 test "nothing is proposed for an empty plan" {
   expect propose(Plan(), Plan().settings.calendar(), 0) is none
+}
+
+fn starts_proposed(plan: Plan) -> List<Week> {
+  found = propose(plan, plan.settings.calendar(), 0)
+  check(plan, 0, found)
+  found?.moves.map(move => move.start) else []
+}
+
+test "jobs that wait for one another slip together, even at a price, unless the last is pinned" {
+  var plan = samples.overrun_plan()
+  expect standing(plan) == (2, 77_200)
+  expect starts_proposed(plan) == [20, 32, 36]
+  plan.put_job(Job { ..plan.jobs[3], is_pinned: true })
+  expect starts_proposed(plan) == []
+}
+
+test "a long chain slips through every bay, when there's just one way for it to fit" {
+  set_time_limit(120s)
+  var plan = Plan(settings: Settings { years: 6, teams: 1 })
+  for id in 1..=30 {
+    // The first job has overrun by a week, and the last is a week after the one before it.
+    plan.put_job(Job {
+      id,
+      name: "Job {id}",
+      trade: :cleaning,
+      bay: Bay.all[id % 6],
+      level: 1 + id % 3,
+      start: 4 * id + Int(id == 30),
+      weeks: 4 + Int(id == 1),
+      is_pinned: id is 1 | 30,
+    })
+
+    if id > 1 { plan.set_awaited(id, [id - 1]) }
+  }
+
+  expect starts_proposed(plan).map(start => Int(start)) == List.filled_by(28, i => 4 * (i + 2) + 1)
+}
+
+test "a job isn't moved for nothing" {
+  var plan = samples.overrun_plan()
+  plan.put_job(Job {
+    id: 5,
+    name: "Vane",
+    trade: :leadwork,
+    bay: :tower,
+    level: 6,
+    start: 75,
+    weeks: 2,
+  })
+
+  expect starts_proposed(plan) == [20, 32, 36]
+}
+
+test "sixty jobs are cleared of their flags, however they lie, and the same way each time" {
+  set_time_limit(240s)
+  plan = samples.large_plan(each(Crowd.all))
+  found = propose(plan, plan.settings.calendar(), 0)
+  check(plan, 0, found)
+  expect found?.still_flagged == []
+  expect found?.moves == propose(plan, plan.settings.calendar(), 0)?.moves
 }

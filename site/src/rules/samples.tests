@@ -160,3 +160,61 @@ fn draw_link(edit dice: Rng, edit plan: Plan) {
   [earlier, later] = pair else return
   plan.set_awaited(later.id, plan.awaited_by(later.id) + [earlier.id]) catch _ { return }
 }
+
+// How the jobs of a large plan lie.
+pub type Crowd = scattered | one_week | one_bay | one_chain | every_link
+
+// Sixty jobs over six years, with no care taken to keep them apart.
+pub fn large_plan(crowd: Crowd, seed: Int = 1, size: Int = 60) -> Plan {
+  var dice = random.new(seed), plan = Plan(settings: Settings { years: 6, teams: 3 })
+  is_long = crowd is :scattered | :one_week
+  for id in 1..=size {
+    bay = if crowd == :one_bay { Bay.tower } else { Bay.all[dice.below(Bay.all.size)] }
+    plan.put_job(Job {
+      id,
+      name: "Job {id}",
+      trade: Trade.all[dice.below(Trade.all.size)],
+      bay,
+      level: dice.between(1, bay.levels),
+      start: if crowd == :one_week { 20 } else { dice.between(1, 290) },
+      weeks: if is_long { dice.between(4, 16) } else { dice.between(1, 3) },
+      cure_weeks: if is_long { 4 } else { 1 },
+    })
+
+    plan.set_awaited(id, match crowd {
+      :every_link => List.filled_by(id - 1, i => i + 1)
+      :one_chain if id > 1 => [id - 1]
+      :scattered | :one_week if id % 4 != 1 => [id - 1]
+      else => []
+    })
+  }
+
+  for i, bay in Bay.all {
+    plan.put_closure(Closure {
+      id: size + 1 + i,
+      name: "Feast",
+      bays: [bay],
+      start: dice.below(300),
+      weeks: 3,
+    })
+  }
+
+  plan
+}
+
+// Four jobs that each wait for the one before, of which the pinned survey has overrun by two weeks.
+pub fn overrun_plan() -> Plan {
+  survey = Job { id: 1, name: "Survey", trade: :survey, bay: :apse, level: 3, start: 14, weeks: 6 }
+  var plan = Plan(settings: Settings { teams: 3 })
+  for job in [
+    Job { ..survey, is_pinned: true },
+    Job { ..survey, id: 2, name: "Repointing", trade: :repointing, start: 18, weeks: 8 },
+    Job { ..survey, id: 3, name: "Glass", trade: :glazing, level: 2, start: 30, weeks: 4 },
+    Job { ..survey, id: 4, name: "Cleaning", trade: :cleaning, level: 1, start: 34, weeks: 4 },
+  ] {
+    plan.put_job(job)
+    if job.id > 1 { plan.set_awaited(job.id, [job.id - 1]) }
+  }
+
+  plan
+}
