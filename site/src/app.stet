@@ -6,6 +6,7 @@ import ./damaged { DamageWarnings }
 import ./ledger/ledger { Ledger }
 import ./masthead { Masthead }
 import ./planner
+import ./proposing { ProposalDialog }
 import ./replacing { ReplaceDialog }
 import ./scene/scene { Scene }
 import ./sidebar/sidebar { Sidebar }
@@ -27,6 +28,7 @@ view Page() {
     <Sidebar/>
     <Ledger/>
     <ReplaceDialog/>
+    <ProposalDialog/>
     <toasts.ToastList/>
     <tooltips.Tooltips/>
   </div>

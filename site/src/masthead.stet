@@ -3,6 +3,7 @@ import icons { Icon }
 import ./editing
 import ./files { FileButtons }
 import ./planner
+import ./proposing
 import ./settings { SettingsDialog }
 
 pub view Masthead() {
@@ -33,6 +34,7 @@ pub view Masthead() {
       <Icon name={icons.sliders_horizontal}/>
       "Prices and seasons"
     </button>
+    <button on.click={proposing.open()}><Icon name={icons.wand_sparkles}/>"Propose a plan"</button>
     <button on.click={editing.add_closure()}><Icon name={icons.flag}/>"Keep a bay clear"</button>
     <button class="primary" on.click={editing.add_job()}>
       <Icon name={icons.plus}/>"Add a job"

@@ -8,6 +8,7 @@ import ./rules/costs
 import ./rules/moves { Item }
 import ./rules/plan { Plan, Settings }
 import ./rules/problems { Problem }
+import ./rules/proposal { Proposal }
 import ./rules/schedule
 import ./rules/spans { Span }
 import ./rules/work { Job }
@@ -83,6 +84,11 @@ pub fn remove(item: Item) -> Bool { change(plan => item.remove_from(edit plan)) 
 pub fn set_awaited(id: Int, others: [Int]) -> Bool { change(plan => plan.set_awaited(id, others)) }
 
 pub fn set_settings(settings: Settings) -> Bool { change(plan => plan.set_settings(settings)) }
+
+// Does nothing unless the plan is still the one that the proposal was made for.
+pub fn accept(proposal: Proposal) -> Bool {
+  change(plan => proposal.accept_in(edit plan)) catch _ { false }
+}
 
 // Does nothing unless the plan is still `seen`. A claim in app.stet says when this may be called.
 pub fn replace(seen: Plan, other: Plan) -> Bool {

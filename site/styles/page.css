@@ -35,6 +35,17 @@ html, body { background: var(--paper) }
 .cut-off { display: grid; gap: 6px }
 .cut-off ul { columns: 2; margin: 0; overflow-wrap: anywhere }
 
+/* The dialog for a proposal. Only its answer scrolls, so that the buttons stay in reach. */
+
+.proposal[open] { display: flex; flex-direction: column; gap: 12px; width: 42rem; margin-top: 4dvh; max-height: 92dvh }
+.proposal :is(h2, p, dl, dd, footer) { margin: 0 }
+.proposal .answer { overflow-y: auto; font-size: 13px }
+.proposal .answer > * { flex: none }
+.outcome { overflow-wrap: anywhere }
+.proposal .totals { display: flex; flex-wrap: wrap; gap: 4px 32px }
+.proposal .totals > div { display: block }
+.totals dd { font: 600 22px var(--font-heading) }
+
 /* The tables */
 
 .ledger { padding: 4px 12px 12px; font-size: 13px }
@@ -48,6 +59,7 @@ html, body { background: var(--paper) }
 
 @media (width < 700px) {
   .masthead { gap: 2px; justify-content: space-between }
+  .masthead > button:not(.ghost) { gap: 4px; padding-inline: 7px; font-size: 13px }
   .masthead h1 { flex: 1 0 100%; font-size: 1.4rem }
 }
 

@@ -14,6 +14,12 @@ pub view Guide() {
         <b>"Click a gap"</b>" between two jobs to see why its scaffold stays up or comes down."
       </li>
       <li><b>"Double-click"</b>" a bay, at any height, to add a job there."</li>
+      <li>
+        <b>"Click a job"</b>
+        " to pin it, or to have it wait for others. Then "
+        <b>"propose a plan"</b>
+        " around them."
+      </li>
     </ul>
     <details>
       <summary>"Keys"</summary>

@@ -1,0 +1,159 @@
+// Proposes a plan, and shows all that it would change before anything does.
+import fields
+import locale
+import time { Date }
+import worker
+import extra/data_table { column }
+import widgets/dialog
+import widgets/toasts
+import ./planner
+import ./rules/calendar { Calendar }
+import ./rules/plan { Plan }
+import ./rules/problems { flagged_jobs }
+import ./rules/proposal { Proposal, propose }
+import ./rules/work { Job, Week }
+import ./words
+
+// The planner's, as they were when the dialog opened.
+data Request { plan: Plan, calendar: Calendar, outside_changes: Int }
+
+type Answer = searching | nothing | found(Proposal)
+
+var request: Request? = none
+
+pub fn open() {
+  present = planner.plan_to_edit() else return
+  @request = Request {
+    plan: present,
+    calendar: planner.calendar,
+    outside_changes: planner.outside_changes,
+  }
+}
+
+pub view ProposalDialog() {
+  if @request is some(asked) { <Proposing asked={asked}/> }
+}
+
+view Proposing(asked: Request) {
+  var from: Week = 0
+  var answer = Answer.searching
+
+  live is_out_of_date = asked.outside_changes != planner.outside_changes
+
+  // The search can take seconds, so it's done in a worker, which stops if the dialog closes.
+  task search {
+    restart on @from
+
+    @answer = :searching
+    (present, dates, week) = (asked.plan, asked.calendar, @from)
+
+    // If the worker can't be loaded, as when the network has gone, the page does the work itself.
+    found = await worker.run(() => propose(present, dates, week)) else propose(present, dates, week)
+    @answer = if found is some(better) { :found(better) } else { :nothing }
+  }
+
+  fn accept(found: Proposal) {
+    planner.catch_up()
+    if @is_out_of_date or not planner.accept(found) { return }
+    @request = none
+    toasts.show(
+      "Moved {found.moves.size.with_noun("job", "jobs")}. Undo brings back what was here."
+    )
+  }
+
+  <dialog.AlertDialog class="proposal" aria-label="Proposed plan" on.close={@request = none}>
+    <h2>"Propose a plan"</h2>
+    <label>
+      "From the week of"
+      <select value={edit @from} disabled={@is_out_of_date}>
+        for week in 0..asked.calendar.weeks() {
+          <option value="{week}">{words.monday(asked.calendar, week)}</option>
+        }
+      </select>
+      <small>"Pinned jobs, and those that start before that week, stay where they are."</small>
+    </label>
+    <div class="answer stack" aria-live="polite">
+      match @answer {
+        :searching => <p class="row searching">
+          <span class="spinner"></span>"Looking for a better plan…"
+        </p>
+        :nothing => {
+          <p>"No plan was found with fewer flagged jobs, or as many and a lower total."</p>
+          <StillFlagged jobs={flagged_jobs(asked.plan, asked.calendar)}/>
+        }
+        :found(found) => {
+          <Totals found={found}/>
+          <StillFlagged jobs={found.still_flagged}/>
+          <MoveTable found={found} calendar={asked.calendar}/>
+        }
+      }
+    </div>
+    if @is_out_of_date {
+      <p class="alert danger" role="alert">
+        "Another tab has changed the plan, so this proposal can't be accepted. "
+        "Cancel, and propose again from the newest plan."
+      </p>
+    }
+    <footer class="row">
+      <button class="end" on.click={@request = none}>"Cancel"</button>
+      if @answer is :found(found) {
+        <button class="primary" disabled={@is_out_of_date} on.click={accept(found)}>
+          "Accept"
+        </button>
+      }
+    </footer>
+  </dialog.AlertDialog>
+}
+
+view Totals(found: Proposal) {
+  change = found.new_total - found.old_total
+
+  <dl class="totals">
+    <div><dt>"Total now"</dt><dd>{words.euros(found.old_total)}</dd></div>
+    <div><dt>"Proposed total"</dt><dd>{words.euros(found.new_total)}</dd></div>
+    <div><dt>"Difference"</dt><dd class.success={change < 0}>{words.change(change)}</dd></div>
+  </dl>
+}
+
+view StillFlagged(jobs: List<Job>) {
+  if jobs.is_empty() {
+    <p class="outcome success">"No job stays flagged."</p>
+  } else {
+    <p class="outcome danger">
+      "{jobs.size.with_noun("job stays", "jobs stay")} flagged: "
+      "{jobs.map(job => "“{job.name}”").join(", ")}."
+    </p>
+  }
+}
+
+data MoveRow { id: Int, name: Text, bay: Text, old_start: Date, new_start: Date }
+MoveRow is fields.Fields
+
+view MoveTable(found: Proposal, calendar: Calendar) {
+  live columns = [
+    column("name", "Job", cell_class: "wrap"),
+    column("bay", "Bay"),
+    column("old_start", "Starts now"),
+    column("new_start", "Would start"),
+  ]
+  live rows = found.moves.map(move => MoveRow {
+    id: move.job.id,
+    name: move.job.name,
+    bay: move.job.bay.label,
+    old_start: calendar.date(move.job.start),
+    new_start: calendar.date(move.start),
+  })
+
+  live table =
+    data_table.table(@rows, row => "{row.id}", @columns, default_sort: "new_start", is_paged: false)
+
+  <data_table.Table table={@table} label="Moves">
+    view cell(row, field) {
+      match field {
+        "old_start" => "{locale.date(row.old_start)}"
+        "new_start" => "{locale.date(row.new_start)}"
+        else => "{@table.cell_text(row, field)}"
+      }
+    }
+  </data_table.Table>
+}

@@ -1,0 +1,140 @@
+import json
+import messages
+import test_tabs { BrowserTab, becomes_true, css, open_tab, wait }
+import ./example
+import ./pages { job, open_example, open_with }
+import ./rules/samples
+
+with test_tabs, Intl = messages.English {}
+
+const moves = css("dialog tbody tr[aria-rowindex]")
+
+fn propose_from(tab: BrowserTab, monday: Str? = none) {
+  tab.click("Propose a plan")
+  if monday is some(day) { tab.type(css("dialog select"), day) }
+  expect becomes_true(10s, () => tab.count(css(".searching")) == 0)
+}
+
+fn stored(tab: BrowserTab) -> Plan { json.decode<Plan>(tab.stored(:unsent, "plan") else "") }
+
+test "the example's proposal changes nothing until it's accepted, and is one step of Undo" {
+  set_time_limit(120s)
+  tab = open_example()
+  propose_from(tab)
+  expect tab.texts(css(".totals dd")) == ["€746,530", "€669,840", "€76,690 less"]
+  expect tab.texts(css(".outcome")) == ["No job stays flagged."]
+  listed = tab.texts(moves)
+  tab.click("Cancel")
+  propose_from(tab)
+  tab.press("escape")
+  expect tab.count(css("dialog")) == 0 and stored(tab) == example.plan() and tab.is_disabled("Undo")
+
+  propose_from(tab)
+  expect tab.texts(moves) == listed
+  tab.click("Accept")
+  expect tab.texts(css(".total")) == ["€669,840"] and tab.count(css(".flagged")) == 0
+  var made = List<Text>()
+  for i, now in stored(tab).jobs {
+    was = example.plan().jobs[i]
+    expect now == Job { ..was, start: now.start }
+    dates = [was, now].map(it => words.monday(example.plan().settings.calendar(), it.start))
+    if now != was { made.push("{now.name} {now.bay.label} {dates.join(" ")}") }
+    tab.click(job(now.name))
+    expect tab.texts(css(".advice")) == ["No other safe start is cheaper."]
+  }
+
+  expect made.sorted() == listed.sorted()
+  tab.click("Undo")
+  expect stored(tab) == example.plan() and tab.is_disabled("Undo")
+}
+
+test "jobs that start before the week that's picked stay, flags and all" {
+  set_time_limit(120s)
+  tab = open_example()
+  propose_from(tab, monday: "Jan 3, 2028")
+  expect tab.texts(css(".outcome")) == ["1 job stays flagged: “Flying buttress”."]
+  tab.click("Accept")
+  expect tab.texts(css(".total")) == ["€715,640"]
+    and tab.texts(css(".flagged")) == ["Flying buttress"]
+  expect stored(tab).jobs.filter(it => it.start < 52)
+    == example.plan().jobs.filter(it => it.start < 52)
+}
+
+test "three jobs slip together after an overrun, or nothing is offered if the last is pinned" {
+  set_time_limit(120s)
+  tab = open_with(samples.overrun_plan())
+  expect tab.texts(css(".flagged")) == ["Survey", "Repointing"]
+  tab.click(job("Repointing"))
+  expect tab.has_text(css(".advice"), "No start is free of problems.")
+  propose_from(tab)
+  expect tab.texts(css(".totals dd")) == ["€77,200", "€78,160", "€960 more"]
+  expect tab.texts(css(".outcome")) == ["No job stays flagged."]
+  expect tab.texts(moves) == [
+    "Repointing Apse May 10, 2027 May 24, 2027",
+    "Glass Apse Aug 2, 2027 Aug 16, 2027",
+    "Cleaning Apse Aug 30, 2027 Sep 13, 2027",
+  ]
+
+  tab.click("Cancel")
+  tab.click(job("Cleaning"))
+  tab.click("Pin its start")
+  propose_from(tab)
+  expect tab.texts(css(".answer p")) == [
+    "No plan was found with fewer flagged jobs, or as many and a lower total.",
+    "2 jobs stay flagged: “Survey”, “Repointing”.",
+  ]
+
+  expect tab.texts(css("dialog footer button")) == ["Cancel"]
+}
+
+const out_of_date = "Another tab has changed the plan, so this proposal can't be accepted. Cancel, and propose again from the newest plan."
+
+test "once another tab has added a job, the proposal can't be accepted" {
+  set_time_limit(120s)
+  first = open_tab("/")
+  propose_from(first)
+  expect first.is_enabled("Accept")
+  open_tab("/").click("Add a job")
+  expect first.is_visible(out_of_date) and first.is_disabled("Accept")
+  first.reload()
+  expect first.count(css(".job")) == 15 and stored(first).jobs[..14] == example.plan().jobs
+}
+
+test "a change that this tab didn't hear of stops Accept too, and a new proposal takes it in" {
+  set_time_limit(120s)
+  tab = open_with(samples.overrun_plan())
+  propose_from(tab)
+  theirs = json.encode(samples.overrun_plan()).replace("Glass", "Lancets")
+  tab.store(:unsent, "plan", theirs, is_heard: false)
+  tab.click("Accept")
+  expect tab.is_visible(out_of_date) and tab.stored(:unsent, "plan") == theirs
+  tab.click("Cancel")
+  propose_from(tab)
+  tab.click("Accept")
+  expect tab.name_of(job("Lancets")) == "Lancets, Aug 16, 2027 to Sep 12, 2027"
+}
+
+test "no key reaches the plan or the open card behind a proposal" {
+  tab = open_with(samples.overrun_plan())
+  tab.click(job("Cleaning"))
+  tab.press("right")
+  before = stored(tab)
+  propose_from(tab)
+  for key in ["ctrl+z", "escape"] { tab.press(key) }
+  expect stored(tab) == before and tab.value("Name") == "Cleaning"
+}
+
+test "on a phone, the last of many moves can be scrolled to, and Accept stays in reach" {
+  set_time_limit(180s)
+  tab = open_with(samples.large_plan(:scattered))
+  tab.resize(390, 800)
+  propose_from(tab)
+  last_row = tab.attribute(css("dialog table"), "aria-rowcount") else ""
+  for _ in 0..2 { tab.scroll_by(css(".answer"), 0.0, 100_000.0) }
+  expect (last_row.to_int() else 0) > 50
+    and tab.is_visible(css("dialog tr[aria-rowindex='{last_row}']"))
+  accept = tab.bounding_box("Accept")
+  expect accept.y + accept.height <= 800.0 and not tab.overflows_horizontally(css("dialog"))
+  tab.click("Accept")
+  expect tab.count(css(".flagged")) == 0
+}
