@@ -1,10 +1,15 @@
-// What must never happen on the wall, worded without the rules that decide it. These go by
+// What must never happen, worded without the rules that decide it. Those about the scaffold go by
 // `Schedule.stage`, so they cover the weeks of erection and removal too. `schedule.derive` claims
 // `is_schedule_of`, so they hold for all that it returns.
+import ./advice { is_trouble_free }
 import ./building { Bay }
 import ./calendar { Calendar }
+import ./fairness { is_fair }
+import ./order
 import ./plan { Plan }
-import ./problems { problems_of }
+import ./problems {
+  is_out_of_order, is_overhead, lacks_team, problems_of, shares_level, teams_taken,
+}
 import ./promises { is_rented, is_right_for, is_right_rental, is_schedule_of }
 import ./scaffold { should_stand }
 import ./schedule { Schedule }
@@ -113,4 +118,85 @@ proof fn ends_meet_jobs(site: Site, level: Int, span: Span) {
   require should_stand(site, level, span.to - 1), not should_stand(site, level, span.to)
   claim any job in site.jobs { job.level >= level and job.start == span.from }
   claim any job in site.jobs { job.level >= level and job.stay().to == span.to }
+}
+
+// No job ever waits for itself, even through others.
+pub proof fn no_job_waits_for_itself(plan: Plan, ids: [Int]) {
+  claim not order.is_loop(ids, plan.links)
+
+  if order.is_loop(ids, plan.links) { order.every_loop_is_found(ids, plan.links) }
+}
+
+// A job that stays where it is has no trouble that it didn't have before. `propose` claims
+// `is_fair`, so this holds for every proposal.
+pub proof fn a_move_troubles_no_other_job(
+  before: Plan,
+  after: Plan,
+  calendar: Calendar,
+  from: Week,
+  at: Int,
+) {
+  require is_fair(before, after, calendar, from)
+  require 0 <= at < before.jobs.size, after.jobs[at].start == before.jobs[at].start
+
+  spec job = before.jobs[at]
+  claim every i, other in after.jobs {
+    if shares_level(job, other) or is_overhead(job, other) or is_out_of_order(after, job, other) {
+      other == before.jobs[i]
+    }
+  }
+
+  claim if lacks_team(after, job) { lacks_team(before, job) }
+
+  prove every week in job.start..job.start + job.weeks {
+    if teams_taken(after, job, week) >= after.settings.teams {
+      teams_taken(before, job, week) >= after.settings.teams
+    }
+  } by {
+    if teams_taken(after, job, week) >= after.settings.teams {
+      // All who are at work that week lack a team, so none of them has moved.
+      prove every i, other in after.jobs {
+        if other.work().has(week) { other == before.jobs[i] }
+      } by {
+        if other.work().has(week) { all_see_the_same_crowd(after.jobs, at, i, week) }
+      }
+
+      no_fewer_were_at_work(before.jobs, after.jobs, job.id, week)
+    }
+  }
+}
+
+spec fn others_at_work(jobs: [Job], id: Int, week: Int) -> Int {
+  jobs.count(other => other.id != id and other.start <= week < other.start + other.weeks)
+}
+
+proof fn all_see_the_same_crowd(jobs: [Job], one: Int, other: Int, week: Int) {
+  require 0 <= one < jobs.size, 0 <= other < jobs.size
+  require jobs[one].work().has(week), jobs[other].work().has(week)
+  require jobs.all_distinct(job => job.id)
+  claim others_at_work(jobs, jobs[one].id, week) == others_at_work(jobs, jobs[other].id, week)
+
+  counts_all_but_one(jobs, one, week)
+  counts_all_but_one(jobs, other, week)
+}
+
+proof fn counts_all_but_one(jobs: [Job], at: Int, week: Int) {
+  require 0 <= at < jobs.size, jobs[at].work().has(week), jobs.all_distinct(job => job.id)
+  claim others_at_work(jobs, jobs[at].id, week)
+    == jobs.count(job => job.start <= week < job.start + job.weeks) - 1
+
+  if at < jobs.size - 1 { counts_all_but_one(jobs[..jobs.size - 1], at, week) }
+}
+
+proof fn no_fewer_were_at_work(before: [Job], after: [Job], id: Int, week: Int) {
+  require before.size == after.size
+  require every i, job in after {
+    if job.work().has(week) { job == before[i] }
+  }
+
+  claim others_at_work(after, id, week) <= others_at_work(before, id, week)
+
+  if after.size > 0 {
+    no_fewer_were_at_work(before[..before.size - 1], after[..after.size - 1], id, week)
+  }
 }

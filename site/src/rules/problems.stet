@@ -52,7 +52,7 @@ pub spec fn lacks_team(plan: Plan, job: Job) -> Bool {
   }
 }
 
-spec fn teams_taken(plan: Plan, job: Job, week: Int) -> Int {
+pub spec fn teams_taken(plan: Plan, job: Job, week: Int) -> Int {
   plan.jobs.count(other => other.id != job.id and other.start <= week < other.start + other.weeks)
 }
 
@@ -91,27 +91,11 @@ pub fn problems_of(plan: Plan, calendar: Calendar, job: Job) -> List<Problem> {
 
   claim result.has(:no_team) == lacks_team(plan, job)
 
-  claim every name: Text {
-    every is_above: Bool {
-      result.has(:overhead(name, is_above)) == any other in plan.jobs {
-        is_overhead(job, other) and other.name == name and is_above == (other.level > job.level)
-      }
-    }
-  }
-
-  claim every name: Text {
-    every weeks: Int {
-      result.has(:too_soon_after(name, weeks)) == any other in plan.jobs {
-        other.name == name and 0 < weeks and weeks == weeks_too_soon(plan, job, other)
-      }
-    }
-  }
-
-  claim every name: Text {
-    every weeks: Int {
-      result.has(:too_late_for(name, weeks)) == any other in plan.jobs {
-        other.name == name and 0 < weeks and weeks == weeks_too_soon(plan, other, job)
-      }
+  // Work overhead and starts that are too soon are all flagged, and nothing else is flagged as one.
+  claim every other in plan.jobs { flags_bad_timing(result, plan, job, other) }
+  claim every problem in result {
+    if problem is :overhead(_, _) | :too_soon_after(_, _) | :too_late_for(_, _) {
+      any other in plan.jobs { is_bad_timing(problem, plan, job, other) }
     }
   }
 
@@ -120,15 +104,39 @@ pub fn problems_of(plan: Plan, calendar: Calendar, job: Job) -> List<Problem> {
     .filter(closure => closure.bays.has(job.bay) and closure.span().overlaps(job.footprint()))
     .map(closure => Problem.closed(closure.name))
 
+  frost + closed + conflicts(plan, job) + bad_timings(plan, job)
+}
+
+spec fn flags_bad_timing(problems: [Problem], plan: Plan, job: Job, other: Job) -> Bool {
+  (too_soon, too_late) = (weeks_too_soon(plan, job, other), weeks_too_soon(plan, other, job))
+  (if is_overhead(job, other) { problems.has(:overhead(other.name, other.level > job.level)) })
+    and (if too_soon > 0 { problems.has(:too_soon_after(other.name, too_soon)) })
+    and (if too_late > 0 { problems.has(:too_late_for(other.name, too_late)) })
+}
+
+spec fn is_bad_timing(problem: Problem, plan: Plan, job: Job, other: Job) -> Bool {
+  match problem {
+    :overhead(name, is_above) =>
+      name == other.name and is_overhead(job, other) and is_above == (other.level > job.level)
+    :too_soon_after(name, weeks) =>
+      name == other.name and weeks > 0 and weeks == weeks_too_soon(plan, job, other)
+    :too_late_for(name, weeks) =>
+      name == other.name and weeks > 0 and weeks == weeks_too_soon(plan, other, job)
+    else => false
+  }
+}
+
+fn bad_timings(plan: Plan, job: Job) -> List<Problem> {
+  claim every other in plan.jobs { flags_bad_timing(result, plan, job, other) }
+  claim every problem in result {
+    any other in plan.jobs { is_bad_timing(problem, plan, job, other) }
+  }
+
   overhead = plan.jobs
     .filter(other => other.bay == job.bay and other.level != job.level and other.id != job.id)
     .filter(other => other.work().overlaps(job.work()))
     .map(other => Problem.overhead(other.name, other.level > job.level))
 
-  frost + closed + conflicts(plan, job) + overhead + out_of_order(plan, job)
-}
-
-fn out_of_order(plan: Plan, job: Job) -> List<Problem> {
   (awaited, waiting) = (plan.awaited_by(job.id), plan.waiting_for(job.id))
   too_soon = plan.jobs
     .filter(other => awaited.has(other.id) and job.start < other.stay().to)
@@ -137,7 +145,7 @@ fn out_of_order(plan: Plan, job: Job) -> List<Problem> {
     .filter(other => waiting.has(other.id) and other.start < job.stay().to)
     .map(other => Problem.too_late_for(other.name, job.stay().to - other.start))
 
-  too_soon + too_late
+  overhead + too_soon + too_late
 }
 
 // The problems that a job has with others that want its level or its team.

@@ -2,6 +2,7 @@
 import ./advice { is_trouble_free, openings }
 import ./calendar { Calendar }
 import ./costs { total_of }
+import ./fairness { differ_only_in_starts, is_fair }
 import ./plan { Plan }
 import ./problems { flagged_jobs }
 import ./search
@@ -25,29 +26,11 @@ pub type Proposal {
   claim @old_total == total_of(@before, @calendar) and @new_total == total_of(@after, @calendar)
   claim @still_flagged == flagged_jobs(@after, @calendar)
 
-pub fn differ_only_in_starts(before: Plan, after: Plan) -> Bool {
-  after.settings == before.settings
-    and after.closures == before.closures
-    and after.links == before.links
-    and after.jobs.size == before.jobs.size
-    and every i, job in before.jobs { after.jobs[i] == Job { ..job, start: after.jobs[i].start } }
-}
-
 spec fn lists_each_move(moves: [Move], before: Plan, after: Plan) -> Bool {
   every move: Move {
     moves.has(move) == any i, job in before.jobs {
       move.job == job and move.start == after.jobs[i].start and move.start != job.start
     }
-  }
-}
-
-// Each job that has moved was free to, doesn't start before that week, and has no flag.
-pub fn is_fair(before: Plan, after: Plan, calendar: Calendar, from: Week) -> Bool {
-  differ_only_in_starts(before, after) and every i, job in after.jobs {
-    job.start == before.jobs[i].start
-      or (not before.jobs[i].is_pinned
-        and from <= min(before.jobs[i].start, job.start)
-        and is_trouble_free(after, calendar, job))
   }
 }
 

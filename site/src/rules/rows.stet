@@ -18,18 +18,27 @@ pub fn Rows.new(bay: Bay, all_jobs: [Job]) -> Rows {
   rows
 }
 
-fn places_of(jobs: [Job]) -> List<Int> {
-  claim result.size == jobs.size
-  claim every later in 0..jobs.size {
+spec fn keeps_apart(jobs: [Job], places: [Int]) -> Bool {
+  every later in 0..places.size {
     every earlier in 0..later {
-      if would_hide(jobs[later], jobs[earlier]) { result[later] != result[earlier] }
+      if would_hide(jobs[later], jobs[earlier]) { places[later] != places[earlier] }
     }
   }
+}
+
+fn places_of(jobs: [Job]) -> List<Int> {
+  claim result.size == jobs.size and keeps_apart(jobs, result)
 
   var places = List<Int>()
-  for job in jobs {
+  for at, job in jobs {
+    invariant places.size == at and keeps_apart(jobs, places)
+
     var taken = Set<Int>(), place = 0
     for i, other in places {
+      invariant every earlier in 0..i {
+        if would_hide(job, jobs[earlier]) { taken.has(places[earlier]) }
+      }
+
       if would_hide(job, jobs[i]) { taken.add(other) }
     }
 
