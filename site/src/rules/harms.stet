@@ -176,6 +176,7 @@ proof fn all_see_the_same_crowd(jobs: [Job], one: Int, other: Int, week: Int) {
   require jobs.all_distinct(job => job.id)
   claim others_at_work(jobs, jobs[one].id, week) == others_at_work(jobs, jobs[other].id, week)
 
+  // Each counts all who are at work but itself.
   counts_all_but_one(jobs, one, week)
   counts_all_but_one(jobs, other, week)
 }

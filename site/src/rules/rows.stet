@@ -30,9 +30,7 @@ fn places_of(jobs: [Job]) -> List<Int> {
   claim result.size == jobs.size and keeps_apart(jobs, result)
 
   var places = List<Int>()
-  for at, job in jobs {
-    invariant places.size == at and keeps_apart(jobs, places)
-
+  for job in jobs {
     var taken = Set<Int>(), place = 0
     for i, other in places {
       invariant every earlier in 0..i {
