@@ -38,7 +38,9 @@ view Proposing(asked: Request) {
   var from: Week = 0
   var answer = Answer.searching
 
-  live is_out_of_date = asked.outside_changes != planner.outside_changes
+  // A tab with an earlier version of the page can change the plan without being counted.
+  live is_out_of_date =
+    asked.outside_changes != planner.outside_changes or asked.plan != planner.saved_plan
 
   // The search can take seconds, so it's done in a worker, which stops if the dialog closes.
   task search {

@@ -114,6 +114,13 @@ test "a change that this tab didn't hear of stops Accept too, and a new proposal
   expect tab.name_of(job("Lancets")) == "Lancets, Aug 16, 2027 to Sep 12, 2027"
 }
 
+test "a change that's saved where earlier versions did stops Accept too" {
+  tab = open_tab("/")
+  propose_from(tab)
+  tab.store(:local, "plan", json.encode(samples.small_plan()))
+  expect tab.is_visible(out_of_date) and tab.is_disabled("Accept")
+}
+
 test "no key reaches the plan or the open card behind a proposal" {
   tab = open_with(samples.overrun_plan())
   tab.click(job("Cleaning"))

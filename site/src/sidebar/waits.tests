@@ -80,3 +80,14 @@ test "the list has every other job, and Escape closes it before it closes the ca
   tab.press("escape")
   expect not tab.is_visible(css("[role=listbox]")) and tab.count(css(".editor")) == 1
 }
+
+test "a search is forgotten once a job is picked, and a half-typed length is kept" {
+  tab = open_example()
+  tab.click(job("Gutters"))
+  tab.type("Weeks of work", "9")
+  tab.click("Pin its start")
+  wait_for(tab, "Gutters", "rose")
+  tab.press_in("Waits for", "down")
+  expect tab.count(css("[role=option]")) == 12
+  expect tab.value("Weeks of work") == "9" and tab.is_checked("Pin its start")
+}
