@@ -53,13 +53,16 @@ html, body { background: var(--paper) }
 .badge[data-decision=leave_up] { background: color-mix(in srgb, var(--idle) 55%, transparent); color: var(--foreground) }
 .badge[data-decision=must_clear] { background: color-mix(in srgb, var(--closed) 20%, transparent); color: var(--foreground) }
 
+@media (width < 1240px) {
+  .masthead > button:not(.icon) { gap: 4px; padding-inline: 7px; font-size: 13px }
+}
+
 @media (width < 1000px) {
   .app { grid-template-columns: minmax(0, 1fr); grid-template-rows: none; padding-inline: 8px }
 }
 
 @media (width < 700px) {
   .masthead { gap: 2px; justify-content: space-between }
-  .masthead > button:not(.ghost) { gap: 4px; padding-inline: 7px; font-size: 13px }
   .masthead h1 { flex: 1 0 100%; font-size: 1.4rem }
 }
 
