@@ -44,7 +44,7 @@ fn explain(problem: Problem, job: Job) -> Text {
     :shared_level(other) => "It shares its level with “{other}”."
     :no_team => "No team is free for all of it. You have {planner.settings.teams}."
     :overhead(other, true) => "“{other}” is at work overhead."
-    :overhead(other, false) => "It's at work overhead of “{other}”."
+    :overhead(other, false) => "It's at work above “{other}”."
     :too_soon_after(other, weeks) =>
       "It waits for “{other}”, but starts {words.weeks(weeks)} too soon."
     :too_late_for(other, weeks) =>

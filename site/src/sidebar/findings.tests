@@ -28,7 +28,7 @@ test "the portal and the gargoyles are flagged until the gargoyles have cured" {
   tab.click("Idle gaps")
   expect start_on(tab, "Clean the portal", "Jul 31, 2028") == ["€744,690", buttress]
   expect start_on(tab, "Clean the portal", "Jun 26, 2028")[1..] == [
-    "Gargoyles It's at work overhead of “Clean the portal”. “Clean the portal” waits for it, but starts 5 weeks too soon.",
+    "Gargoyles It's at work above “Clean the portal”. “Clean the portal” waits for it, but starts 5 weeks too soon.",
     "Clean the portal “Gargoyles” is at work overhead. It waits for “Gargoyles”, but starts 5 weeks too soon.",
     buttress,
   ]
@@ -40,7 +40,7 @@ test "the rose window and the statues are flagged until the statues are only cur
     "€724,300",
     buttress,
     "Rose window “Gable statues” is at work overhead.",
-    "Gable statues It's at work overhead of “Rose window”.",
+    "Gable statues It's at work above “Rose window”.",
   ]
 
   expect start_on(tab, "Rose window", "Sep 25, 2028") == ["€724,990", buttress]

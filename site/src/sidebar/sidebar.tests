@@ -46,7 +46,7 @@ test "each problem is explained" {
   expect tab.is_visible("Nothing is flagged")
   drag_to_week(tab, job("Belfry"), 35.0)
   expect tab.texts(css(".problem"))
-    == ["Its curing runs 2 weeks into winter.", "It's at work overhead of “Portal”."]
+    == ["Its curing runs 2 weeks into winter.", "It's at work above “Portal”."]
   drag_to_week(tab, job("Belfry"), 12.0)
   expect tab.texts(css(".problem")) == ["Its mortar would be laid in winter for 1 week."]
   drag_to_week(tab, job("Plinth"), 19.0)
