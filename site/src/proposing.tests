@@ -145,3 +145,13 @@ test "on a phone, the last of many moves can be scrolled to, and Accept stays in
   tab.click("Accept")
   expect tab.count(css(".flagged")) == 0
 }
+
+test "on a phone, the moves don't scroll sideways, even with a long name" {
+  var plan = samples.overrun_plan()
+  plan.put_job(Job { ..plan.jobs[2], name: each("Glass", "Glass".repeat(30)) })
+  tab = open_with(plan)
+  tab.resize(390, 800)
+  propose_from(tab)
+  expect tab.count(moves) == 3
+  expect not tab.overflows_horizontally(css("dialog, .answer, dialog .data-table"))
+}

@@ -46,6 +46,9 @@ html, body { background: var(--paper) }
 .proposal .totals > div { display: block }
 .totals dd { font: 600 22px var(--font-heading) }
 
+/* On a phone the table's cards reach out past both its sides, and the answer would scroll to them. */
+.proposal .data-table { margin-inline: 0 }
+
 /* The tables */
 
 .ledger { padding: 4px 12px 12px; font-size: 13px }
