@@ -115,7 +115,7 @@ test "a file is refused whichever of its fields is misspelled" {
     tried += 1
   }
 
-  expect tried == 41 and tab.count(css("dialog")) == 0 and tab.is_disabled("Undo")
+  expect tried == 42 and tab.count(css("dialog")) == 0 and tab.is_disabled("Undo")
 }
 
 test "the first unknown field in the file is named, whatever else is wrong with it" {
@@ -170,4 +170,41 @@ test "a file with a loop, or a link to a job that isn't there, is refused and sa
     expect tab.count(css("dialog")) == 0 and tab.count(css(".job")) == 5
     tab.click("Dismiss")
   }
+}
+
+// The example's file, with `levels` in place of each closure's own.
+fn example_file(levels: Str) -> List<u8> {
+  (text, own) = (json.encode(example.plan()), `,"levels":[1,2,3,4,5,6]`)
+  expect text.split_text(own).list().size == 3
+  text.replace(own, levels).into_bytes()
+}
+
+test "an example from before closures had levels has all six, and still isn't your own work" {
+  tab = open_tab("/")
+  if each(true, false) {
+    tab.store(:unsent, "plan", example_file("").utf8_lossy())
+  } else {
+    choose(tab, "Start an empty plan")
+    choose_file(tab, example_file(""))
+  }
+
+  expect tab.texts(css(".total")) == ["€746,530"] and tab.count(css(".alert")) == 0
+  choose(tab, "Save to a file")
+  expect tab.downloads()[0].text() == json.encode(example.plan())
+  choose(tab, "Start an empty plan")
+  expect tab.count(css("dialog")) == 0 and tab.count(css(".job")) == 0
+}
+
+test "a file whose closure has no level, or one outside 1 to 6, is refused" {
+  tab = open_small_plan()
+  for levels in ["[]", "[7]", "[0]", "[3,7]", "[-1]", "[2.5]"] {
+    choose_file(tab, example_file(`,"levels":` + levels))
+    expect tab.is_visible("That file isn't a plan from this page, so nothing was changed.")
+    expect tab.count(css("dialog")) == 0 and tab.count(css(".job")) == 5
+    tab.click("Dismiss")
+  }
+
+  expect tab.is_disabled("Undo")
+  choose_file(tab, example_file(`,"levels":[6]`))
+  expect tab.count(css("dialog")) == 1
 }

@@ -5,6 +5,8 @@ pub const meters_a_level = 6
 // Level 1 stands on the ground.
 pub type Level = Int where 1 <= it <= 6
 
+pub const all_levels: List<Level> = [1, 2, 3, 4, 5, 6]
+
 pub table Bay | label: Str   | levels: Level {
   tower       | "West tower" | 6
   west_nave   | "West nave"  | 4

@@ -89,9 +89,16 @@ pub fn Job.is_in_season(self, calendar: Calendar) -> Bool {
   not @trade.uses_mortar or calendar.is_frost_free(@stay())
 }
 
-// A time when some bays have to be clear of scaffolding, as for a procession.
-pub data Closure { key id: Int, name: Text, bays: List<Bay>, start: Week, weeks: Weeks }
-  where not bays.is_empty()
+// A time when some levels of some bays have to be clear of scaffolding, as for a procession.
+pub data Closure {
+  key id: Int,
+  name: Text,
+  bays: List<Bay>,
+  start: Week,
+  weeks: Weeks,
+  // The levels that are ticked, which are the same for each bay.
+  levels: List<Level> = building.all_levels,
+} where not bays.is_empty() and not levels.is_empty()
 
 pub fn Closure.span(self) -> Span {
   claim every week: Int { result.has(week) == (0 <= week - @start < @weeks) }
