@@ -48,9 +48,7 @@ pub fn is_trouble_free(plan: Plan, calendar: Calendar, job: Job) -> Bool {
   claim result
     == (job.fits(calendar.weeks())
       and job.is_in_season(calendar)
-      and (every closure in plan.closures {
-        not (closure.bays.has(job.bay) and closure.span().overlaps(job.footprint()))
-      })
+      and (every closure in plan.closures { not job.is_in_the_way_of(closure) })
       and (every other in plan.jobs {
         not shares_level(job, other)
           and not is_overhead(job, other)

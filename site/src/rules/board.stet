@@ -5,7 +5,6 @@ import ./calendar { Calendar }
 import ./plan { Plan }
 import ./pricing { Pricing }
 import ./problems { teams_at_work }
-import ./site { Site }
 import ./work { Job, Week }
 
 // Another job that can be in a job's way. The job has to start at least `before` weeks before it,
@@ -46,8 +45,7 @@ pub fn Board.new(plan: Plan, calendar: Calendar, from: Week) -> Board {
 }
 
 fn piece_of(plan: Plan, calendar: Calendar, from: Week, job: Job) -> Piece {
-  site = plan.site(job.bay, calendar)
-  is_home_spoiled = not suits(site, job)
+  is_home_spoiled = not suits(plan, calendar, job)
   var piece = Piece {
     home: job.start,
     starts: [],
@@ -58,7 +56,9 @@ fn piece_of(plan: Plan, calendar: Calendar, from: Week, job: Job) -> Piece {
   }
 
   for start in from..calendar.weeks() {
-    if job.is_free(from) and suits(site, Job { ..job, start }) { piece.starts.push(start) }
+    if job.is_free(from) and suits(plan, calendar, Job { ..job, start }) {
+      piece.starts.push(start)
+    }
   }
 
   (awaited, waiting) = (plan.awaited_by(job.id), plan.waiting_for(job.id))
@@ -80,10 +80,10 @@ fn piece_of(plan: Plan, calendar: Calendar, from: Week, job: Job) -> Piece {
   piece
 }
 
-fn suits(site: Site, job: Job) -> Bool {
-  job.fits(site.weeks())
-    and job.is_in_season(site.calendar)
-    and not site.must_be_clear(job.footprint())
+fn suits(plan: Plan, calendar: Calendar, job: Job) -> Bool {
+  job.fits(calendar.weeks())
+    and job.is_in_season(calendar)
+    and not plan.closures.any(closure => job.is_in_the_way_of(closure))
 }
 
 pub fn Board.has_moved(self, at: Int) -> Bool { @jobs[at].start != @pieces[at].home }

@@ -179,7 +179,9 @@ pub fn Model.problems(self, job: Job) -> List<Problem> {
   if is_mortar(job) and stay.any(week => @winter[week]) { found.push(:frost) }
   for closure in @plan.closures {
     is_near = closure.start <= last_week(job) + 1 and closure.start + closure.weeks >= job.start
-    if closure.bays.has(job.bay) and is_near { found.push(:closed(closure.name)) }
+    var is_ticked = false
+    for level in 1..=job.level { is_ticked = is_ticked or closure.levels.has(level) }
+    if closure.bays.has(job.bay) and is_near and is_ticked { found.push(:closed(closure.name)) }
   }
 
   for other in others {

@@ -61,21 +61,14 @@ pub fn problems_of(plan: Plan, calendar: Calendar, job: Job) -> List<Problem> {
   require job.fits(calendar.weeks())
   claim result.has(:frost) == not job.is_in_season(calendar)
 
-  // A closure is flagged even if it only meets the scaffolders, in the week before or after.
   claim every closure in plan.closures {
-    if closure.bays.has(job.bay) and closure.span().overlaps(job.footprint()) {
-      result.has(:closed(closure.name))
-    }
+    if job.is_in_the_way_of(closure) { result.has(:closed(closure.name)) }
   }
 
   // Nothing else is flagged as a closure.
   claim every problem in result {
     if problem is :closed(name) {
-      any closure in plan.closures {
-        closure.name == name
-          and closure.bays.has(job.bay)
-          and closure.span().overlaps(job.footprint())
-      }
+      any closure in plan.closures { closure.name == name and job.is_in_the_way_of(closure) }
     }
   }
 
@@ -101,7 +94,7 @@ pub fn problems_of(plan: Plan, calendar: Calendar, job: Job) -> List<Problem> {
 
   frost: List<Problem> = if job.is_in_season(calendar) { [] } else { [:frost] }
   closed = plan.closures
-    .filter(closure => closure.bays.has(job.bay) and closure.span().overlaps(job.footprint()))
+    .filter(closure => job.is_in_the_way_of(closure))
     .map(closure => Problem.closed(closure.name))
 
   frost + closed + conflicts(plan, job) + bad_timings(plan, job)

@@ -1,4 +1,4 @@
-import ./building { Bay }
+import ./building { Bay, Level }
 import ./model
 import ./samples { Sketch }
 import ./work { Closure, Week, Weeks }
@@ -25,6 +25,13 @@ test "a closure is met from the week of erection to the week of removal, in its 
   feast = Closure { id: 9, name: "Feast", bays: [:apse], start: week, weeks: 1 }
   found = problems_among([cleaning(1, :apse, 20, 4), cleaning(2, :choir, 20, 4)], closures: [feast])
   expect found == [if 19 <= week <= 24 { [:closed("Feast")] } else { [] }, []]
+}
+
+test "a job is in a closure's way if its own level is ticked, or one beneath it" {
+  level: Level = each(1..=6)
+  feast = Closure { id: 9, name: "Feast", bays: [:apse], start: 21, weeks: 1, levels: [6, level] }
+  expect problems_among([cleaning(1, :apse, 20, 4)], closures: [feast])
+    == [if level <= 2 { [:closed("Feast")] } else { [] }]
 }
 
 test "a level isn't free until its mortar has cured" {

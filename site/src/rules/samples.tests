@@ -1,6 +1,6 @@
 // Plans that several files of tests share.
 import random { Rng }
-import ./building { Bay }
+import ./building { Bay, Level }
 import ./calendar { Season }
 import ./plan { Plan, Settings }
 import ./work { Closure, Job, Rates, Trade }
@@ -61,6 +61,12 @@ pub fn Sketch.plan(self) -> Plan {
   for job in copy plan.jobs {
     plan.put_job(Job { ..job, is_pinned: one_in(edit dice, 6) }) catch _ {
       panic("a pin moves nothing")
+    }
+  }
+
+  for closure in copy plan.closures {
+    plan.put_closure(Closure { ..closure, levels: draw_levels(edit dice) }) catch _ {
+      panic("a tick moves nothing")
     }
   }
 
@@ -151,6 +157,14 @@ fn draw_closure(edit dice: Rng, plan: Plan) -> Closure {
   weeks = draw_length(edit dice, plan.settings.weeks())
   start = draw_start(edit dice, 0, plan.settings.weeks() - weeks, other)
   Closure { id, name: "Feast {id}", bays, start, weeks }
+}
+
+// A file that was edited by hand can have its levels in any order, and some of them twice.
+fn draw_levels(edit dice: Rng) -> List<Level> {
+  if one_in(edit dice, 3) { return building.all_levels }
+  var levels = List<Level>()
+  for _ in 0..dice.between(1, 3) { levels.push(dice.between(1, dice.between(2, 6))) }
+  levels
 }
 
 // Most links agree with their jobs' dates. One that would make a loop is left out.

@@ -46,7 +46,7 @@ test "the rentals hold each level's hires exactly once" (sketch: Sketch) {
   }
 }
 
-test "no scaffold is in a closed bay, even half built, unless a job there is flagged" (
+test "no scaffold is on a ticked level, even half built, unless a job there is flagged" (
   sketch: Sketch,
 ) {
   plan = sketch.plan()
@@ -59,7 +59,7 @@ test "no scaffold is in a closed bay, even half built, unless a job there is fla
           and problems.problems_of(plan, calendar, job).has(:closed(closure.name))
       })
 
-      for level in 1..=bay.levels {
+      for level in closure.levels {
         for week in closure.start..closure.span().to {
           expect is_flagged or schedule.stage(bay, level, week) == :absent
         }

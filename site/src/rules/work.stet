@@ -106,6 +106,19 @@ pub fn Closure.span(self) -> Span {
   Span { from: @start, to: @start + @weeks }
 }
 
+// A job's scaffold has its own level and all those beneath it. It's in the way even if the closure
+// only meets the scaffolders, in the week before or after.
+pub fn Job.is_in_the_way_of(self, closure: Closure) -> Bool {
+  claim result
+    == (closure.bays.has(@bay)
+      and (any level in 1..=@level { closure.levels.has(level) })
+      and any week in @start - 1..=@stay().to { closure.span().has(week) })
+
+  closure.span().overlaps(@footprint())
+    and closure.bays.has(@bay)
+    and closure.levels.any(level => level <= @level)
+}
+
 pub fn Closure.fits(self, plan_weeks: Int) -> Bool {
   claim result == (@span().to <= plan_weeks)
 
