@@ -41,7 +41,7 @@ pub fn extra_if_always_rebuilt(decisions: [Decision]) -> Int {
   decisions.filter(gap => gap.verdict == :leave_up).sum(gap => gap.rebuilding - gap.leaving)
 }
 
-// How much more it would cost to leave it up in every gap, unless the bay has to be clear.
+// How much more it would cost to leave it up in every gap, unless a closure brings it down.
 pub fn extra_if_always_left(decisions: [Decision]) -> Int {
   decisions.filter(gap => gap.verdict == :rebuild).sum(gap => gap.leaving - gap.rebuilding)
 }

@@ -2,7 +2,7 @@
 // `Schedule.stage`, so they cover the weeks of erection and removal too. `schedule.derive` claims
 // `is_schedule_of`, so they hold for all that it returns.
 import ./advice { is_trouble_free }
-import ./building { Bay }
+import ./building { Bay, Level }
 import ./calendar { Calendar }
 import ./fairness { is_fair }
 import ./order
@@ -48,21 +48,22 @@ pub proof fn every_job_is_reached(
 }
 
 // A procession never meets a scaffold that the foreman wasn't warned of.
-pub proof fn closed_bays_are_clear(
+pub proof fn ticked_levels_are_clear(
   plan: Plan,
   calendar: Calendar,
   shown: Schedule,
   closure: Closure,
   bay: Bay,
-  level: Int,
+  level: Level,
   week: Week,
 ) {
   require is_schedule_of(plan, calendar, shown), calendar.weeks() == plan.settings.weeks()
   require plan.closures.has(closure), closure.bays.has(bay), closure.span().has(week)
+  require closure.levels.has(level)
   claim shown.stage(bay, level, week) == :absent
-    or any job in plan.jobs { job.bay == bay and job.footprint().has(week) }
+    or any job in plan.jobs { job.bay == bay and job.level >= level and job.footprint().has(week) }
   claim every job in plan.jobs {
-    if job.bay == bay and job.footprint().has(week) {
+    if job.bay == bay and job.level >= level and job.footprint().has(week) {
       problems_of(plan, calendar, job).has(:closed(closure.name))
     }
   }
@@ -75,10 +76,11 @@ pub proof fn closed_bays_are_clear(
   if shown.stage(bay, level, week) != :absent { stands_for_a_job(site, shown, bay, level, week) }
 }
 
-proof fn stands_for_a_job(site: Site, shown: Schedule, bay: Bay, level: Int, week: Week) {
+proof fn stands_for_a_job(site: Site, shown: Schedule, bay: Bay, level: Level, week: Week) {
   require is_right_for(site, bay, shown.rentals, shown.decisions)
-  require spans.covers(site.closures, week), shown.stage(bay, level, week) != :absent
-  claim any job in site.jobs { job.footprint().has(week) }
+  require any closure in site.closures { closure.span().has(week) and closure.levels.has(level) }
+  require shown.stage(bay, level, week) != :absent
+  claim any job in site.jobs { job.level >= level and job.footprint().has(week) }
 
   rented_as_it_should_be(site, shown, bay, level, week - 1)
   rented_as_it_should_be(site, shown, bay, level, week)

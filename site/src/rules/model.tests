@@ -86,8 +86,14 @@ pub fn Model.height_needed(self, bay: Bay, week: Int) -> Int {
   height
 }
 
-pub fn Model.is_closed(self, bay: Bay, week: Int) -> Bool {
-  @plan.closures.any(it => it.bays.has(bay) and it.start <= week < it.start + it.weeks)
+// Whether a scaffold this high would be on a ticked level that the jobs alone would leave clear.
+pub fn Model.is_closed(self, bay: Bay, height: Int, week: Int) -> Bool {
+  for closure in @plan.closures {
+    if not closure.bays.has(bay) or not (0 <= week - closure.start < closure.weeks) { continue }
+    if closure.levels.any(level => @height_needed(bay, week) < level <= height) { return true }
+  }
+
+  false
 }
 
 pub fn Model.rent(self, week: Int) -> Int {
@@ -114,7 +120,7 @@ pub fn Model.lift(self, bay: Bay, level: Int) -> Lift {
     if @height_needed(bay, week) < level { continue }
     stands[week] = true
     if last_needed is some(last) and last + 1 < week {
-      wait = @wait(bay, last + 1, week)
+      wait = @wait(bay, level, last + 1, week)
       for idle in last + 1..week { stands[idle] = wait.verdict == :leave_up }
       waits.push(wait)
     }
@@ -125,12 +131,12 @@ pub fn Model.lift(self, bay: Bay, level: Int) -> Lift {
   Lift { waits, stands }
 }
 
-fn Model.wait(self, bay: Bay, from: Int, to: Int) -> Wait {
+fn Model.wait(self, bay: Bay, level: Int, from: Int, to: Int) -> Wait {
   var winter_weeks = 0, leaving = 0, is_closed = false
   for week in from..to {
     winter_weeks += Int(@winter[week])
     leaving += @rent(week)
-    if @is_closed(bay, week) { is_closed = true }
+    if @is_closed(bay, level, week) { is_closed = true }
   }
 
   rebuilding = @plan.settings.rates.removal + @plan.settings.rates.erection

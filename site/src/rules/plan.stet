@@ -254,20 +254,13 @@ pub fn Plan.set_settings(edit self, settings: Settings) {
 
 pub fn Plan.site(self, bay: Bay, calendar: Calendar) -> Site {
   claim result.jobs == @jobs.filter(job => job.bay == bay)
-  claim every closure in @closures {
-    if closure.bays.has(bay) { result.closures.has(closure.span()) }
-  }
-
-  claim every span in result.closures {
-    any closure in @closures { closure.bays.has(bay) and closure.span() == span }
-  }
-
+  claim result.closures == @closures.filter(closure => closure.bays.has(bay))
   claim result.rates == @settings.rates and result.calendar == calendar
 
   Site {
     calendar,
     rates: @settings.rates,
     jobs: @jobs.filter(job => job.bay == bay),
-    closures: @closures.filter(closure => closure.bays.has(bay)).map(closure => closure.span()),
+    closures: @closures.filter(closure => closure.bays.has(bay)),
   }
 }

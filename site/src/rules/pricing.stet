@@ -1,28 +1,38 @@
 // Prices a bay's scaffold without working it out, which is quick enough to try every start of every
 // job. It reckons what each idle stretch saves over keeping a level up from end to end.
+import ./building
 import ./site { Site }
-import ./spans { Span, covers }
+import ./spans { Span }
 import ./work { Job, Rates }
 
-// The lists have the running totals of rent and of closed weeks, before each week.
-pub type Pricing { rates: Rates, weeks: Int, rent_before: List<Int>, closed_before: List<Int> }
+// Some weeks in which closures bear on a level, and the highest level that they tick at or below
+// it.
+data Closed { span: Span, ticked: Int }
+
+// `rent_before` is the running total of rent before each week. `closed` has the closures of each
+// level, from the ground up.
+pub type Pricing { rates: Rates, weeks: Int, rent_before: List<Int>, closed: List<List<Closed>> }
 
 pub fn Pricing.new(site: Site) -> Pricing {
-  var rent_before: List<Int> = [0], closed_before: List<Int> = [0]
+  var rent_before: List<Int> = [0]
   for week in 0..site.weeks() {
     rent_before.push(rent_before[week] + site.rent(Span { from: week, to: week + 1 }))
-    closed_before.push(closed_before[week] + Int(covers(site.closures, week)))
   }
 
-  Pricing { rates: site.rates, weeks: site.weeks(), rent_before, closed_before }
+  closed = building.all_levels.map(level => site.closures.filter_map(closure => {
+    ticked = try closure.levels.filter(it => it <= level).max()
+    some(Closed { span: closure.span(), ticked })
+  }))
+
+  Pricing { rates: site.rates, weeks: site.weeks(), rent_before, closed }
 }
 
 // What's saved on one level that no job needs from `from` up to `to`.
-fn Pricing.saving(self, from: Int, to: Int) -> Int {
+fn Pricing.saving(self, from: Int, to: Int, is_closed: Bool) -> Int {
   var saved = @rent_before[to] - @rent_before[from]
   if from > 0 { saved -= @rates.removal }
   if to < @weeks { saved -= @rates.erection }
-  must_come_down = from == 0 or to == @weeks or @closed_before[to] > @closed_before[from]
+  must_come_down = from == 0 or to == @weeks or is_closed
   if must_come_down { saved } else { max(saved, 0) }
 }
 
@@ -39,12 +49,40 @@ fn Pricing.idle(self, jobs_by_start: [Job], level: Int) -> List<Span> {
   found
 }
 
+// From the first week to the last in which closures bring a level down, within one idle stretch.
+fn Pricing.closed_in(self, jobs_by_start: [Job], level: Int, idle: Span) -> Closed? {
+  var found: Closed? = none
+  for closure in @closed[level - 1] {
+    weeks = closure.span.within(idle) else continue
+    if closure.ticked == level {
+      found = joined(found, weeks, level)
+      continue
+    }
+
+    for beneath in @idle(jobs_by_start, closure.ticked) {
+      found = joined(found, beneath.within(weeks) else continue, closure.ticked)
+    }
+  }
+
+  found
+}
+
+fn joined(closed: Closed?, weeks: Span, ticked: Int) -> Closed {
+  other = closed else return Closed { span: weeks, ticked }
+  span = Span { from: min(other.span.from, weeks.from), to: max(other.span.to, weeks.to) }
+  Closed { span, ticked: max(other.ticked, ticked) }
+}
+
+fn height_of(jobs: [Job]) -> Int { jobs.map(job => Int(job.level)).max() else 0 }
+
 pub fn Pricing.cost(self, jobs: [Job]) -> Int {
   jobs_by_start = jobs.sorted_by(job => job.start)
   var cost = 0
-  for level in 1..=(jobs.map(job => Int(job.level)).max() else 0) {
+  for level in 1..=height_of(jobs) {
     cost += @rent_before[@weeks]
-      - @idle(jobs_by_start, level).sum(idle => @saving(idle.from, idle.to))
+    for idle in @idle(jobs_by_start, level) {
+      cost -= @saving(idle.from, idle.to, @closed_in(jobs_by_start, level, idle) is not none)
+    }
   }
 
   cost
@@ -57,13 +95,30 @@ pub fn Pricing.added_costs(self, others: [Job], job: Job) -> List<Int> {
   var added = List.filled(@weeks, 0)
   for level in 1..=job.level {
     for idle in @idle(jobs_by_start, level) {
-      saved = @saving(idle.from, idle.to)
+      closed = @closed_in(jobs_by_start, level, idle)?.span
+      saved = @saving(idle.from, idle.to, closed is not none)
+      (closed_from, closed_to) = (closed?.from else idle.to, closed?.to else idle.from)
 
       // The job leaves a part of the stretch before it, and a part after.
       for start in max(idle.from - length + 1, 1)..min(idle.to, @weeks - length) {
+        end = start + length
         added[start] += saved
-        if idle.from < start { added[start] -= @saving(idle.from, start) }
-        if start + length < idle.to { added[start] -= @saving(start + length, idle.to) }
+        if idle.from < start {
+          added[start] -= @saving(idle.from, start, closed_from < start)
+        }
+
+        if end < idle.to { added[start] -= @saving(end, idle.to, end < closed_to) }
+      }
+    }
+  }
+
+  // A level above the job can stay, if the job holds up all the ticked levels that brought it down.
+  for level in job.level + 1..=height_of(others) {
+    for idle in @idle(jobs_by_start, level) {
+      closed = @closed_in(jobs_by_start, level, idle) else continue
+      if closed.ticked > job.level { continue }
+      for start in max(closed.span.to - length, 1)..=closed.span.from {
+        added[start] += @saving(idle.from, idle.to, true) - @saving(idle.from, idle.to, false)
       }
     }
   }

@@ -6,7 +6,6 @@ import ./plan { Plan }
 import ./scaffold { should_stand }
 import ./schedule { Block, Decision, Rental, Schedule }
 import ./site { Site }
-import ./spans
 
 pub spec fn is_rented(rentals: [Rental], bay: Bay, level: Int, week: Int) -> Bool {
   any rental in rentals { holds(rental.block, bay, level, week) }
@@ -68,14 +67,15 @@ pub spec fn is_right_rental(site: Site, rental: Rental) -> Bool {
 pub spec fn is_right_decision(site: Site, gap: Decision) -> Bool {
   (block, span) = (gap.block, gap.block.span)
   levels = block.highest - block.lowest + 1
-  is_closed = any week in span.from..span.to { spans.covers(site.closures, week) }
   1 <= block.lowest <= block.highest <= block.bay.levels
     and (every level in block.lowest..=block.highest { site.is_idle_gap(level, span) })
     and gap.winter_weeks == site.calendar.frost[span.from..span.to].count(is_winter => is_winter)
     and gap.leaving == levels * site.rent(span)
     and gap.rebuilding == levels * (site.rates.removal + site.rates.erection)
-    and (gap.verdict == :must_clear) == is_closed
-    and (gap.verdict == :leave_up) == (not is_closed and gap.leaving < gap.rebuilding)
+    and (every level in block.lowest..=block.highest {
+      (gap.verdict == :must_clear) == site.must_be_clear(level, span)
+    })
+    and (gap.verdict == :leave_up) == (gap.verdict != :must_clear and gap.leaving < gap.rebuilding)
 }
 
 // Whether the rentals and decisions of one bay are right, and none is missing.

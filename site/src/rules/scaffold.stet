@@ -18,35 +18,34 @@ fn is_bridged(gaps: [Gap], week: Int) -> Bool {
   gaps.any(gap => gap.verdict == :leave_up and gap.span.has(week))
 }
 
-pub spec fn is_worth_bridging(site: Site, span: Span) -> Bool {
-  site.rent(span) < site.rates.removal + site.rates.erection
-    and every week in span.from..span.to { not covers(site.closures, week) }
+pub spec fn is_worth_bridging(site: Site, level: Int, span: Span) -> Bool {
+  site.rent(span) < site.rates.removal + site.rates.erection and not site.must_be_clear(level, span)
 }
 
 // Rule 2, with no mention of how a scaffold is worked out.
 pub spec fn should_stand(site: Site, level: Int, week: Int) -> Bool {
   0 <= week < site.weeks()
     and (site.needs(level, week) or any gap: Span {
-      gap.has(week) and site.is_idle_gap(level, gap) and is_worth_bridging(site, gap)
+      gap.has(week) and site.is_idle_gap(level, gap) and is_worth_bridging(site, level, gap)
     })
 }
 
-// A closure is the reason for coming down whenever there's one, even if rebuilding is cheaper too.
-pub spec fn is_weighed(site: Site, gap: Gap) -> Bool {
+// A closure is the reason for coming down whenever it forces that, even if rebuilding is cheaper
+// too.
+pub spec fn is_weighed(site: Site, level: Int, gap: Gap) -> Bool {
   gap.leaving == site.rent(gap.span)
     and gap.rebuilding == site.rates.removal + site.rates.erection
-    and (gap.verdict == :leave_up) == is_worth_bridging(site, gap.span)
-    and (gap.verdict == :must_clear)
-      == any week in gap.span.from..gap.span.to { covers(site.closures, week) }
+    and (gap.verdict == :leave_up) == is_worth_bridging(site, level, gap.span)
+    and (gap.verdict == :must_clear) == site.must_be_clear(level, gap.span)
 }
 
 // A tie is rebuilt, since leaving it up wouldn't be cheaper.
-fn weigh(site: Site, span: Span) -> Gap {
+fn weigh(site: Site, level: Int, span: Span) -> Gap {
   require 0 <= span.from and span.to <= site.weeks()
-  claim result.span == span and is_weighed(site, result)
+  claim result.span == span and is_weighed(site, level, result)
 
   (leaving, rebuilding) = (site.rent(span), site.rates.rebuilding())
-  verdict: Verdict = if site.must_be_clear(span) {
+  verdict: Verdict = if not site.closures_against(level, span).is_empty() {
     :must_clear
   } else if leaving < rebuilding {
     :leave_up
@@ -59,7 +58,9 @@ fn weigh(site: Site, span: Span) -> Gap {
 
 // A level stands just when a job needs it, or in an idle gap that's worth bridging.
 pub spec fn follows_rules(site: Site, level: Int, tier: Tier) -> Bool {
-  (every gap in tier.gaps { site.is_idle_gap(level, gap.span) and is_weighed(site, gap) })
+  (every gap in tier.gaps {
+    site.is_idle_gap(level, gap.span) and is_weighed(site, level, gap)
+  })
     and (every week in 0..site.weeks() {
       if site.is_between_needs(level, week) {
         any gap in tier.gaps { gap.span.has(week) }
@@ -81,7 +82,7 @@ fn derive_tier(site: Site, level: Int) -> Tier {
   claim follows_rules(site, level, result) and is_unbroken(result)
   claim result.hires.all_distinct(hire => hire)
 
-  gaps = site.idle_gaps(level).map(span => weigh(site, span))
+  gaps = site.idle_gaps(level).map(span => weigh(site, level, span))
   standing = List.filled_by(site.weeks(), week => site.needs(level, week) or is_bridged(gaps, week))
   Tier { hires: spans.runs(standing), gaps }
 }
@@ -113,10 +114,12 @@ pub fn derive(site: Site, levels: Level) -> List<Tier> {
     }
   }
 
-  // Nothing is ever left standing idle in a bay that has to be clear.
+  // Nothing is ever left standing idle on a level that has to be clear.
   claim every i, tier in result {
     every week in 0..site.weeks() {
-      if tier.stands(week) and covers(site.closures, week) {
+      if tier.stands(week) and any closure in site.closures {
+        closure.span().has(week) and any ticked in closure.levels { ticked == i + 1 }
+      } {
         any job in site.jobs { job.level > i and job.stay().has(week) }
       }
     }
@@ -170,7 +173,8 @@ spec fn rests_on(upper: Tier, lower: Tier) -> Bool {
 
 // Each level is decided by itself, and yet none is left in the air. A lower level is needed
 // whenever an upper one is, so its idle gaps lie inside the upper one's. A part of a gap that's
-// worth bridging costs no more rent and has no closure, so it's worth bridging too.
+// worth bridging costs no more rent and no closure brings it down, since that would
+// bring down the upper level as well. So it's worth bridging too.
 proof fn tiers_nest(site: Site, high: Int, upper: Tier, low: Int, lower: Tier) {
   require low < high, follows_rules(site, high, upper), follows_rules(site, low, lower)
   claim rests_on(upper, lower)
@@ -186,7 +190,7 @@ proof fn tiers_nest(site: Site, high: Int, upper: Tier, low: Int, lower: Tier) {
 
 proof fn stands_under(site: Site, high: Int, outer: Span, low: Int, lower: Tier, week: Int) {
   require low < high, follows_rules(site, low, lower), outer.has(week)
-  require site.is_idle_gap(high, outer), is_worth_bridging(site, outer)
+  require site.is_idle_gap(high, outer), is_worth_bridging(site, high, outer)
   claim lower.stands(week)
 
   if site.needs(low, week) { return }

@@ -2,15 +2,19 @@ import ./building { Bay }
 import ./calendar { Calendar, Season }
 import ./samples { Sketch }
 import ./schedule
-import ./work { Job, Rates, Week, Weeks }
+import ./work { Closure, Job, Rates, Week, Weeks }
 
 // Weeks 43 to 64 are the winter between the two years.
-fn site_of(jobs: List<Job>, closures: List<Span> = [], rates: Rates = Rates {}) -> Site {
+fn site_of(jobs: List<Job>, closures: List<Closure> = [], rates: Rates = Rates {}) -> Site {
   Site { calendar: Calendar(2027, 2, Season { first: 4, last: 10 }), rates, jobs, closures }
 }
 
 fn dry_job(level: Level, start: Week, weeks: Weeks) -> Job {
   Job { id: 1, name: "", trade: :cleaning, bay: :tower, level, start, weeks }
+}
+
+fn feast(start: Week, weeks: Weeks, levels: List<Level> = building.all_levels) -> Closure {
+  Closure { id: 2, name: "", bays: [:tower], start, weeks, levels }
 }
 
 fn hires_of(site: Site, levels: Level) -> List<List<(Int, Int)>> {
@@ -48,9 +52,21 @@ test "the lower levels can stay while the upper ones come down" {
 test "one closed week brings a scaffold down, however cheap it is to leave" {
   jobs = [dry_job(1, 14, 2), dry_job(1, 20, 2)]
   week = each(16..20)
-  site = site_of(jobs, closures: [Span { from: week, to: week + 1 }])
+  site = site_of(jobs, closures: [feast(week, 1)])
   expect hires_of(site, 1) == [[(14, 16), (20, 22)]]
   expect derive(site, 1)[0].gaps[0].verdict == :must_clear
+}
+
+test "a ticked level takes down those above it, and leaves those beneath" {
+  site = site_of([dry_job(3, 14, 2), dry_job(3, 20, 2)], closures: [feast(17, 2, levels: [2])])
+  expect hires_of(site, 3) == [[(14, 22)], [(14, 16), (20, 22)], [(14, 16), (20, 22)]]
+}
+
+test "an unticked level stays on one that a job keeps up for the whole closure" {
+  (weeks, highest, stays) = each((3, 2, true), (2, 2, false), (3, 3, false))
+  jobs = [dry_job(3, 14, 2), dry_job(2, 16, weeks), dry_job(3, 20, 2)]
+  expect hires_of(site_of(jobs, closures: [feast(17, 2, levels: [2, highest])]), 3)[2]
+    == if stays { [(14, 22)] } else { [(14, 16), (20, 22)] }
 }
 
 test "a job inside another, or right after it, leaves no gap" {
@@ -71,10 +87,12 @@ fn least_possible_cost(site: Site) -> Int {
     })
 
     needed = on_site.map(job => Int(job.level)).max() else 0
-    is_closed = site.closures.any(closure => closure.from <= week < closure.to)
+    ticked =
+      site.closures.filter(it => it.start <= week < it.start + it.weeks).flat_map(it => it.levels)
     rent = site.rates.weekly_rent + Int(site.calendar.frost[week]) * site.rates.winter_surcharge
     var next = List.filled(7, impossible)
-    for height in needed..=(if is_closed { needed } else { 6 }) {
+    for height in needed..=6 {
+      if height > needed and ticked.has(height) { break }
       for before, cost in costs {
         erecting = max(0, height - before) * site.rates.erection
         removing = max(0, before - height) * site.rates.removal
@@ -93,14 +111,16 @@ type Length = Int where 1 <= it <= 10
 
 test "no other scaffold would cost less" (
   jobs: List<(Level, Start, Length)>,
-  closed: List<Start>,
+  closed: List<(Start, Level?)>,
   rent: u8,
   surcharge: u8,
   erection: u8,
 ) {
   site = site_of(
     jobs.map(((level, start, weeks)) => dry_job(level, start, weeks)),
-    closures: closed.map(week => Span { from: week, to: week + 2 }),
+    closures: closed.map(((week, only)) => {
+      feast(week, 2, levels: if only is some(level) { [level] } else { building.all_levels })
+    }),
     rates: Rates {
       weekly_rent: Int(rent),
       winter_surcharge: Int(surcharge),

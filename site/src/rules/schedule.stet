@@ -149,7 +149,9 @@ fn decisions_of(site: Site, bay: Bay, tiers: [Tier]) -> List<Decision> {
   }
 
   prove every (block, gap) in stacked {
-    tiers[block.lowest - 1].gaps.has(gap) and scaffold.is_weighed(site, gap)
+    every level in block.lowest..=block.highest {
+      tiers[level - 1].gaps.has(gap) and scaffold.is_weighed(site, level, gap)
+    }
   }
 
   decisions = stacked.map(((block, gap)) => decision(site, block, gap))
@@ -170,7 +172,10 @@ fn decisions_of(site: Site, bay: Bay, tiers: [Tier]) -> List<Decision> {
 fn decision(site: Site, block: Block, gap: Gap) -> Decision {
   proved require 1 <= block.lowest <= block.highest <= block.bay.levels and block.span == gap.span
   proved require every level in block.lowest..=block.highest { site.is_idle_gap(level, gap.span) }
-  proved require scaffold.is_weighed(site, gap)
+  proved require every level in block.lowest..=block.highest {
+    scaffold.is_weighed(site, level, gap)
+  }
+
   claim result.block == block and is_right_decision(site, result)
 
   Decision {

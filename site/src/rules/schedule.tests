@@ -68,6 +68,17 @@ test "no scaffold is on a ticked level, even half built, unless a job there is f
   }
 }
 
+// Whether a gap stays up during a closure, one of whose levels matches the gap's highest.
+fn stays_in_a_closure(plan: Plan, gaps: [Decision], matches: fn(Int, Int) -> Bool) -> Bool {
+  gaps.any(
+    gap => gap.verdict == :leave_up and plan.closures.any(closure => {
+      closure.bays.has(gap.block.bay)
+        and closure.span().overlaps(gap.block.span)
+        and closure.levels.any(ticked => matches(ticked, gap.block.highest))
+    })
+  )
+}
+
 // If the generator stopped making one of these, the tests that use it would pass without trying it.
 test "generated plans reach the cases that matter" {
   var reached = Map<Text, Int>()
@@ -110,6 +121,14 @@ test "generated plans reach the cases that matter" {
       ("a start that's too soon", flags.any(found => found is [:too_soon_after(_, _)])),
       ("one week too soon", flags.any(found => found.any(flag => flag is :too_soon_after(_, 1)))),
       ("a closed bay", flags.any(found => found is [:closed(_)])),
+      (
+        "left up under a ticked level",
+        stays_in_a_closure(plan, gaps, (ticked, top) => ticked > top),
+      ),
+      (
+        "left up over a ticked level",
+        stays_in_a_closure(plan, gaps, (ticked, top) => ticked < top),
+      ),
     ]
 
     for (name, is_reached) in cases { reached.get_or_insert(name, 0) += Int(is_reached) }
@@ -160,9 +179,15 @@ test "every level's decisions and stages agree with the model" (sketch: Sketch) 
   }
 }
 
-test "neighboring levels with the same weeks are never listed apart" (sketch: Sketch) {
+test "neighboring levels with the same weeks are never listed apart, unless a closure parts them" (
+  sketch: Sketch,
+) {
   schedule = schedule_of(sketch.plan())
-  for blocks in [schedule.rentals.map(it => it.block), schedule.decisions.map(it => it.block)] {
+  for blocks in [
+    schedule.rentals.map(it => it.block),
+    schedule.decisions.filter(it => it.verdict == :must_clear).map(it => it.block),
+    schedule.decisions.filter(it => it.verdict != :must_clear).map(it => it.block),
+  ] {
     for lower in blocks {
       above = blocks.filter(it => it.bay == lower.bay and it.lowest == lower.highest + 1)
       expect above.all(upper => upper.span != lower.span)

@@ -1,9 +1,9 @@
 // One bay's share of a plan. A bay's scaffold depends on nothing else.
 import ./calendar { Calendar }
 import ./spans { Span, covers }
-import ./work { Job, Rates }
+import ./work { Closure, Job, Rates }
 
-pub data Site { calendar: Calendar, rates: Rates, jobs: List<Job>, closures: List<Span> }
+pub data Site { calendar: Calendar, rates: Rates, jobs: List<Job>, closures: List<Closure> }
 
 pub fn Site.weeks(self) -> Size { @calendar.weeks() }
 
@@ -18,10 +18,34 @@ pub fn Site.needs(self, level: Int, week: Int) -> Bool {
   @jobs.any(job => job.level >= level and job.stay().has(week))
 }
 
-pub fn Site.must_be_clear(self, span: Span) -> Bool {
-  claim result == any week in span.from..span.to { covers(@closures, week) }
+// A closure brings down each ticked level that's idle, and with it all the levels above. A ticked
+// level that a flagged job needs stands anyway, so nothing has to come down for its sake.
+pub spec fn Site.brings_down(self, closure: Closure, level: Int, week: Int) -> Bool {
+  closure.span().has(week)
+    and any ticked in closure.levels { ticked <= level and not @needs(ticked, week) }
+}
 
-  @closures.any(closure => closure.overlaps(span))
+pub spec fn Site.must_be_clear(self, level: Int, span: Span) -> Bool {
+  any week in span.from..span.to {
+    any closure in @closures { @brings_down(closure, level, week) }
+  }
+}
+
+// The closures that bring a level down in some week of the span.
+pub fn Site.closures_against(self, level: Int, span: Span) -> List<Closure> {
+  claim every closure: Closure {
+    result.has(closure)
+      == (@closures.has(closure)
+        and any week in span.from..span.to { @brings_down(closure, level, week) })
+  }
+
+  claim result.is_empty() == not @must_be_clear(level, span)
+
+  @closures.filter(closure => {
+    any week in max(span.from, closure.start)..min(span.to, closure.span().to) {
+      closure.levels.any(ticked => ticked <= level and not @needs(ticked, week))
+    }
+  })
 }
 
 pub fn Site.rent(self, span: Span) -> Int { @rates.rent(@calendar, span) }
