@@ -63,6 +63,7 @@
 .editor > header h2 { margin-right: auto }
 
 .fields { display: grid; grid-template-columns: repeat(2, minmax(0, 1fr)); gap: 6px 8px }
+.fields.levels { grid-template-columns: repeat(3, minmax(0, 1fr)) }
 .fields .whole-row { grid-column: 1 / -1 }
 .editor .fields label { gap: 2px; font-size: 12px }
 .editor .fields label:has([type=checkbox]) { gap: 6px }

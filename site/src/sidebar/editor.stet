@@ -106,6 +106,11 @@ pub view ClosureEditor(closure: Closure) {
     save(Closure { ..closure, bays })
   }
 
+  fn set_ticked(level: Level, is_ticked: Bool) {
+    levels = building.all_levels.filter(other => if other == level { is_ticked } else { closure.levels.has(other) })
+    save(Closure { ..closure, levels })
+  }
+
   <Card title="Keep clear" item={@item}>
     <div class="fields">
       <NameField name={closure.name} on.rename={save(Closure { ..closure, name: value })}/>
@@ -132,6 +137,20 @@ pub view ClosureEditor(closure: Closure) {
             on.change={set_closed(bay, checked)}
           />
           {bay.label}
+        </label>
+      }
+    </fieldset>
+    <fieldset class="fields levels">
+      <legend>"Levels that must be clear"</legend>
+      for level in building.all_levels {
+        <label>
+          <input
+            type="checkbox"
+            checked={closure.levels.has(level)}
+            disabled={closure.levels.all(other => other == level)}
+            on.change={set_ticked(level, checked)}
+          />
+          "Level {level}"
         </label>
       }
     </fieldset>

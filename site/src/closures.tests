@@ -1,0 +1,177 @@
+// A closure's levels, from its card to the bill.
+import json
+import messages
+import test_tabs { BrowserTab, becomes_true, css, role }
+import ./pages { job, open_example, open_small_plan, open_with }
+import ./rules/building { Level, all_levels }
+import ./rules/plan { Plan, Settings }
+import ./rules/samples
+import ./rules/work { Closure, Job }
+
+with test_tabs, Intl = messages.English {}
+
+const easter = css("#closure-15-transept")
+const light_show = css("#closure-16-tower")
+
+fn box(level: Level) -> Text { role(:checkbox, "Level {level}") }
+
+fn ticked(tab: BrowserTab) -> List<Level> { all_levels.filter(level => tab.is_checked(box(level))) }
+
+// Ticks before it unticks, since the last tick can't be removed.
+fn tick_only(tab: BrowserTab, closure: Str, levels: [Level]) {
+  tab.press_in(closure, "enter")
+  before = ticked(tab)
+  for level in levels.filter(it => not before.has(it)) + before.filter(it => not levels.has(it)) {
+    tab.click(box(level))
+  }
+}
+
+fn start(tab: BrowserTab, name: Str, monday: Str) {
+  tab.click(job(name))
+  tab.type("Starts", monday)
+}
+
+fn total(tab: BrowserTab) -> Text { tab.texts(css(".total")).join(", ") }
+
+fn transept_rows(tab: BrowserTab) -> List<Text> {
+  tab.texts(css(".ledger tbody tr[aria-rowindex]")).filter(row => row.starts_with("Transept"))
+}
+
+test "the example's closures and a new one have all six levels" {
+  tab = open_example()
+  for closure in [easter, light_show] {
+    tab.click(closure)
+    expect ticked(tab) == all_levels
+  }
+
+  tab.click("Keep a bay clear")
+  expect ticked(tab) == all_levels and tab.value("Name") == ""
+}
+
+test "with only the rose window's level ticked, those beneath it stay up" {
+  set_time_limit(120s)
+  tab = open_example()
+  tick_only(tab, easter, [3])
+  expect transept_rows(tab) == [
+    "Transept, levels 1–2 Jan 31, 2028 22 9 €8,300 €12,800 Stays up",
+    "Transept, level 3 Jan 31, 2028 22 9 €4,150 €6,400 Must be clear",
+  ]
+
+  expect total(tab) == "€742,030"
+  expect tab.texts(css(".bill .choices dd")) == ["€372,430", "€453,640", "€400,870"]
+  tab.click(role(:tab, "Rentals"))
+  tab.click("Download for the scaffolder")
+  expect tab.downloads()[0].text().lines().filter(line => line.contains("Transept")) == [
+    `"Transept, levels 1–2",2027-10-04,2028-10-23,54,33160`,
+    `"Transept, level 3",2027-10-04,2028-01-31,16,9870`,
+    `"Transept, levels 3–5",2028-06-26,2028-10-23,16,26880`,
+  ]
+}
+
+test "the ticks survive a change of years and a reload, and the last can't be removed" {
+  set_time_limit(120s)
+  tab = open_example()
+  tick_only(tab, easter, [3])
+  tab.click("Prices and seasons")
+  tab.type(role(:field, "First year"), "2026")
+  tab.type(role(:field, "Years"), "4")
+  tab.click("Save")
+  tab.reload()
+  tab.click(easter)
+  expect tab.texts(css(".year b")) == ["2026", "2027", "2028", "2029"]
+  expect ticked(tab) == [3] and total(tab) == "€742,030"
+  expect all_levels.filter(level => tab.is_disabled(box(level))) == [3]
+}
+
+test "a tick is one step of Undo, and one that a bay lacks means nothing there" {
+  set_time_limit(120s)
+  tab = open_example()
+  tick_only(tab, easter, [2, 3, 4, 5, 6])
+  expect total(tab) == "€744,280"
+    and transept_rows(tab) == [
+      "Transept, level 1 Jan 31, 2028 22 9 €4,150 €6,400 Stays up",
+      "Transept, levels 2–3 Jan 31, 2028 22 9 €8,300 €12,800 Must be clear",
+    ]
+
+  tab.click("Undo")
+  expect total(tab) == "€746,530" and ticked(tab) == all_levels
+  tick_only(tab, easter, [6])
+  expect total(tab) == "€739,780"
+    and transept_rows(tab) == ["Transept, levels 1–3 Jan 31, 2028 22 9 €12,450 €19,200 Stays up"]
+}
+
+test "a job beneath the ticked levels isn't flagged" {
+  set_time_limit(120s)
+  tab = open_example()
+  tick_only(tab, light_show, [3, 4, 5, 6])
+  start(tab, "Clean the portal", "Jun 18, 2029")
+  expect tab.texts(css(".problem")) == [] and total(tab) == "€757,350"
+  tick_only(tab, light_show, [2, 3, 4, 5, 6])
+  tab.click(job("Clean the portal"))
+  expect tab.texts(css(".problem")) == ["Its scaffold is in the way of “Light show”."]
+  expect total(tab) == "€757,350"
+}
+
+test "a job is flagged if its removal meets a ticked level" {
+  set_time_limit(120s)
+  tab = open_example()
+  tick_only(tab, easter, [3])
+  start(tab, "Rose window", "Dec 6, 2027")
+  expect tab.texts(css(".problem")) == [] and total(tab) == "€738,980"
+  tab.type("Starts", "Dec 13, 2027")
+  expect tab.texts(css(".problem")) == ["Its scaffold is in the way of “Easter”."]
+  expect total(tab) == "€738,520"
+  tick_only(tab, easter, [4, 5, 6])
+  tab.click(job("Rose window"))
+  expect tab.texts(css(".problem")) == [] and total(tab) == "€734,200"
+}
+
+fn propose(tab: BrowserTab) {
+  tab.click("Propose a plan")
+  expect becomes_true(10s, () => tab.count(css(".searching")) == 0)
+}
+
+test "safe starts and proposals use the weeks in which only higher levels must be clear" {
+  set_time_limit(120s)
+  var plan = Plan(settings: Settings { teams: 3 })
+  survey = Job { id: 1, name: "Survey", trade: :survey, bay: :apse, level: 2, start: 14, weeks: 3 }
+  plan.put_job(Job { ..survey, is_pinned: true })
+  plan.put_job(Job {
+    ..survey,
+    id: 2,
+    name: "Cleaning",
+    trade: :cleaning,
+    level: 1,
+    start: 34,
+    weeks: 4,
+  })
+
+  plan.set_awaited(2, [1])
+  plan.put_closure(Closure { id: 3, name: "Feast", bays: [:apse], start: 18, weeks: 10 })
+  tab = open_with(plan)
+  tab.click(job("Cleaning"))
+  expect total(tab) == "€36,200"
+  expect tab.attribute(css(".track > :nth-child(1 of .opening)"), "style")
+      ?.starts_with("--from: 29;")
+    == true
+  propose(tab)
+  expect tab.texts(css("dialog footer button")) == ["Cancel"]
+  tab.click("Cancel")
+
+  tick_only(tab, css(".bar.closure"), [3])
+  tab.click(job("Cleaning"))
+  expect total(tab) == "€32,520"
+  expect tab.texts(css(".suggestion")) == ["Cheapest safe start May 3, 2027 €2,720 less"]
+  propose(tab)
+  expect tab.texts(css("dialog tbody tr[aria-rowindex]"))
+    == ["Cleaning Apse Aug 30, 2027 May 3, 2027"]
+  tab.click("Accept")
+  expect total(tab) == "€29,800"
+}
+
+test "a closure that names its level twice has one level, and keeps it" {
+  tab = open_small_plan()
+  tab.store(:unsent, "plan", json.encode(samples.small_plan()).replace("[1,2,3,4,5,6]", "[2,2]"))
+  tab.click(css(".bar.closure"))
+  expect ticked(tab) == [2] and tab.is_disabled(box(2))
+}
