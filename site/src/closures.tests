@@ -98,6 +98,11 @@ test "a tick is one step of Undo, and one that a bay lacks means nothing there" 
   tick_only(tab, easter, [6])
   expect total(tab) == "€739,780"
     and transept_rows(tab) == ["Transept, levels 1–3 Jan 31, 2028 22 9 €12,450 €19,200 Stays up"]
+  for bay in ["transept", "choir"] {
+    tab.click("Close")
+    tab.click(css("#closure-15-{bay}"))
+    expect tab.value("Name") == "Easter"
+  }
 }
 
 test "a job beneath the ticked levels isn't flagged" {

@@ -98,6 +98,7 @@
 .gap[data-verdict=leave_up], .legend .idle { background: color-mix(in srgb, var(--idle) 55%, transparent) }
 .gap[data-verdict=leave_up] span { background: var(--sheet); color: var(--foreground) }
 .gap:not([data-verdict=leave_up]) { border-top: 1px dashed color-mix(in srgb, var(--steel) 60%, transparent) }
+.chart .gap.in-front { z-index: 2 }
 .chart .gap:hover { box-shadow: inset 0 0 0 1px var(--steel) }
 .chart .gap.selected { box-shadow: inset 0 0 0 2px var(--foreground) }
 
@@ -180,13 +181,14 @@
 .chart .job.pinned { cursor: pointer }
 .job.pinned .name { left: 8px }
 
-.chart .closure, .legend .closed {
-  border-radius: 0;
+.closure .shade, .legend .closed {
   background: color-mix(in srgb, var(--closed) 20%, transparent);
   box-shadow: inset 1px 0 var(--closed), inset -1px 0 var(--closed);
 }
 
-.chart .closure, .chart .closure.selected { z-index: 1; color: var(--closed) }
+.chart .closure, .chart .closure.selected { z-index: 1; border-radius: 0; color: var(--closed) }
+.closure::before { content: ""; position: absolute; inset: 0; border: 1px dashed var(--closed) }
+.closure .shade { position: absolute; inset-inline: 0; pointer-events: none }
 .closure .name { inset: 0; display: grid; place-content: center; font-weight: 600; white-space: nowrap; writing-mode: vertical-rl; rotate: 180deg; overflow: hidden }
 
 /* The selected job's links, which lie over all the lanes */

@@ -91,6 +91,7 @@ view FrostBite(job: Job) {
   }
 }
 
+// The bar is as tall as its lane, so it can be held even in a bay that has none of its levels.
 pub view ClosureBar(closure: Closure, bay: Bay) {
   <Bar
     id="closure-{closure.id}-{bay.name}"
@@ -99,6 +100,15 @@ pub view ClosureBar(closure: Closure, bay: Bay) {
     aria-label="{closure.name}, {words.dates(planner.calendar, closure.span())}"
     style.--to={closure.span().to}
   >
+    for level in 1..=bay.levels if closure.levels.has(level) {
+      <i
+        class="shade leveled"
+        style.--lowest={level}
+        style.--highest={level}
+        style.--raised={layout.rows_of(bay).extra_in(1, level - 1)}
+        style.--taller={layout.rows_of(bay).extra_in(level, level)}
+      ></i>
+    }
     <span class="name">{closure.name}</span>
   </Bar>
 }

@@ -1,10 +1,10 @@
 import test_tabs { BrowserTab, css }
-import ../pages { busy_plans, job, open_small_plan, open_with, place, places }
+import ../pages { busy_plans, drag_to_week, job, open_small_plan, open_with, place, places }
 import ../rules/building { Bay }
 import ../rules/samples
 import ../rules/scaffold { Verdict }
 import ../rules/schedule { Block }
-import ../rules/work { Job }
+import ../rules/work { Closure, Job }
 
 with test_tabs
 
@@ -114,4 +114,43 @@ test "a double click in a lane with extra rows adds a job at the level that's th
   // The middle of the lane is in its fifth row.
   tab.double_click(css("[data-bay=tower] .track"))
   expect place(tab, job("New job")).ends_with("levels 3-3")
+}
+
+test "a closure shades just the ticked levels that its bay has, with their extra rows" {
+  var plan = samples.small_plan()
+  plan.put_job(Job { ..plan.jobs[1], id: 7 })
+  plan.put_closure(Closure { ..plan.closures[0], bays: [:tower, :apse], start: 80, levels: [5, 2] })
+  tab = open_with(plan)
+  for (bay, rows) in [("tower", [(3, 2), (6, 1)].list()), ("apse", [(2, 1)].list())] {
+    (lane, bar) = (css("[data-bay={bay}] .track"), css("[data-bay={bay}] .closure"))
+    (ground, outline) = (tab.bounding_box(lane), tab.bounding_box(bar))
+    shades = tab.bounding_boxes(css("[data-bay={bay}] .shade"))
+    expect shades.map(box => (ground.y + ground.height - box.y, box.height))
+      == rows.map(((top, count)) => (17.0 * F64(top), 17.0 * F64(count)))
+    expect shades.all(box => box.x == outline.x and box.width == outline.width)
+  }
+}
+
+test "a closure can be clicked and dragged in a bay that has none of its levels" {
+  var plan = samples.small_plan()
+  plan.put_closure(Closure { ..plan.closures[0], levels: [6] })
+  tab = open_with(plan)
+  expect tab.count(css(".shade")) == 0 and tab.bounding_box(css(".closure")).height == 3.5 * 17.0
+  tab.click(css(".closure"))
+  expect tab.value("Name") == "Feast"
+  drag_to_week(tab, css(".closure"), 40.0)
+  expect places(tab, "apse", ".closure") == ["weeks 40..41, levels all-all"]
+}
+
+test "a gap that stays up can be clicked, even if a closure lasts all of it" {
+  var plan = samples.small_plan()
+  plan.put_closure(Closure { ..plan.closures[0], start: 14, weeks: 10, levels: [3] })
+  tab = open_with(plan)
+  gap = css("[data-bay=apse] .gap")
+  tab.point_at(gap, 20.0, 8.0)
+  tab.pointer_down()
+  tab.pointer_up()
+  expect tab.texts(css(".verdict")) == ["It stays up, which saves €3,400."]
+  tab.click(css(".closure"))
+  expect tab.value("Name") == "Feast"
 }
