@@ -1,5 +1,6 @@
 // How the page writes sums, dates and findings.
 import locale
+import ./rules/building { Level, all_levels }
 import ./rules/calendar { Calendar }
 import ./rules/plan { BadLink }
 import ./rules/scaffold { Verdict }
@@ -27,6 +28,13 @@ pub fn dates(calendar: Calendar, span: Span) -> Text {
 pub fn place(block: Block) -> Text {
   if block.levels() == 1 { return "{block.bay.label}, level {block.lowest}" }
   "{block.bay.label}, levels {block.lowest}–{block.highest}"
+}
+
+pub fn levels(ticked: [Level]) -> Text {
+  names = all_levels.filter(level => ticked.has(level)).map(level => "{level}")
+  last = names.size - 1
+  if last == 0 { return "level {names[0]}" }
+  "levels {names[..last].join(", ")} and {names[last]}"
 }
 
 pub table verdict(verdict: Verdict) -> Str {

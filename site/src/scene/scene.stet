@@ -1,7 +1,7 @@
 // The cathedral as it would look in one week of the plan.
 import icons { Icon }
 import ../planner
-import ../rules/building { Bay }
+import ../rules/building { Bay, all_levels }
 import ../rules/spans { Span }
 import ../rules/work { Job }
 import ../words
@@ -94,7 +94,12 @@ view Diary(week: Int) {
     }
     for closure in planner.plan.closures if closure.span().has(week) {
       bays = Bay.all.count(bay => closure.bays.has(bay))
-      <li><b>{closure.name}</b>" keeps {bays.with_noun("bay", "bays")} clear"</li>
+      <li>
+        <b>{closure.name}</b>" keeps {bays.with_noun("bay", "bays")} clear"
+        if not all_levels.all(level => closure.levels.has(level)) {
+          " at {words.levels(closure.levels)}"
+        }
+      </li>
     }
   </ul>
 }

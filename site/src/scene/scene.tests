@@ -1,5 +1,8 @@
 import test_tabs { BrowserTab, css, wait }
-import ../pages { job, open_small_plan, place, point_at_week }
+import ../pages { job, open_small_plan, open_with, place, point_at_week }
+import ../rules/building { Level }
+import ../rules/samples
+import ../rules/work { Closure }
 
 with test_tabs
 
@@ -43,6 +46,22 @@ test "a closed bay is hung with bunting" {
   expect tab.count(css(".bunting")) == 1 and tab.count(css("[data-wall=apse] .bunting")) == 1
   expect tab.texts(css(".diary li"))
     == ["Frost-free. No scaffold is standing.", "Feast keeps 1 bay clear"]
+}
+
+test "a closure's line names its levels, unless all six are ticked" {
+  cases: List<(List<Level>, Text)> = [
+    ([3], " at level 3"),
+    ([6, 2, 2], " at levels 2 and 6"),
+    ([1, 2, 3, 4, 5, 5], " at levels 1, 2, 3, 4 and 5"),
+    ([6, 5, 4, 3, 2, 1], ""),
+  ]
+
+  (levels, ending) = cases[each(0..4)]
+  var plan = samples.small_plan()
+  plan.put_closure(Closure { ..plan.closures[0], levels })
+  tab = open_with(plan)
+  tab.type("Week shown", "18")
+  expect tab.texts(css(".diary li"))[1..] == ["Feast keeps 1 bay clear{ending}"]
 }
 
 test "the ruler picks the week, and winter shows what was left up" {

@@ -43,9 +43,10 @@ fn explain(gap: Decision) -> Text {
   }
 }
 
+// A closure that brings down any of the gap's levels brings down its highest.
 fn closures_in(gap: Decision) -> Text {
-  planner.plan.closures
-    .filter(closure => closure.bays.has(gap.block.bay) and closure.span().overlaps(gap.block.span))
+  planner.plan.site(gap.block.bay, planner.calendar)
+    .closures_against(gap.block.highest, gap.block.span)
     .map(closure => "“{closure.name}”")
     .join(" and ")
 }

@@ -65,3 +65,36 @@ test "a closed gap that's cheaper to rebuild anyway isn't one that could be left
   expect tab.texts(css(".bill .choices div"))
     == ["Decided gap by gap €45,200", "Always rebuilt €45,400", "Left up wherever allowed €45,200"]
 }
+
+test "a gap names just the closures that bring it down" {
+  var plan = small_plan()
+  fair = Closure { id: 7, name: "Fair", bays: [:tower], start: 34, weeks: 1, levels: [2] }
+  for closure in [
+    fair,
+    Closure { ..fair, id: 8, name: "Bells", levels: [3] },
+    Closure { ..fair, id: 9, name: "Flags", levels: [4] },
+    // Portal keeps level 2 up for all of this one.
+    Closure { ..fair, id: 10, name: "Wedding", start: 39 },
+  ] {
+    plan.put_closure(closure)
+  }
+
+  tab = open_with(plan)
+  tab.press_in("West tower, level 2, idle Aug 2, 2027 to Sep 26, 2027: must be clear", "enter")
+  expect tab.texts(css(".verdict"))
+    == ["It comes down, since the bay must be clear for “Fair”. That costs €3,200."]
+  tab.press_in("West tower, level 3, idle Aug 2, 2027 to May 7, 2028: must be clear", "enter")
+  expect tab.texts(css(".verdict"))
+    == ["It comes down, since the bay must be clear for “Fair” and “Bells”."]
+}
+
+test "a gap of several levels names a closure that brings down only its top" {
+  var plan = small_plan()
+  fair = Closure { id: 7, name: "Fair", bays: [:tower], start: 50, weeks: 1, levels: [1] }
+  plan.put_closure(fair)
+  plan.put_closure(Closure { ..fair, id: 8, name: "Bells", levels: [2] })
+  tab = open_with(plan)
+  tab.press_in("West tower, levels 1–2, idle Oct 25, 2027 to May 7, 2028: must be clear", "enter")
+  expect tab.texts(css(".verdict"))
+    == ["It comes down, since the bay must be clear for “Fair” and “Bells”. That costs €200."]
+}
