@@ -60,8 +60,10 @@ pub proof fn ticked_levels_are_clear(
   require is_schedule_of(plan, calendar, shown), calendar.weeks() == plan.settings.weeks()
   require plan.closures.has(closure), closure.bays.has(bay), closure.span().has(week)
   require closure.levels.has(level)
-  claim shown.stage(bay, level, week) == :absent
-    or any job in plan.jobs { job.bay == bay and job.level >= level and job.footprint().has(week) }
+  claim shown.stage(bay, level, week) == :absent or any job in plan.jobs {
+    job.bay == bay and job.level >= level and job.footprint().has(week)
+  }
+
   claim every job in plan.jobs {
     if job.bay == bay and job.level >= level and job.footprint().has(week) {
       problems_of(plan, calendar, job).has(:closed(closure.name))
@@ -73,23 +75,106 @@ pub proof fn ticked_levels_are_clear(
   }
 
   site = plan.site(bay, calendar)
-  if shown.stage(bay, level, week) != :absent { stands_for_a_job(site, shown, bay, level, week) }
+  if shown.stage(bay, level, week) != :absent {
+    stands_for_a_job(site, shown, closure, bay, level, week)
+  }
 }
 
-proof fn stands_for_a_job(site: Site, shown: Schedule, bay: Bay, level: Level, week: Week) {
+proof fn stands_for_a_job(
+  site: Site,
+  shown: Schedule,
+  closure: Closure,
+  bay: Bay,
+  level: Level,
+  week: Week,
+) {
   require is_right_for(site, bay, shown.rentals, shown.decisions)
-  require any closure in site.closures { closure.span().has(week) and closure.levels.has(level) }
+  require site.closures.has(closure), closure.span().has(week), closure.levels.has(level)
   require shown.stage(bay, level, week) != :absent
   claim any job in site.jobs { job.level >= level and job.footprint().has(week) }
 
   rented_as_it_should_be(site, shown, bay, level, week - 1)
   rented_as_it_should_be(site, shown, bay, level, week)
   rented_as_it_should_be(site, shown, bay, level, week + 1)
+  scaffold.ticked_level_is_never_idle(site, closure, level, week)
+  if not site.needs(level, week) {
+    needed_next_to_a_gap(site, level, week, week - 1)
+    needed_next_to_a_gap(site, level, week, week + 1)
+  }
+}
+
+// A level that stands just before or after a week in which it doesn't is needed then.
+proof fn needed_next_to_a_gap(site: Site, level: Int, week: Week, next: Int) {
+  require not should_stand(site, level, week), next == week - 1 or next == week + 1
+  claim if should_stand(site, level, next) { site.needs(level, next) }
 }
 
 proof fn rented_as_it_should_be(site: Site, shown: Schedule, bay: Bay, level: Int, week: Int) {
   require is_right_for(site, bay, shown.rentals, shown.decisions)
   claim if is_rented(shown.rentals, bay, level, week) { should_stand(site, level, week) }
+}
+
+// A closure never takes down scaffold that could stay and is cheaper left up. An idle level could
+// stay if, in each week of its gap, all the ticked levels at or beneath it are there anyway.
+pub proof fn nothing_comes_down_in_vain(
+  plan: Plan,
+  calendar: Calendar,
+  shown: Schedule,
+  bay: Bay,
+  level: Level,
+  gap: Span,
+) {
+  spec site = plan.site(bay, calendar)
+
+  require is_schedule_of(plan, calendar, shown), level <= bay.levels
+  require site.is_idle_gap(level, gap), site.rent(gap) < site.rates.removal + site.rates.erection
+  require every closure in plan.closures {
+    every ticked in closure.levels {
+      every week in gap.from..gap.to {
+        if closure.bays.has(bay) and closure.span().has(week) and ticked <= level {
+          any job in plan.jobs {
+            job.bay == bay and job.level >= ticked and job.stay().has(week)
+          }
+        }
+      }
+    }
+  }
+
+  claim every week in gap.from..gap.to { shown.stage(bay, level, week) == :standing }
+
+  prove every job in plan.jobs {
+    if job.bay == bay { site.jobs.has(job) }
+  }
+
+  prove every closure in site.closures { plan.closures.has(closure) and closure.bays.has(bay) }
+  prove every closure in site.closures {
+    every ticked in closure.levels {
+      every week in gap.from..gap.to {
+        if closure.span().has(week) and ticked <= level { site.needs(ticked, week) }
+      }
+    }
+  }
+
+  prove not site.must_be_clear(level, gap)
+  prove every week in gap.from..gap.to { should_stand(site, level, week) }
+  prove every week in gap.from..gap.to { is_rented(shown.rentals, bay, level, week) }
+}
+
+// A closure with every level ticked keeps its bays wholly clear. It flags any job that it meets
+// there, and brings down any idle level.
+pub proof fn six_ticks_close_the_bay(
+  closure: Closure,
+  job: Job,
+  site: Site,
+  level: Level,
+  week: Int,
+) {
+  require every any_level: Level { closure.levels.has(any_level) }
+  claim job.is_in_the_way_of(closure)
+    == (closure.bays.has(job.bay) and closure.span().overlaps(job.footprint()))
+  claim if not site.needs(level, week) {
+    site.brings_down(closure, level, week) == closure.span().has(week)
+  }
 }
 
 // Nothing is paid for before the first job that's as high as it, or after the last. So every

@@ -2,6 +2,7 @@
 import ./building { Level }
 import ./site { Site }
 import ./spans { Span, covers }
+import ./work { Closure }
 
 pub type Verdict = leave_up | rebuild | must_clear
 
@@ -118,7 +119,7 @@ pub fn derive(site: Site, levels: Level) -> List<Tier> {
   claim every i, tier in result {
     every week in 0..site.weeks() {
       if tier.stands(week) and any closure in site.closures {
-        closure.span().has(week) and any ticked in closure.levels { ticked == i + 1 }
+        closure.span().has(week) and closure.levels.has(i + 1)
       } {
         any job in site.jobs { job.level > i and job.stay().has(week) }
       }
@@ -148,6 +149,18 @@ pub fn derive(site: Site, levels: Level) -> List<Tier> {
     stands_as_it_should(site, i + 1, tier, week)
   }
 
+  prove every i, tier in tiers {
+    every closure in site.closures {
+      every week in closure.start..closure.span().to {
+        if tier.stands(week) and closure.levels.has(i + 1) { site.needs(i + 1, week) }
+      }
+    }
+  } by {
+    if tier.stands(week) and closure.levels.has(i + 1) {
+      ticked_level_is_never_idle(site, closure, i + 1, week)
+    }
+  }
+
   tiers
 }
 
@@ -163,6 +176,13 @@ proof fn stands_as_it_should(site: Site, level: Int, tier: Tier, week: Int) {
       }
     }
   }
+}
+
+pub proof fn ticked_level_is_never_idle(site: Site, closure: Closure, level: Level, week: Int) {
+  require site.closures.has(closure), closure.levels.has(level), closure.span().has(week)
+  claim if should_stand(site, level, week) { site.needs(level, week) }
+
+  prove site.needs(level, week) or site.brings_down(closure, level, week)
 }
 
 spec fn rests_on(upper: Tier, lower: Tier) -> Bool {

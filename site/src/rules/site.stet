@@ -20,9 +20,9 @@ pub fn Site.needs(self, level: Int, week: Int) -> Bool {
 
 // A closure brings down each ticked level that's idle, and with it all the levels above. A ticked
 // level that a flagged job needs stands anyway, so nothing has to come down for its sake.
-pub spec fn Site.brings_down(self, closure: Closure, level: Int, week: Int) -> Bool {
+pub fn Site.brings_down(self, closure: Closure, level: Int, week: Int) -> Bool {
   closure.span().has(week)
-    and any ticked in closure.levels { ticked <= level and not @needs(ticked, week) }
+    and closure.levels.any(ticked => ticked <= level and not @needs(ticked, week))
 }
 
 pub spec fn Site.must_be_clear(self, level: Int, span: Span) -> Bool {
@@ -33,18 +33,21 @@ pub spec fn Site.must_be_clear(self, level: Int, span: Span) -> Bool {
 
 // The closures that bring a level down in some week of the span.
 pub fn Site.closures_against(self, level: Int, span: Span) -> List<Closure> {
-  claim every closure: Closure {
-    result.has(closure)
-      == (@closures.has(closure)
-        and any week in span.from..span.to { @brings_down(closure, level, week) })
+  claim every closure in result {
+    @closures.has(closure) and any week in span.from..span.to { @brings_down(closure, level, week) }
+  }
+
+  claim every closure in @closures {
+    every week in span.from..span.to {
+      if @brings_down(closure, level, week) { result.has(closure) }
+    }
   }
 
   claim result.is_empty() == not @must_be_clear(level, span)
 
   @closures.filter(closure => {
-    any week in max(span.from, closure.start)..min(span.to, closure.span().to) {
-      closure.levels.any(ticked => ticked <= level and not @needs(ticked, week))
-    }
+    closure.span().overlaps(span)
+      and any week in span.from..span.to { @brings_down(closure, level, week) }
   })
 }
 

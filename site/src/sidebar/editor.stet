@@ -107,7 +107,12 @@ pub view ClosureEditor(closure: Closure) {
   }
 
   fn set_ticked(level: Level, is_ticked: Bool) {
-    levels = building.all_levels.filter(other => if other == level { is_ticked } else { closure.levels.has(other) })
+    levels = building.all_levels.filter(other => if other == level {
+      is_ticked
+    } else {
+      closure.levels.has(other)
+    })
+
     save(Closure { ..closure, levels })
   }
 
