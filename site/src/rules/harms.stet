@@ -70,10 +70,6 @@ pub proof fn ticked_levels_are_clear(
     }
   }
 
-  prove every job in plan.jobs {
-    if job.footprint().has(week) { closure.span().overlaps(job.footprint()) }
-  }
-
   site = plan.site(bay, calendar)
   if shown.stage(bay, level, week) != :absent {
     stands_for_a_job(site, shown, closure, bay, level, week)
@@ -94,19 +90,8 @@ proof fn stands_for_a_job(
   claim any job in site.jobs { job.level >= level and job.footprint().has(week) }
 
   rented_as_it_should_be(site, shown, bay, level, week - 1)
-  rented_as_it_should_be(site, shown, bay, level, week)
   rented_as_it_should_be(site, shown, bay, level, week + 1)
   scaffold.ticked_level_is_never_idle(site, closure, level, week)
-  if not site.needs(level, week) {
-    needed_next_to_a_gap(site, level, week, week - 1)
-    needed_next_to_a_gap(site, level, week, week + 1)
-  }
-}
-
-// A level that stands just before or after a week in which it doesn't is needed then.
-proof fn needed_next_to_a_gap(site: Site, level: Int, week: Week, next: Int) {
-  require not should_stand(site, level, week), next == week - 1 or next == week + 1
-  claim if should_stand(site, level, next) { site.needs(level, next) }
 }
 
 proof fn rented_as_it_should_be(site: Site, shown: Schedule, bay: Bay, level: Int, week: Int) {
@@ -142,11 +127,6 @@ pub proof fn nothing_comes_down_in_vain(
 
   claim every week in gap.from..gap.to { shown.stage(bay, level, week) == :standing }
 
-  prove every job in plan.jobs {
-    if job.bay == bay { site.jobs.has(job) }
-  }
-
-  prove every closure in site.closures { plan.closures.has(closure) and closure.bays.has(bay) }
   prove every closure in site.closures {
     every ticked in closure.levels {
       every week in gap.from..gap.to {
@@ -157,7 +137,6 @@ pub proof fn nothing_comes_down_in_vain(
 
   prove not site.must_be_clear(level, gap)
   prove every week in gap.from..gap.to { should_stand(site, level, week) }
-  prove every week in gap.from..gap.to { is_rented(shown.rentals, bay, level, week) }
 }
 
 // A closure with every level ticked keeps its bays wholly clear. It flags any job that it meets
