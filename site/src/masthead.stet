@@ -35,8 +35,10 @@ pub view Masthead() {
       "Prices and seasons"
     </button>
     <button on.click={proposing.open()}><Icon name={icons.wand_sparkles}/>"Propose a plan"</button>
-    <button on.click={editing.add_closure()}><Icon name={icons.flag}/>"Keep a bay clear"</button>
-    <button class="primary" on.click={editing.add_job()}>
+    <button data-once="" on.click={editing.add_closure()}>
+      <Icon name={icons.flag}/>"Keep a bay clear"
+    </button>
+    <button class="primary" data-once="" on.click={editing.add_job()}>
       <Icon name={icons.plus}/>"Add a job"
     </button>
   </header>

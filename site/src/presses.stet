@@ -1,0 +1,59 @@
+// Keeps a double click, or a double tap, to the one thing that it was aimed at. Its first half may
+// close a dialog or open a card, and the second then lands on whatever has come to lie there. Stet
+// drops that half's click, but the timeline and the slider act on its other events.
+import browser
+
+// Where and when a press was let go, and on what.
+data Press { control: Element, x: F64, y: F64, time: F64 }
+
+// The browser counts a press's clicks only after it has begun, so until then these have to do.
+const double_press_ms = 500.0
+const mouse_reach = 5.0
+const finger_reach = 30.0
+
+var first: Press? = none
+
+// What's known of the press that's under way, if it's the second half of a double one.
+var is_misaimed = false
+var is_dropped = false
+
+pub fn guard() {
+  document.on_pointerdown(event => begin(event), capture: true)
+  document.on_touchstart(event => if @is_dropped { swallow(event) }, capture: true, passive: false)
+  document.on_pointerup(event => finish(event), capture: true)
+  document.on_mousedown(event => count(event), capture: true)
+  document.on_click(event => count(event), capture: true)
+  document.on_dblclick(event => count(event), capture: true)
+}
+
+fn begin(event: browser.PointerEvent) {
+  (@is_misaimed, @is_dropped) = (false, false)
+  earlier = @first else return
+  @is_misaimed = earlier.control.matches("dialog button, [data-once]") or has_gone(earlier)
+  reach = if event.pointer_type == "mouse" { mouse_reach } else { finger_reach }
+  @is_dropped = @is_misaimed
+    and event.time_stamp - earlier.time <= double_press_ms
+    and (event.client_x - earlier.x).hypot(event.client_y - earlier.y) <= reach
+  if @is_dropped { event.stop_propagation() }
+}
+
+fn has_gone(press: Press) -> Bool {
+  not press.control.contains(document.element_from_point(press.x, press.y))
+}
+
+fn finish(event: browser.PointerEvent) {
+  if @is_dropped { return }
+  target = event.target_element else return
+  control = target.closest("button, label") else target
+  @first = Press { control, x: event.client_x, y: event.client_y, time: event.time_stamp }
+}
+
+fn count(event: MouseEvent) {
+  @is_dropped = @is_misaimed and event.detail > 1
+  if @is_dropped { swallow(event) }
+}
+
+fn swallow(event: Event) {
+  event.stop_propagation()
+  event.prevent_default()
+}
