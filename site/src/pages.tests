@@ -15,6 +15,14 @@ pub fn open_with(plan: Plan) -> BrowserTab {
 
 pub fn open_example() -> BrowserTab { open_with(example.plan()) }
 
+pub fn open_example_by_touch(width: Int, height: Int) -> BrowserTab {
+  tab = open_blank_tab()
+  tab.add_touch_screen()
+  tab.resize(width, height)
+  tab.visit("/")
+  tab
+}
+
 pub fn open_small_plan() -> BrowserTab { open_with(samples.small_plan()) }
 
 // Generated plans of two and of six years. Each has every kind of gap, and a job at both ends.
