@@ -1,15 +1,22 @@
 // Taps and drags by a finger, which seldom holds still.
 import test_tabs { BrowserTab, css, wait }
 import ../pages { job, open_example_by_touch }
+import ../rules/building { Bay }
 
 with test_tabs
 
-// Lands on the middle of a piece, goes through some points that are measured from there, and lifts.
-fn touch(tab: BrowserTab, piece: Str, path: [(F64, F64)]) {
-  box = tab.bounding_box(piece)
-  (x, y) = (box.width / 2.0, box.height / 2.0)
+// Lands `along` a piece, goes through some points that are measured from there, and lifts.
+fn touch(tab: BrowserTab, piece: Str, path: [(F64, F64)], along: F64 = 0.5) {
+  size = tab.bounding_box(piece)
+  (x, y) = (size.width * along, size.height / 2.0)
   tab.finger_down(piece, x, y)
-  for (right, down) in path { tab.finger_move(piece, x + right, y + down) }
+  landed = tab.bounding_box(piece)
+  for (right, down) in path {
+    // The piece may have followed the finger.
+    shift = tab.bounding_box(piece).x - landed.x
+    tab.finger_move(piece, x + right - shift, y + down)
+  }
+
   tab.finger_up()
 }
 
@@ -25,4 +32,44 @@ test "a tap that moves a pixel opens its job, and presses nothing in the card th
   touch(tab, job(name), [(0.0, 1.0)])
   expect is_untouched(tab)
   expect tab.value("Name") == name and not tab.is_checked("Pin its start")
+}
+
+// Every job, closure and gap on the timeline.
+fn pieces(tab: BrowserTab) -> List<Text> {
+  Bay.all.flat_map(bay => {
+    track = "[data-bay={bay.name}] .track"
+    List.filled_by(tab.count(css("{track} > button")), i => {
+      css("{track} > :nth-child({i + 1} of button)")
+    })
+  })
+}
+
+test "a tap on any job, closure or gap opens its card and does nothing else" {
+  set_time_limit(180s)
+  (width, height) = each((820, 1180), (768, 1024), (390, 844))
+
+  // The browser takes both for a tap, though the second strays far enough to begin a drag.
+  path = each([(0.0, 1.0)].list(), [(13.0, 0.0), (0.0, 0.0)].list())
+  tab = open_example_by_touch(width, height)
+  tab.set_frame_rate(4)
+  expect pieces(tab).size == 26
+  for piece in pieces(tab) {
+    // Easter covers the middle of the Transept's gap.
+    touch(tab, piece, path, along: 0.25)
+    expect is_untouched(tab) and tab.is_focused(piece) and tab.is_visible(css(".editor"))
+    expect tab.attribute(piece, "class")?.contains("selected") == true
+    tab.press("escape")
+    wait(1s)
+  }
+}
+
+test "a double tap on a job opens it, and presses nothing in its card" {
+  tab = open_example_by_touch(820, 1180)
+  box = tab.bounding_box(job("Parapet"))
+  for _ in 0..2 {
+    tab.finger_down(css("html"), box.x + box.width / 2.0, box.y + box.height / 2.0)
+    tab.finger_up()
+  }
+
+  expect is_untouched(tab) and tab.value("Name") == "Parapet"
 }
