@@ -2,12 +2,13 @@
 // close a dialog or open a card, and the second then lands on whatever has come to lie there. Stet
 // drops that half's click, but the timeline and the slider act on its other events.
 import browser
+import page { Window }
 
-// Where and when a press was let go, and on what.
-data Press { control: Element, x: F64, y: F64, time: F64 }
+// Where a press was let go, and on what.
+data Press { control: Element, x: F64, y: F64 }
 
 // The browser counts a press's clicks only after it has begun, so until then these have to do.
-const double_press_ms = 500.0
+const double_press_time = 500ms
 const mouse_reach = 5.0
 const finger_reach = 30.0
 
@@ -32,7 +33,7 @@ fn begin(event: browser.PointerEvent) {
   @is_misaimed = earlier.control.matches("dialog button, [data-once]") or has_gone(earlier)
   reach = if event.pointer_type == "mouse" { mouse_reach } else { finger_reach }
   @is_dropped = @is_misaimed
-    and event.time_stamp - earlier.time <= double_press_ms
+    and expect_second.running
     and (event.client_x - earlier.x).hypot(event.client_y - earlier.y) <= reach
   if @is_dropped { event.stop_propagation() }
 }
@@ -45,7 +46,16 @@ fn finish(event: browser.PointerEvent) {
   if @is_dropped { return }
   target = event.target_element else return
   control = target.closest("button, label") else target
-  @first = Press { control, x: event.client_x, y: event.client_y, time: event.time_stamp }
+  @first = Press { control, x: event.client_x, y: event.client_y }
+  expect_second()
+}
+
+// The time counts from the next frame, since a large plan can keep the second half waiting.
+action expect_second() {
+  restart if running
+
+  _ = await Window.next_frame()
+  await sleep(double_press_time)
 }
 
 fn count(event: MouseEvent) {

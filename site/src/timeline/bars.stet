@@ -31,6 +31,8 @@ view Bar(id: HtmlName, item: Item, children: view(), ...button) {
     on.pointermove={dragging.follow(item, event)}
     on.pointerup={dragging.drop(event)}
     on.pointercancel={dragging.cancel()}
+    // A finger's click would go to whatever is under it by now, which may be the item's card.
+    on.touchend={event.prevent_default()}
     on.keydown={
       if dragging.is_holding() { return }
       if event.key is "Delete" | "Backspace" {

@@ -36,8 +36,10 @@ pub fn follow(item: Item, event: PointerEvent) {
 }
 
 pub fn drop(event: PointerEvent) {
-  if @hold?.pointer != event.id { return }
+  held = copy @hold else return
+  if held.pointer != event.id { return }
   @hold = none
+  selection.choose(held.choice)
   planner.place(planner.draft else return)
 }
 
