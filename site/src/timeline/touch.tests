@@ -73,3 +73,20 @@ test "a double tap on a job opens it, and presses nothing in its card" {
 
   expect is_untouched(tab) and tab.value("Name") == "Parapet"
 }
+
+test "a tap that slips a few pixels moves nothing, and a drag of eight weeks does" {
+  tab = open_example_by_touch(390, 844)
+  belfry = job("Repoint the belfry")
+  tab.scroll_by(css(".legend"), 0.0, 300.0)
+  expect tab.bounding_box(belfry).y < 422.0
+  for slip in [3.0, 8.0] {
+    touch(tab, belfry, [(slip, 0.0)])
+    expect tab.value("Name") == "Repoint the belfry" and is_untouched(tab)
+    expect tab.name_of(belfry) == "Repoint the belfry, May 24, 2027 to Aug 29, 2027"
+    tab.click("Close")
+  }
+
+  touch(tab, belfry, [(8.0 * tab.bounding_box(css("#ruler")).width / 156.0, 0.0)])
+  expect tab.name_of(belfry) == "Repoint the belfry, Jul 19, 2027 to Oct 24, 2027"
+  expect tab.texts(css(".total")) == ["€748,020"]
+}
