@@ -87,6 +87,32 @@ test "a tap that slips a few pixels moves nothing, and a drag of eight weeks doe
   }
 
   touch(tab, belfry, [(8.0 * tab.bounding_box(css("#ruler")).width / 156.0, 0.0)])
-  expect tab.name_of(belfry) == "Repoint the belfry, Jul 19, 2027 to Oct 24, 2027"
+  expect tab.name_of(belfry) == "Repoint the belfry, Jul 19, 2027 to Oct 24, 2027, needs attention"
   expect tab.texts(css(".total")) == ["€748,020"]
+}
+
+// Each piece, how far along it to land, and its dates before and after a drag of one week.
+const holds: List<(Text, F64, Text, Text)> = [
+  ("#job-1", 0.25, "Apr 12, 2027 to May 9, 2027", "Apr 19, 2027 to May 16, 2027"),
+  ("#job-1", 0.9, "Apr 12, 2027 to May 9, 2027", "Apr 12, 2027 to May 16, 2027"),
+  ("#closure-16-tower", 0.5, "Jun 18, 2029 to Sep 2, 2029", "Jun 25, 2029 to Sep 9, 2029"),
+  ("#closure-16-tower", 0.95, "Jun 18, 2029 to Sep 2, 2029", "Jun 18, 2029 to Sep 9, 2029"),
+]
+
+test "a finger moves or stretches nothing within ten pixels, and beyond them can end a week away" {
+  set_time_limit(120s)
+  (selector, along, before, after) = each(holds)
+  (tab, piece) = (open_example_by_touch(390, 844), css(selector))
+  tab.set_frame_rate(4)
+  for slip in [(10.0, 0.0), (-10.0, 0.0), (3.0, 0.0), (6.0, -8.0), (-7.0, 7.0)] {
+    touch(tab, piece, [slip], along: along)
+    expect tab.name_of(piece).ends_with(before) and is_untouched(tab)
+    expect tab.is_visible(css(".editor"))
+    tab.press("escape")
+    wait(1s)
+  }
+
+  // A week is five pixels wide here.
+  touch(tab, piece, [(11.0, 0.0), (5.0, 0.0)], along: along)
+  expect tab.name_of(piece).ends_with(after)
 }
