@@ -4,10 +4,20 @@ import ../planner
 import ../rules/moves { Grip, Item }
 import ../selection { Choice }
 
-// `from` is where the pointer was pressed, in weeks. `origin` is the item as it was when the
-// pointer first moved. It isn't taken at the press, which may yet save a half-typed field of that
-// item.
-data Hold { choice: Choice, grip: Grip, pointer: Int, from: F64, origin: Item? = none }
+// How many pixels a finger or a pen can slip, and still be making a tap.
+const tap_reach = 10.0
+
+// `landed` is where the pointer was pressed in pixels, and `from` is that in weeks. `origin` is the
+// item as it was when the drag began. It isn't taken at the press, which may yet save a half-typed
+// field of that item.
+data Hold {
+  choice: Choice,
+  grip: Grip,
+  pointer: Int,
+  landed: (F64, F64),
+  from: F64,
+  origin: Item? = none,
+}
 
 var hold: Hold? = none
 
@@ -19,7 +29,7 @@ pub fn week_at(event: PointerEvent) -> F64 {
 
 pub fn press(item: Item, grip: Grip, event: PointerEvent) {
   if event.button != 0 or planner.draft is not none { return }
-  @hold = Hold { choice: selection.choice_of(item), grip, pointer: event.id, from: week_at(event) }
+  @hold = Hold { choice: selection.choice_of(item), grip, pointer: event.id, landed: (event.client_x, event.client_y), from: week_at(event) }
 }
 
 pub fn follow(item: Item, event: PointerEvent) {
@@ -28,11 +38,17 @@ pub fn follow(item: Item, event: PointerEvent) {
 
   // The planner drops its draft if the plan changes some other way, and that ends the drag too.
   if held.origin is not none and planner.draft is none { return cancel() }
+  if held.origin is none and is_tap(held, event) { return }
   origin = copy held.origin else item
   weeks = (week_at(event) - held.from).round().to_int_clamped(-1000, 1000)
   planner.show_draft(origin.dragged(held.grip, weeks, planner.calendar.weeks()))
   selection.choose(held.choice)
   @hold = Hold { ..held, origin }
+}
+
+fn is_tap(held: Hold, event: PointerEvent) -> Bool {
+  (x, y) = held.landed
+  (event.touch or event.pen) and (event.client_x - x).hypot(event.client_y - y) <= tap_reach
 }
 
 pub fn drop(event: PointerEvent) {
