@@ -15,11 +15,12 @@ pub const commands: List<Command<Shortcut>> = [
 var listener = shortcuts.Listener()
 
 pub fn press(event: KeyEvent) {
-  shortcut = @listener.press(event, commands) else return
+  // No field keeps these keys, since the browser's own undo would reach into what's been saved.
+  shortcut = @listener.press(KeyEvent { ..event, in_text_field: false }, commands) else return
   was_dragging = dragging.is_holding()
   dragging.cancel()
   match shortcut {
-    :undo => planner.undo()
+    :undo => if not editing.take_back_typing() { planner.undo() }
     :redo => planner.redo()
     :let_go => if not was_dragging { editing.close() }
   }

@@ -45,6 +45,20 @@ fn save_typing() {
   if document.active_element is some(field) and field.matches(".editor input") { field.blur() }
 }
 
+// Returns false if the field that has the focus holds nothing unsaved. Each of a card's text fields
+// has its saved text in `data-saved`.
+pub fn take_back_typing() -> Bool {
+  field = document.active_element?.as<HTMLInputElement>() else return false
+  saved = field.get_attribute("data-saved") else return false
+  typed = field.value
+  if typed == saved { return false }
+
+  // The text is typed back in, so that a field's list of matches follows it.
+  field.select()
+  _ = document.exec_command(:insert_text, saved)
+  field.value != typed
+}
+
 pub action close() {
   skip if running
 

@@ -6,7 +6,7 @@ import ../planner
 import ../rules/building { Bay, Level }
 import ../rules/moves { Item }
 import ../rules/plan { DoesNotFit, IsPinned }
-import ../rules/work { Closure, Job, Trade, Week }
+import ../rules/work { Closure, Job, Trade, Week, Weeks }
 import ../selection
 import ../words
 import ./findings { Problems }
@@ -54,25 +54,9 @@ pub view JobEditor(job: Job) {
           }
         </select>
       </label>
-      <label>
-        "Weeks of work"
-        <input
-          type="number"
-          min="1"
-          value={job.weeks}
-          on.change={save(Job { ..job, weeks: value })}
-        />
-      </label>
+      <WeeksField label="Weeks of work" weeks={job.weeks} on.enter={save(Job { ..job, weeks: value })}/>
       if job.trade.uses_mortar {
-        <label>
-          "Weeks to cure"
-          <input
-            type="number"
-            min="1"
-            value={job.cure_weeks}
-            on.change={save(Job { ..job, cure_weeks: value })}
-          />
-        </label>
+        <WeeksField label="Weeks to cure" weeks={job.cure_weeks} on.enter={save(Job { ..job, cure_weeks: value })}/>
       }
       <label class="whole-row">
         <input
@@ -120,15 +104,7 @@ pub view ClosureEditor(closure: Closure) {
     <div class="fields">
       <NameField name={closure.name} on.rename={save(Closure { ..closure, name: value })}/>
       <StartField item={@item} on.pick={save(Closure { ..closure, start: value })}/>
-      <label>
-        "Weeks clear"
-        <input
-          type="number"
-          min="1"
-          value={closure.weeks}
-          on.change={save(Closure { ..closure, weeks: value })}
-        />
-      </label>
+      <WeeksField label="Weeks clear" weeks={closure.weeks} on.enter={save(Closure { ..closure, weeks: value })}/>
     </div>
     <fieldset class="fields">
       <legend>"Bays that must be clear"</legend>
@@ -200,15 +176,24 @@ pub view Card(title: Str, item: Item? = none, children: view()) {
 // there's nothing to erase before typing.
 view NameField(name: Text, on.rename: Text) {
   is_stock = name == editing.new_job_name or name == editing.new_closure_name
+  text = if is_stock { "" } else { name }
 
   <label class="whole-row">
     "Name"
     <input
       id="item-name"
       placeholder={name}
-      value={if is_stock { "" } else { name }}
+      value={text}
+      data-saved={text}
       on.change={if not value.is_blank() { on.rename(value.trim()) }}
     />
+  </label>
+}
+
+view WeeksField(label: Str, weeks: Weeks, on.enter: Weeks) {
+  <label>
+    {label}
+    <input type="number" min="1" value={weeks} data-saved="{weeks}" on.change={on.enter(value)}/>
   </label>
 }
 

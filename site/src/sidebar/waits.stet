@@ -26,6 +26,7 @@ pub view WaitsField(job: Job) {
     <combobox.MultiSelect
       id="waits-for"
       placeholder="Choose a job"
+      data-saved=""
       chosen={@others.filter(other => @awaited.has(other.id)).map(option_of)}
       options={@matches.map(option_of)}
       on.search={@search = value}
