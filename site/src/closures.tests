@@ -11,6 +11,7 @@ import ./rules/work { Closure, Job }
 with test_tabs, Intl = messages.English {}
 
 const easter = css("#closure-15-transept")
+const procession = css("#closure-17-transept")
 const light_show = css("#closure-16-tower")
 
 fn box(level: Level) -> Text { role(:checkbox, "Level {level}") }
@@ -179,4 +180,46 @@ test "a closure that names its level twice has one level, and keeps it" {
   tab.store(:unsent, "plan", json.encode(samples.small_plan()).replace("[1,2,3,4,5,6]", "[2,2]"))
   tab.click(css(".bar.closure"))
   expect ticked(tab) == [2] and tab.is_disabled(box(2))
+}
+
+// Adds a closure with Easter's bays and weeks, and closes its card.
+fn add_procession(tab: BrowserTab, levels: [Level]) {
+  tab.click("Keep a bay clear")
+  tab.type("Name", "Procession")
+  for bay in ["Transept", "Choir", "West tower"] { tab.click(role(:checkbox, bay)) }
+  tab.type("Starts", "Apr 3, 2028")
+  tab.type("Weeks clear", "3")
+  tick_only(tab, procession, levels)
+  tab.click("Close")
+}
+
+// Presses the middle of a level in Easter's second week, and lets go some weeks later.
+fn press_level(tab: BrowserTab, bay: Str, level: Level, weeks: Int = 0) {
+  track = css("[data-bay={bay}] .track")
+  lane = tab.bounding_box(track)
+  (week, y) = (lane.width / 156.0, lane.height - 17.0 * (F64(level) - 0.5))
+  tab.point_at(track, 66.5 * week, y)
+  tab.pointer_down()
+  tab.point_at(track, (66.5 + F64(weeks)) * week, y)
+  tab.pointer_up()
+}
+
+test "two closures in the same weeks are each clicked and dragged by their own levels" {
+  set_time_limit(120s)
+  tab = open_example()
+  tick_only(tab, easter, [3])
+  add_procession(tab, [1])
+  for bay in ["transept", "choir"] {
+    for (level, name) in [(3, "Easter"), (1, "Procession")] {
+      press_level(tab, bay, level)
+      expect tab.value("Name") == name
+    }
+  }
+
+  press_level(tab, "transept", 3, weeks: -21)
+  expect tab.name_of(easter) == "Easter, Nov 8, 2027 to Nov 28, 2027"
+  expect tab.name_of(procession) == "Procession, Apr 3, 2028 to Apr 23, 2028"
+  tab.click(job("Rose window"))
+  expect tab.texts(css(".problem")) == ["Its scaffold is in the way of “Easter”."]
+  expect total(tab) == "€746,530"
 }
