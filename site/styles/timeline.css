@@ -51,7 +51,7 @@
 .lane-name {
   position: sticky;
   left: 0;
-  z-index: 6;
+  z-index: 7;
   display: flex;
   align-items: end;
   justify-content: space-between;
@@ -98,7 +98,7 @@
 .gap[data-verdict=leave_up], .legend .idle { background: color-mix(in srgb, var(--idle) 55%, transparent) }
 .gap[data-verdict=leave_up] span { background: var(--sheet); color: var(--foreground) }
 .gap:not([data-verdict=leave_up]) { border-top: 1px dashed color-mix(in srgb, var(--steel) 60%, transparent) }
-.chart .gap.in-front { z-index: 2 }
+.chart .gap.in-front { z-index: 4 }
 .chart .gap:hover { box-shadow: inset 0 0 0 1px var(--steel) }
 .chart .gap.selected { box-shadow: inset 0 0 0 2px var(--foreground) }
 
@@ -119,8 +119,8 @@
   touch-action: pan-y;
 }
 
-.chart .bar.selected { z-index: 4; box-shadow: 0 0 0 2px var(--foreground), 0 3px 8px #0005 }
-.chart .bar.held { z-index: 5; cursor: grabbing }
+.chart .bar.selected { z-index: 5; box-shadow: 0 0 0 2px var(--foreground), 0 3px 8px #0005 }
+.chart .bar.held { z-index: 6; cursor: grabbing }
 .bar span { position: absolute; top: 0; bottom: 0; pointer-events: none }
 
 /* A handle never takes more than a third of its bar, so a short bar can still be moved. */
@@ -141,7 +141,7 @@
 }
 
 .chart .job {
-  z-index: 2;
+  z-index: 4;
   border-radius: 3px;
   color: #2a2017;
   outline: 1px solid var(--edge);
@@ -153,7 +153,7 @@
 .chart .job.flagged { outline: 2px solid var(--alarm); outline-offset: -1px }
 
 /* A job's edge is an outline, which would otherwise hide the mark of the keyboard's focus. */
-.chart .job:focus-visible { z-index: 5; outline: 2px solid var(--foreground); outline-offset: 2px }
+.chart .job:focus-visible { z-index: 6; outline: 2px solid var(--foreground); outline-offset: 2px }
 
 .job .bite {
   left: calc(var(--skip) * var(--week));
@@ -186,10 +186,15 @@
   box-shadow: inset 1px 0 var(--closed), inset -1px 0 var(--closed);
 }
 
-.chart .closure, .chart .closure.selected { z-index: 1; border-radius: 0; color: var(--closed) }
+.chart .closure, .chart .closure.selected { z-index: auto; border-radius: 0; color: var(--closed) }
 .closure::before { content: ""; position: absolute; inset: 0; border: 1px dashed var(--closed) }
-.closure .shade { position: absolute; inset-inline: 0; pointer-events: none }
+.closure .shade { position: absolute; inset-inline: 0 }
 .closure .name { inset: 0; display: grid; place-content: center; font-weight: 600; white-space: nowrap; writing-mode: vertical-rl; rotate: 180deg; overflow: hidden }
+
+/* Closures are layered part by part: every shade is over every outline, and of each the selected one is on top. */
+.closure.selected::before, .closure.selected > .handle { z-index: 1 }
+.closure :is(.shade, .name) { z-index: 2 }
+.closure.selected :is(.shade, .name) { z-index: 3 }
 
 /* The selected job's links, which lie over all the lanes */
 
@@ -197,7 +202,7 @@
   position: absolute;
   top: calc(var(--ruler) + 1px);
   left: var(--names);
-  z-index: 5;
+  z-index: 6;
   width: calc(100% - var(--names));
   height: calc(100% - var(--ruler) - 1px);
   pointer-events: none;

@@ -1,17 +1,17 @@
 // The bars for jobs and closures.
+import browser
 import icons { Icon }
 import page { Window }
 import ../editing
 import ../planner
 import ../rules/building { Bay }
-import ../rules/moves { Item }
+import ../rules/moves { Grip, Item }
 import ../rules/work { Closure, Job }
 import ../selection
 import ../words
 import ./dragging
 import ./layout
 
-// A bar's only part that takes the pointer is its handle, so a press on a part is a press on that.
 view Bar(id: HtmlName, item: Item, children: view(), ...button) {
   <button
     id={id}
@@ -26,7 +26,7 @@ view Bar(id: HtmlName, item: Item, children: view(), ...button) {
     on.pointerdown={
       // A finger doesn't move the focus by itself, and moving it saves the field that had it.
       Window.focus(id)
-      dragging.press(item, if event.target_is_self { :whole } else { :end }, event)
+      dragging.press(item, grip_of(event), event)
     }
     on.pointermove={dragging.follow(item, event)}
     on.pointerup={dragging.drop(event)}
@@ -46,6 +46,11 @@ view Bar(id: HtmlName, item: Item, children: view(), ...button) {
     children()
     <span class="handle"></span>
   </button>
+}
+
+fn grip_of(event: PointerEvent) -> Grip {
+  part = browser.event_of(event.handle)?.target_element
+  if part is some(pressed) and pressed.matches(".handle") { :end } else { :whole }
 }
 
 pub view JobBar(job: Job) {
@@ -93,7 +98,8 @@ view FrostBite(job: Job) {
   }
 }
 
-// The bar is as tall as its lane, so it can be held even in a bay that has none of its levels.
+// The bar is as tall as its lane, so it can be held even in a bay that has none of its levels. Its
+// shades lie over the rest of every closure, so each needs a handle of its own.
 pub view ClosureBar(closure: Closure, bay: Bay) {
   <Bar
     id="closure-{closure.id}-{bay.name}"
@@ -109,7 +115,9 @@ pub view ClosureBar(closure: Closure, bay: Bay) {
         style.--highest={level}
         style.--raised={layout.rows_of(bay).extra_in(1, level - 1)}
         style.--taller={layout.rows_of(bay).extra_in(level, level)}
-      ></i>
+      >
+        <span class="handle"></span>
+      </i>
     }
     <span class="name">{closure.name}</span>
   </Bar>

@@ -29,7 +29,13 @@ pub fn week_at(event: PointerEvent) -> F64 {
 
 pub fn press(item: Item, grip: Grip, event: PointerEvent) {
   if event.button != 0 or planner.draft is not none { return }
-  @hold = Hold { choice: selection.choice_of(item), grip, pointer: event.id, landed: (event.client_x, event.client_y), from: week_at(event) }
+  @hold = Hold {
+    choice: selection.choice_of(item),
+    grip,
+    pointer: event.id,
+    landed: (event.client_x, event.client_y),
+    from: week_at(event),
+  }
 }
 
 pub fn follow(item: Item, event: PointerEvent) {

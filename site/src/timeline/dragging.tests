@@ -1,10 +1,10 @@
 import json
 import test_tabs { BrowserTab, css, open_tab }
 import ../pages {
-  drag_to_week, job, open_example, open_small_plan, grab, place, places, point_at_week,
+  drag_to_week, job, open_example, open_small_plan, open_with, grab, place, places, point_at_week,
 }
 import ../rules/samples
-import ../rules/work { Job }
+import ../rules/work { Closure, Job }
 
 with test_tabs
 
@@ -51,6 +51,18 @@ test "the handle changes how long the work takes" {
   point_at_week(tab, 28.0)
   tab.pointer_up()
   expect place(tab, job("Belfry")) == "weeks 20..33, levels 3-3"
+}
+
+test "a closure is stretched by its end, at a level that it shades or one that it doesn't" {
+  var plan = samples.small_plan()
+  plan.put_closure(Closure { ..plan.closures[0], start: 60, weeks: 4, levels: [1] })
+  tab = open_with(plan)
+  box = tab.bounding_box(css(".closure"))
+  tab.point_at(css(".closure"), box.width - 3.0, box.height - each(8.0, 25.0))
+  tab.pointer_down()
+  point_at_week(tab, 69.0)
+  tab.pointer_up()
+  expect places(tab, "apse", ".closure") == ["weeks 60..70, levels all-all"]
 }
 
 test "moving a closure out of a gap lets the scaffold stay" {
