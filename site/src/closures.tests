@@ -2,7 +2,7 @@
 import json
 import messages
 import test_tabs { BrowserTab, becomes_true, css, role }
-import ./pages { job, open_example, open_small_plan, open_with }
+import ./pages { job, open_example, open_example_by_touch, open_small_plan, open_with }
 import ./rules/building { Level, all_levels }
 import ./rules/plan { Plan, Settings }
 import ./rules/samples
@@ -202,6 +202,32 @@ fn press_level(tab: BrowserTab, bay: Str, level: Level, weeks: Int = 0) {
   tab.pointer_down()
   tab.point_at(track, (66.5 + F64(weeks)) * week, y)
   tab.pointer_up()
+}
+
+test "a closure that another hides entirely is opened and dragged by its tag, by mouse or finger" {
+  set_time_limit(120s)
+  is_touch = each(false, true)
+  tab = if is_touch { open_example_by_touch(1440, 1200) } else { open_example() }
+  add_procession(tab, all_levels)
+  (easter_tag, track) = (css("#closure-15-choir .tag"), css("[data-bay=choir] .track"))
+  for (tag, name) in [(css("#closure-17-choir .tag"), "Procession"), (easter_tag, "Easter")] {
+    if is_touch { tab.tap(tag) } else { tab.click(tag) }
+    expect tab.value("Name") == name
+  }
+
+  // Now that Easter is selected, it can be held by a level too.
+  back = -21.0 * tab.bounding_box(track).width / 156.0
+  if is_touch {
+    tab.finger_down(easter_tag, 20.0, 10.0)
+    tab.finger_move(easter_tag, 20.0 + back, 10.0)
+    tab.finger_up()
+  } else {
+    press_level(tab, "choir", 2, weeks: -21)
+  }
+
+  expect tab.name_of(easter) == "Easter, Nov 8, 2027 to Nov 28, 2027"
+  expect tab.name_of(procession) == "Procession, Apr 3, 2028 to Apr 23, 2028"
+  expect tab.count(css(".tag")) == 0
 }
 
 test "two closures in the same weeks are each clicked and dragged by their own levels" {

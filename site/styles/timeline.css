@@ -104,7 +104,7 @@
 
 @container (width < 135px) { .gap span { display: none } }
 
-.opening { top: 1px; height: 6px; background: light-dark(#14733a, #6fe08e) }
+.opening { top: calc(var(--tag-rows) * var(--row) + 1px); height: 6px; background: light-dark(#14733a, #6fe08e) }
 
 /* Jobs and closures */
 
@@ -189,7 +189,27 @@
 .chart .closure, .chart .closure.selected { z-index: auto; border-radius: 0; color: var(--closed) }
 .closure::before { content: ""; position: absolute; inset: 0; border: 1px dashed var(--closed) }
 .closure .shade { position: absolute; inset-inline: 0 }
-.closure .name { inset: 0; display: grid; place-content: center; font-weight: 600; white-space: nowrap; writing-mode: vertical-rl; rotate: 180deg; overflow: hidden }
+.closure.selected .shade { background: color-mix(in srgb, var(--closed) 32%, transparent) }
+.closure .name { font-weight: 600; white-space: nowrap; overflow: hidden }
+.closure .upright { inset: calc(var(--tag-rows) * var(--row)) 0 0; display: grid; place-content: center; writing-mode: vertical-rl; rotate: 180deg }
+
+.closure .tag {
+  inset: calc(var(--tag-row) * var(--row)) auto auto 0;
+  min-width: 100%;
+  max-width: calc(var(--tag-weeks) * var(--week));
+  height: var(--row);
+  padding: 0 4px;
+  border: 1px solid var(--closed);
+  border-radius: 3px;
+  background: color-mix(in srgb, var(--closed) 12%, var(--sheet));
+  line-height: calc(var(--row) - 2px);
+  text-align: left;
+  text-overflow: ellipsis;
+  pointer-events: auto;
+}
+
+.closure .tag.reaches-back { left: auto; right: 0 }
+.closure.selected .tag { background: var(--closed); color: var(--sheet) }
 
 /* Closures are layered part by part: every shade is over every outline, and of each the selected one is on top. */
 .closure.selected::before, .closure.selected > .handle { z-index: 1 }

@@ -8,7 +8,7 @@ pub type Rows { extra: List<Int>, places: Map<Int, Int> }
 
 pub fn Rows.new(bay: Bay, all_jobs: [Job]) -> Rows {
   jobs = all_jobs.filter(job => job.bay == bay)
-  places = places_of(jobs)
+  places = places_of(jobs, would_hide)
   var rows = Rows { extra: List.filled(bay.levels, 0), places: Map() }
   for i, job in jobs {
     rows.extra[job.level - 1] = max(rows.extra[job.level - 1], places[i])
@@ -18,26 +18,27 @@ pub fn Rows.new(bay: Bay, all_jobs: [Job]) -> Rows {
   rows
 }
 
-spec fn keeps_apart(jobs: [Job], places: [Int]) -> Bool {
+spec fn keeps_apart<T>(items: [T], hides: fn(T, T) -> Bool, places: [Int]) -> Bool {
   every later in 0..places.size {
     every earlier in 0..later {
-      if would_hide(jobs[later], jobs[earlier]) { places[later] != places[earlier] }
+      if hides(items[later], items[earlier]) { places[later] != places[earlier] }
     }
   }
 }
 
-fn places_of(jobs: [Job]) -> List<Int> {
-  claim result.size == jobs.size and keeps_apart(jobs, result)
+// Gives each item the first row in which it hides no earlier one.
+pub fn places_of<T>(items: [T], hides: fn(T, T) -> Bool) -> List<Int> {
+  claim result.size == items.size and keeps_apart(items, hides, result)
 
   var places = List<Int>()
-  for job in jobs {
+  for item in items {
     var taken = Set<Int>(), place = 0
     for i, other in places {
       invariant every earlier in 0..i {
-        if would_hide(job, jobs[earlier]) { taken.has(places[earlier]) }
+        if hides(item, items[earlier]) { taken.has(places[earlier]) }
       }
 
-      if would_hide(job, jobs[i]) { taken.add(other) }
+      if hides(item, items[i]) { taken.add(other) }
     }
 
     while taken.has(place) { place += 1 }

@@ -6,6 +6,7 @@ import ../editing
 import ../planner
 import ../rules/building { Bay }
 import ../rules/moves { Grip, Item }
+import ../rules/tags
 import ../rules/work { Closure, Job }
 import ../selection
 import ../words
@@ -119,6 +120,26 @@ pub view ClosureBar(closure: Closure, bay: Bay) {
         <span class="handle"></span>
       </i>
     }
-    <span class="name">{closure.name}</span>
+    <ClosureName closure={closure} bay={bay}/>
   </Bar>
+}
+
+// The name is one element with a tag or without, since a finger's touchend is lost if what it
+// landed on has gone.
+view ClosureName(closure: Closure, bay: Bay) {
+  tag = layout.tag_of(closure.id, bay)
+
+  // In the middle of a drag, closures can meet that have no tags yet.
+  if tag is none and tags.meets_another(closure, bay, planner.plan.closures) { return }
+
+  <span
+    class="name"
+    class.tag={tag is not none}
+    class.upright={tag is none}
+    class.reaches-back={tags.reaches_back(closure, planner.calendar.weeks())}
+    style.--tag-row={tag?.row}
+    style.--tag-weeks={tag?.room.weeks()}
+  >
+    {closure.name}
+  </span>
 }

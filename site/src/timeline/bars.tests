@@ -2,7 +2,7 @@
 import json
 import random
 import test_tabs { BrowserTab, css }
-import ../pages { open_with }
+import ../pages { grab, job, open_with, point_at_week }
 import ../rules/building { all_levels }
 import ../rules/plan { Plan }
 import ../rules/samples
@@ -78,4 +78,46 @@ test "no two names overlap, and each closure can be opened and dragged by its ow
     expect tab.stored(:unsent, "plan") == json.encode(moved)
     tab.press("ctrl+z")
   }
+}
+
+test "under the tags, a double click adds a job at the level that's there, and a link reaches it" {
+  tab = open_with(crowded_plan(0))
+  lane = tab.bounding_box(track)
+  expect lane.height > 4.5 * 17.0
+  tab.point_at(track, lane.width / 2.0, lane.height - 2.5 * 17.0)
+  tab.double_click(track)
+  expect tab.value("Height") == "3"
+  tab.type("Waits for", "Plinth")
+  tab.click(css("[role=option]"))
+  tab.click(job("New job"))
+  (bar, arrow) = (tab.bounding_box(job("New job")), tab.bounding_box(css(".link-arrow line")))
+  expect (arrow.y - bar.y - bar.height / 2.0).abs() < 3.0
+}
+
+test "a closure that's held over another isn't printed over its name" {
+  var plan = samples.small_plan()
+  plan.put_closure(Closure { ..plan.closures[0], id: 7, name: "Fair", start: 40 })
+  tab = open_with(plan)
+  grab(tab, css("#closure-7-apse"))
+  expect tab.texts(css(".closure .name")) == ["Feast", "Fair"]
+  point_at_week(tab, 18.0)
+  expect tab.texts(css(".closure .name")) == []
+  tab.pointer_up()
+  expect tab.texts(css(".closure .tag")) == ["Feast", "Fair"]
+}
+
+test "a finger that drags a closure just clear of another presses nothing in its card" {
+  var plan = samples.small_plan()
+  feast = copy plan.closures[0]
+  plan.put_closure(Closure { ..feast, id: 7, name: "Fair" })
+  tab = open_with(plan)
+  tab.resize(820, 1000)
+
+  // The browser takes so short a drag for a tap, and the tag is gone by the time that it ends.
+  tag = css("#closure-6-apse .tag")
+  tab.finger_down(tag, 10.0, 8.0)
+  tab.finger_move(tag, 23.0, 8.0)
+  tab.finger_up()
+  plan.put_closure(Closure { ..feast, start: feast.start + 2 })
+  expect tab.stored(:unsent, "plan") == json.encode(plan) and tab.is_focused(css("#closure-6-apse"))
 }

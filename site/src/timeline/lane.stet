@@ -13,7 +13,8 @@ pub view Lane(bay: Bay) {
   <div
     class="lane"
     data-bay={bay.name}
-    style.--rows={rows_of(bay).count()}
+    style.--rows={layout.all_rows(bay)}
+    style.--tag-rows={layout.tag_rows(bay)}
     role="group"
     aria-label={bay.label}
   >
@@ -46,7 +47,7 @@ pub view Lane(bay: Bay) {
 // A lane is half a row taller than its rows.
 fn add_job_at(bay: Bay, event: PointerEvent) {
   rows = rows_of(bay)
-  rows_up = (1.0 - event.y / event.height) * (F64(rows.count()) + 0.5)
+  rows_up = (1.0 - event.y / event.height) * (F64(layout.all_rows(bay)) + 0.5)
   level = rows.level_of(rows_up.ceil().to_int_clamped(1, rows.count()))
   week = dragging.week_at(event).floor().to_int_clamped(0, planner.calendar.weeks())
   editing.add_job(bay: bay, level: level, week: week)

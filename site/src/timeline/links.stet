@@ -1,5 +1,6 @@
 // The selected job's links. An arrow runs from where a job's curing ends to one that waits for it.
 import ../planner
+import ../rules/building { Bay }
 import ../rules/work { Job }
 import ../selection
 import ./layout
@@ -43,9 +44,9 @@ view Arrow(earlier: Job, later: Job) {
 
 fn across(week: Int) -> Text { percent(week, planner.calendar.weeks()) }
 
-// The middle of a job's bar. This counts in half rows, since each lane has one above its rows.
+// The middle of a job's bar. This counts in half rows, since each lane has one to spare.
 fn down(job: Job) -> Text {
-  heights = layout.lanes.map(rows => 2 * rows.count() + 1)
+  heights = Bay.all.map(bay => 2 * layout.all_rows(bay) + 1)
   row = job.level + layout.rows_of(job.bay).extra_under(job)
   percent(heights[..Int(job.bay) + 1].sum() - 2 * row + 1, heights.sum())
 }
