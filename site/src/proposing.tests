@@ -60,6 +60,22 @@ test "jobs that start before the week that's picked stay, flags and all" {
     == example.plan().jobs.filter(it => it.start < 52)
 }
 
+test "a proposal warns if it counts on scaffold that the plan had already taken down" {
+  set_time_limit(120s)
+  (monday, total, counted_on) = each(
+    ("Jan 3, 2028", "€715,640", "Apse levels 1–2 staying up from Aug 2, 2027"),
+    ("Jul 3, 2028", "€733,530", ""),
+    ("Jan 4, 2027", "€669,840", ""),
+  )
+  tab = open_example()
+  propose_from(tab, monday: monday)
+  expect tab.texts(css(".totals dd"))[1] == total
+    and tab.texts(css(".past li")).join("; ") == counted_on
+  expect tab.has_text(css("dialog"), "The totals count on") == (counted_on != "")
+  tab.click("Accept")
+  expect tab.texts(css(".total")) == [total]
+}
+
 test "three jobs slip together after an overrun, or nothing is offered if the last is pinned" {
   set_time_limit(120s)
   tab = open_with(samples.overrun_plan())
