@@ -3,6 +3,8 @@ import messages
 import test_tabs { BrowserTab, becomes_true, css, open_tab, wait }
 import ./example
 import ./pages { job, open_example, open_with }
+import ./rules/building { Bay }
+import ./rules/model
 import ./rules/samples
 
 with test_tabs, Intl = messages.English {}
@@ -74,6 +76,62 @@ test "a proposal warns if it counts on scaffold that the plan had already taken 
   expect tab.has_text(css("dialog"), "The totals count on") == (counted_on != "")
   tab.click("Accept")
   expect tab.texts(css(".total")) == [total]
+}
+
+// The model's account of each level whose renting changes before a week, from the ground up.
+fn changed_levels(before: Plan, after: Plan, from: Int) -> List<Text> {
+  (was, now) = (model.of(before), model.of(after))
+  var changed = List<Text>()
+  for bay in Bay.all {
+    for level in 1..=bay.levels {
+      (stood, stands) = (was.lift(bay, level).stands, now.lift(bay, level).stands)
+      week = List.filled_by(from, it => stood[it] != stands[it]).find(true) else continue
+      way = if stands[week] { "staying up" } else { "coming down" }
+      monday = words.monday(before.settings.calendar(), week)
+      changed.push("{bay.label} {level} {way} from {monday}")
+    }
+  }
+
+  changed
+}
+
+// The same from the dialog, which puts neighboring levels on one line.
+fn warned_levels(tab: BrowserTab) -> List<Text> {
+  var warned = List<Text>()
+  for line in tab.texts(css(".past li")) {
+    plural = line.replace(" level ", " levels ")
+    (bay, some(rest)) = plural.cut_text(" levels ") else panic("a warning names its levels")
+    (levels, some(change)) = rest.cut(' ') else panic("a warning says what changes")
+    ends = levels.split_text("–").list().filter_map(end => end.to_int())
+    for level in ends[0]..=ends[ends.size - 1] { warned.push("{bay} {level} {change}") }
+  }
+
+  warned
+}
+
+test "the warning has just the levels whose past a proposal changes, whichever way" {
+  set_time_limit(240s)
+
+  // Portal has to move to after Louvers, which leaves too long a gap to bridge.
+  var delayed = samples.small_plan()
+  delayed.put_job(Job { ..delayed.jobs[2], is_pinned: true })
+  delayed.set_awaited(2, [3])
+  var seen = ""
+  for plan in [samples.small_plan(), delayed, example.plan(), samples.fixed_sketch(29).plan()] {
+    tab = open_with(plan)
+    for from in [30, 32, 45, 75] {
+      propose_from(tab, monday: words.monday(plan.settings.calendar(), from))
+      warned = warned_levels(tab)
+      tab.click(if tab.is_visible("Accept") { "Accept" } else { "Cancel" })
+      expect warned.sorted() == changed_levels(plan, stored(tab), from).sorted()
+      seen.add(warned.join("; "))
+      tab.press("ctrl+z")
+    }
+
+    tab.close()
+  }
+
+  expect seen.contains("staying up") and seen.contains("coming down")
 }
 
 test "three jobs slip together after an overrun, or nothing is offered if the last is pinned" {
