@@ -11,6 +11,7 @@ import ./rules/calendar { Calendar }
 import ./rules/plan { Plan }
 import ./rules/problems { flagged_jobs }
 import ./rules/proposal { Proposal, propose }
+import ./rules/schedule { Block }
 import ./rules/work { Job, Week }
 import ./words
 
@@ -85,6 +86,7 @@ view Proposing(asked: Request) {
         }
         :found(found) => {
           <Totals found={found}/>
+          <ChangedPast found={found} calendar={asked.calendar}/>
           <StillFlagged jobs={found.still_flagged}/>
           <MoveTable found={found} calendar={asked.calendar}/>
         }
@@ -115,6 +117,28 @@ view Totals(found: Proposal) {
     <div><dt>"Proposed total"</dt><dd>{words.euros(found.new_total)}</dd></div>
     <div><dt>"Difference"</dt><dd class.success={change < 0}>{words.change(change)}</dd></div>
   </dl>
+}
+
+// Moving a job can change the decision about a gap that began before the week that was picked.
+view ChangedPast(found: Proposal, calendar: Calendar) {
+  if found.kept_up.is_empty() and found.taken_down.is_empty() { return }
+
+  <div class="alert warning past">
+    <p>
+      "The totals count on scaffolding that differs from your plan before "
+      "{words.monday(calendar, found.from)}. They hold only with:"
+    </p>
+    <ul>
+      for i, block in found.kept_up key i { <li>{change_of(block, "staying up", calendar)}</li> }
+      for i, block in found.taken_down key i {
+        <li>{change_of(block, "coming down", calendar)}</li>
+      }
+    </ul>
+  </div>
+}
+
+fn change_of(block: Block, way: Str, calendar: Calendar) -> Text {
+  "{block.bay.label} {words.levels_of(block)} {way} from {words.monday(calendar, block.span.from)}"
 }
 
 view StillFlagged(jobs: List<Job>) {

@@ -25,9 +25,11 @@ pub fn dates(calendar: Calendar, span: Span) -> Text {
   "{monday(calendar, span.from)} to {sunday(calendar, span.to - 1)}"
 }
 
-pub fn place(block: Block) -> Text {
-  if block.levels() == 1 { return "{block.bay.label}, level {block.lowest}" }
-  "{block.bay.label}, levels {block.lowest}–{block.highest}"
+pub fn place(block: Block) -> Text { "{block.bay.label}, {levels_of(block)}" }
+
+pub fn levels_of(block: Block) -> Text {
+  if block.levels() == 1 { return "level {block.lowest}" }
+  "levels {block.lowest}–{block.highest}"
 }
 
 pub fn levels(ticked: [Level]) -> Text {

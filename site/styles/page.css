@@ -41,6 +41,8 @@ html, body { background: var(--paper) }
 .proposal :is(h2, p, dl, dd, footer) { margin: 0 }
 .proposal .answer { overflow-y: auto; font-size: 13px }
 .proposal .answer > * { flex: none }
+.past { display: grid; gap: 4px }
+.past ul { margin: 0 }
 .outcome { overflow-wrap: anywhere }
 .proposal .totals { display: flex; flex-wrap: wrap; gap: 4px 32px }
 .proposal .totals > div { display: block }

@@ -5,6 +5,8 @@ import ./costs { total_of }
 import ./fairness { differ_only_in_starts, is_fair }
 import ./plan { Plan }
 import ./problems { flagged_jobs }
+import ./promises { is_difference }
+import ./schedule { Block, derive }
 import ./search
 import ./work { Job, Week }
 
@@ -14,17 +16,23 @@ pub data Move { job: Job, start: Week }
 // All but the calendar and the plans is what the foreman is shown.
 pub type Proposal {
   calendar: Calendar,
+  pub readonly from: Week,
   pub readonly before: Plan,
   pub readonly after: Plan,
   pub readonly moves: List<Move>,
   pub readonly old_total: Int,
   pub readonly new_total: Int,
   pub readonly still_flagged: List<Job>,
+  // The scaffold before `from` that only the new plan rents, and that only the old one does.
+  pub readonly kept_up: List<Block>,
+  pub readonly taken_down: List<Block>,
 }
   claim differ_only_in_starts(@before, @after)
   claim lists_each_move(@moves, @before, @after)
   claim @old_total == total_of(@before, @calendar) and @new_total == total_of(@after, @calendar)
   claim @still_flagged == flagged_jobs(@after, @calendar)
+  claim is_difference(@kept_up, derive(@after, @calendar), derive(@before, @calendar), @from)
+  claim is_difference(@taken_down, derive(@before, @calendar), derive(@after, @calendar), @from)
 
 spec fn lists_each_move(moves: [Move], before: Plan, after: Plan) -> Bool {
   every move: Move {
@@ -51,6 +59,7 @@ pub fn propose(
   claim if result is some(found) {
     found.before == plan
       and found.calendar == calendar
+      and found.from == from
       and is_fair(plan, found.after, calendar, from)
   }
 
@@ -76,7 +85,8 @@ pub fn propose(
     if after.jobs[i].start != job.start { moves.push(Move { job, start: after.jobs[i].start }) }
   }
 
-  Proposal { calendar, before: plan, after, moves, old_total, new_total, still_flagged }
+  (was, now) = (derive(plan, calendar), derive(after, calendar))
+  Proposal { calendar, from, before: plan, after, moves, old_total, new_total, still_flagged, kept_up: now.beyond(was, from), taken_down: was.beyond(now, from) }
 }
 
 // Moves one job at a time until none has a better start. That comes to an end, since each move

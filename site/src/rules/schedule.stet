@@ -9,6 +9,7 @@ import ./promises {
 import ./scaffold { Gap, Tier, Verdict, should_stand }
 import ./site { Site }
 import ./spans { Span }
+import ./work { Week }
 
 // Some neighboring levels of a bay, over a stretch of weeks.
 pub data Block { bay: Bay, lowest: Int, highest: Int, span: Span }
@@ -243,6 +244,44 @@ spec fn is_stacked<T: Equal>(blocks: [(Block, T)], level: Int, item: T) -> Bool 
   any (block, own) in blocks { own == item and block.has_level(level) }
 }
 
+// What this schedule rents before the week `end`, and the other doesn't.
+pub fn Schedule.beyond(self, other: Schedule, end: Week) -> List<Block> {
+  claim promises.is_difference(result, self, other, end)
+
+  Bay.all.flat_map(bay => @beyond_in(bay, other, end))
+}
+
+fn Schedule.beyond_in(self, bay: Bay, other: Schedule, end: Week) -> List<Block> {
+  claim every block in result { block.bay == bay }
+  claim every level in 1..=bay.levels {
+    every week: Int {
+      (any block in result { promises.holds(block, bay, level, week) })
+        == promises.is_only_in(self, other, end, bay, level, week)
+    }
+  }
+
+  levels = List.filled_by(bay.levels, i => {
+    (own, others) = (@hires(bay, i + 1), other.hires(bay, i + 1))
+    spans.runs(List.filled_by(end, week => spans.covers(own, week) and not spans.covers(others, week)))
+  })
+
+  prove every i, runs in levels {
+    every week: Int {
+      spans.covers(runs, week) == promises.is_only_in(self, other, end, bay, i + 1, week)
+    }
+  }
+
+  stack(bay, levels, span => span).map(((block, _)) => block)
+}
+
+fn Schedule.hires(self, bay: Bay, level: Int) -> List<Span> {
+  claim every week: Int { spans.covers(result, week) == is_rented(@rentals, bay, level, week) }
+
+  @rentals
+    .filter(rental => rental.block.bay == bay and rental.block.has_level(level))
+    .map(rental => rental.block.span)
+}
+
 pub type Stage = absent | going_up | standing | coming_down
 
 // If a level comes down and goes back up within one week, it counts as going up.
@@ -257,10 +296,7 @@ pub fn Schedule.stage(self, bay: Bay, level: Int, week: Int) -> Stage {
     :absent => not before and not now and not after
   }
 
-  hires = @rentals
-    .filter(rental => rental.block.bay == bay and rental.block.has_level(level))
-    .map(rental => rental.block.span)
-
+  hires = @hires(bay, level)
   if spans.covers(hires, week) { return :standing }
   if spans.covers(hires, week + 1) { return :going_up }
   if spans.covers(hires, week - 1) { return :coming_down }
