@@ -69,6 +69,14 @@ test "with only the rose window's level ticked, those beneath it stay up" {
   ]
 }
 
+test "a gap's card says that its own level must be clear, and not the bay" {
+  tab = open_example()
+  tick_only(tab, easter, [3])
+  tab.press_in("Transept, level 3, idle Jan 31, 2028 to Jul 2, 2028: must be clear", "enter")
+  expect tab.texts(css(".verdict"))
+    == ["It comes down, since level 3 must be clear for “Easter”. That costs €2,250."]
+}
+
 test "the ticks survive a change of years and a reload, and the last can't be removed" {
   set_time_limit(120s)
   tab = open_example()

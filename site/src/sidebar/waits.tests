@@ -52,6 +52,15 @@ test "a link that would make a loop is refused, naming the loop's jobs" {
   expect awaited(tab, "Survey the top") == [] and tab.is_disabled("Undo")
 }
 
+// What the field has for a screen reader to say.
+fn announced(tab: BrowserTab) -> Text { tab.texts(css(".waits [role=status]")).join("") }
+
+test "a screen reader isn't told that a link was added if it was refused" {
+  tab = open_example()
+  wait_for(tab, "Survey the top", "Repoint the belfry")
+  expect tab.has_text(css(".toast"), "That link wasn't made") and announced(tab) == ""
+}
+
 test "a deleted job takes its links with it, and one Undo brings them back" {
   tab = open_example()
   tab.press_in(job("Repoint the belfry"), "delete")
