@@ -1,5 +1,6 @@
 import test_tabs { css }
-import ../pages { job, open_small_plan, open_with }
+import ../pages { busy_plans, job, open_small_plan, open_with }
+import ../rules/building { Bay }
 import ../rules/plan { Plan, Settings }
 import ../rules/samples { small_plan }
 import ../rules/work { Closure, Rates }
@@ -97,4 +98,18 @@ test "a gap of several levels names a closure that brings down only its top" {
   tab.press_in("West tower, levels 1–2, idle Oct 25, 2027 to May 7, 2028: must be clear", "enter")
   expect tab.texts(css(".verdict"))
     == ["It comes down, since the bay must be clear for “Fair” and “Bells”. That costs €200."]
+}
+
+test "each gap that must be clear says so of just its own levels" {
+  set_time_limit(120s)
+  tab = open_with(busy_plans()[each(0, 1)])
+  expect tab.count(css("[data-verdict=must_clear]")) > 0
+  for bay in Bay.all {
+    track = "[data-bay={bay.name}] .track"
+    for i in 1..=tab.count(css("{track} > [data-verdict=must_clear]")) {
+      tab.press_in(css("{track} > :nth-child({i} of [data-verdict=must_clear])"), "enter")
+      levels = tab.texts(css(".editor p b"))[0].replace("{bay.label}, ", "")
+      expect tab.has_text(css(".verdict"), "since {levels} must be clear for")
+    }
+  }
 }

@@ -1,4 +1,6 @@
+import json
 import test_tabs { BrowserTab, css }
+import ../example
 import ../pages { job, open_example, places }
 
 with test_tabs
@@ -59,6 +61,46 @@ test "a screen reader isn't told that a link was added if it was refused" {
   tab = open_example()
   wait_for(tab, "Survey the top", "Repoint the belfry")
   expect tab.has_text(css(".toast"), "That link wasn't made") and announced(tab) == ""
+}
+
+test "a screen reader is told of a link just when it's saved, and the field goes on working" {
+  set_time_limit(120s)
+  is_by_keys = each(false, true)
+  tab = open_example()
+  tab.click(job("Repoint the belfry"))
+  for (name, is_loop) in [
+    ("Gargoyles", true), ("Gutters", false), ("Clean the portal", true), ("Parapet", false),
+  ] {
+    tab.type("Waits for", name)
+    if is_by_keys {
+      for key in ["down", "enter"] { tab.press(key) }
+    } else {
+      tab.click(css("[role=option]"))
+    }
+
+    expect tab.count(css(".chip"), showing: name) == Int(not is_loop)
+    expect announced(tab) == if is_loop { "" } else { "Added: {name}" }
+    expect tab.is_focused("Waits for") and tab.value("Waits for") == ""
+  }
+}
+
+test "a screen reader isn't told of a change that another tab's has stopped" {
+  tab = open_example()
+  tab.click(job("Gargoyles"))
+  tab.store(
+    :unsent,
+    "plan",
+    json.encode(example.plan()).replace("Gutters", "Spouts"),
+    is_heard: false,
+  )
+  if each(true, false) {
+    wait_for(tab, "Gargoyles", "Parapet")
+  } else {
+    tab.click(css(".chip-remove"))
+  }
+
+  expect tab.has_text(css(".toast"), "so that wasn't done") and announced(tab) == ""
+  expect awaited(tab, "Gargoyles") == ["Repoint the belfry"]
 }
 
 test "a deleted job takes its links with it, and one Undo brings them back" {
