@@ -37,7 +37,8 @@ fn explain(gap: Decision) -> Text {
     :rebuild if gap.difference() == 0 => "It comes down, since leaving it up would save nothing."
     :rebuild => "It comes down, which saves {saving}."
     :must_clear => {
-      reason = "It comes down, since the bay must be clear for {closures_in(gap)}."
+      levels = words.levels_of(gap.block)
+      reason = "It comes down, since {levels} must be clear for {closures_in(gap)}."
       if gap.leaving < gap.rebuilding { "{reason} That costs {saving}." } else { reason }
     }
   }

@@ -30,7 +30,7 @@ test "a gap that must be clear names its closure, and what that costs" {
   tab = open_small_plan()
   tab.press_in(css("[data-verdict=must_clear]"), "enter")
   expect tab.texts(css(".verdict"))
-    == ["It comes down, since the bay must be clear for “Feast”. That costs €3,400."]
+    == ["It comes down, since level 1 must be clear for “Feast”. That costs €3,400."]
 }
 
 test "a gap's card goes when the gap does" {
@@ -60,7 +60,7 @@ test "a closed gap that's cheaper to rebuild anyway isn't one that could be left
   plan.put_closure(Closure { id: 7, name: "Fair", bays: [:tower], start: 34, weeks: 1 })
   tab = open_with(plan)
   tab.press_in("West tower, level 3, idle Aug 2, 2027 to May 7, 2028: must be clear", "enter")
-  expect tab.texts(css(".verdict")) == ["It comes down, since the bay must be clear for “Fair”."]
+  expect tab.texts(css(".verdict")) == ["It comes down, since level 3 must be clear for “Fair”."]
 
   // The fair also brings down the two lower levels, which adds €6,400.
   expect tab.texts(css(".bill .choices div"))
@@ -83,10 +83,10 @@ test "a gap names just the closures that bring it down" {
   tab = open_with(plan)
   tab.press_in("West tower, level 2, idle Aug 2, 2027 to Sep 26, 2027: must be clear", "enter")
   expect tab.texts(css(".verdict"))
-    == ["It comes down, since the bay must be clear for “Fair”. That costs €3,200."]
+    == ["It comes down, since level 2 must be clear for “Fair”. That costs €3,200."]
   tab.press_in("West tower, level 3, idle Aug 2, 2027 to May 7, 2028: must be clear", "enter")
   expect tab.texts(css(".verdict"))
-    == ["It comes down, since the bay must be clear for “Fair” and “Bells”."]
+    == ["It comes down, since level 3 must be clear for “Fair” and “Bells”."]
 }
 
 test "a gap of several levels names a closure that brings down only its top" {
@@ -97,7 +97,7 @@ test "a gap of several levels names a closure that brings down only its top" {
   tab = open_with(plan)
   tab.press_in("West tower, levels 1–2, idle Oct 25, 2027 to May 7, 2028: must be clear", "enter")
   expect tab.texts(css(".verdict"))
-    == ["It comes down, since the bay must be clear for “Fair” and “Bells”. That costs €200."]
+    == ["It comes down, since levels 1–2 must be clear for “Fair” and “Bells”. That costs €200."]
 }
 
 test "each gap that must be clear says so of just its own levels" {
