@@ -1,7 +1,6 @@
 // The bars for jobs and closures.
 import browser
 import icons { Icon }
-import page { Window }
 import ../editing
 import ../planner
 import ../rules/building { Bay }
@@ -26,7 +25,8 @@ view Bar(id: HtmlName, item: Item, children: view(), ...button) {
     on.dblclick={event.stop_propagation()}
     on.pointerdown={
       // A finger doesn't move the focus by itself, and moving it saves the field that had it.
-      Window.focus(id)
+      // A focus that showed would bring up the tooltip, which can cover the card's buttons.
+      if document.get_element_by_id(id) is some(bar) { bar.focus(focus_visible: false) }
       dragging.press(item, grip_of(event), event)
     }
     on.pointermove={dragging.follow(item, event)}

@@ -1,5 +1,5 @@
 // Taps and drags by a finger, which seldom holds still.
-import test_tabs { BrowserTab, css, wait }
+import test_tabs { BrowserTab, css, role, wait }
 import ../pages { job, open_example_by_touch }
 import ../rules/building { Bay }
 
@@ -59,8 +59,22 @@ test "a tap on any job, closure or gap opens its card and does nothing else" {
     expect is_untouched(tab) and tab.is_focused(piece) and tab.is_visible(css(".editor"))
     expect tab.attribute(piece, "class")?.contains("selected") == true
     tab.press("escape")
+    expect tab.count(css(".editor")) == 0
     wait(1s)
   }
+}
+
+test "a tap brings up no tooltip to cover its card, so the next tap closes that" {
+  tab = open_example_by_touch(820, 1180)
+  touch(tab, job("Parapet"), [])
+  wait(1s)
+  expect tab.count(role(:tooltip)) == 0
+  tab.tap("Close")
+  expect tab.count(css(".editor")) == 0 and is_untouched(tab)
+  tab.press("tab")
+  tab.focus(job("Parapet"))
+  wait(1s)
+  expect tab.texts(role(:tooltip)) == ["Parapet"]
 }
 
 test "a double tap on a job opens it, and presses nothing in its card" {
