@@ -14,10 +14,12 @@ const finger_reach = 30.0
 
 var first: Press? = none
 
-// What's known of the press that's under way, if it's the second half of a double one.
+// Whether the press that's under way would do harm as the second half of `first`, and whether it's
+// taken for that.
 var is_misaimed = false
 var is_dropped = false
 
+// A button that mustn't do its work twice for a double click says `data-once`, or is in a dialog.
 pub fn guard() {
   document.on_pointerdown(event => begin(event), capture: true)
   document.on_touchstart(event => if @is_dropped { swallow(event) }, capture: true, passive: false)

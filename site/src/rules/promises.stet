@@ -101,8 +101,17 @@ pub spec fn is_schedule_of(plan: Plan, calendar: Calendar, shown: Schedule) -> B
 }
 
 // Whether one schedule rents a level in a week before `end`, and the other doesn't.
-pub spec fn is_only_in(one: Schedule, other: Schedule, end: Int, bay: Bay, level: Int, week: Int) -> Bool {
-  0 <= week < end and is_rented(one.rentals, bay, level, week) and not is_rented(other.rentals, bay, level, week)
+pub spec fn is_only_in(
+  one: Schedule,
+  other: Schedule,
+  end: Int,
+  bay: Bay,
+  level: Int,
+  week: Int,
+) -> Bool {
+  0 <= week < end
+    and is_rented(one.rentals, bay, level, week)
+    and not is_rented(other.rentals, bay, level, week)
 }
 
 // The blocks have all such levels and weeks, and no others.
@@ -110,7 +119,8 @@ pub spec fn is_difference(blocks: [Block], one: Schedule, other: Schedule, end: 
   every bay: Bay {
     every level in 1..=bay.levels {
       every week: Int {
-        (any block in blocks { holds(block, bay, level, week) }) == is_only_in(one, other, end, bay, level, week)
+        (any block in blocks { holds(block, bay, level, week) })
+          == is_only_in(one, other, end, bay, level, week)
       }
     }
   }

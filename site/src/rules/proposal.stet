@@ -86,7 +86,18 @@ pub fn propose(
   }
 
   (was, now) = (derive(plan, calendar), derive(after, calendar))
-  Proposal { calendar, from, before: plan, after, moves, old_total, new_total, still_flagged, kept_up: now.beyond(was, from), taken_down: was.beyond(now, from) }
+  Proposal {
+    calendar,
+    from,
+    before: plan,
+    after,
+    moves,
+    old_total,
+    new_total,
+    still_flagged,
+    kept_up: now.beyond(was, from),
+    taken_down: was.beyond(now, from),
+  }
 }
 
 // Moves one job at a time until none has a better start. That comes to an end, since each move

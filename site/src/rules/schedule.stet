@@ -262,7 +262,9 @@ fn Schedule.beyond_in(self, bay: Bay, other: Schedule, end: Week) -> List<Block>
 
   levels = List.filled_by(bay.levels, i => {
     (own, others) = (@hires(bay, i + 1), other.hires(bay, i + 1))
-    spans.runs(List.filled_by(end, week => spans.covers(own, week) and not spans.covers(others, week)))
+    spans.runs(
+      List.filled_by(end, week => spans.covers(own, week) and not spans.covers(others, week))
+    )
   })
 
   prove every i, runs in levels {
@@ -275,7 +277,9 @@ fn Schedule.beyond_in(self, bay: Bay, other: Schedule, end: Week) -> List<Block>
 }
 
 fn Schedule.hires(self, bay: Bay, level: Int) -> List<Span> {
-  claim every week: Int { spans.covers(result, week) == is_rented(@rentals, bay, level, week) }
+  claim every week: Int {
+    spans.covers(result, week) == is_rented(@rentals, bay, level, week)
+  }
 
   @rentals
     .filter(rental => rental.block.bay == bay and rental.block.has_level(level))

@@ -15,7 +15,10 @@ pub fn tags_in(bay: Bay, closures: [Closure], plan_weeks: Int) -> List<Tag> {
   claim every one in closures {
     every other in closures {
       every week in one.span().from..one.span().to {
-        if one.id != other.id and one.bays.has(bay) and other.bays.has(bay) and other.span().has(week) {
+        if one.id != other.id
+            and one.bays.has(bay)
+            and other.bays.has(bay)
+            and other.span().has(week) {
           any tag in result { tag.closure == one.id }
         }
       }
@@ -27,7 +30,8 @@ pub fn tags_in(bay: Bay, closures: [Closure], plan_weeks: Int) -> List<Tag> {
     every other in result[..later] { tag.row != other.row or not tag.room.overlaps(other.room) }
   }
 
-  tagged = closures.filter(closure => closure.bays.has(bay) and meets_another(closure, bay, closures))
+  tagged =
+    closures.filter(closure => closure.bays.has(bay) and meets_another(closure, bay, closures))
   rooms = tagged.map(closure => room_of(closure, plan_weeks))
   places = places_of(rooms, (room, other) => room.overlaps(other))
   List.filled_by(tagged.size, i => Tag { closure: tagged[i].id, room: rooms[i], row: places[i] })

@@ -54,9 +54,17 @@ pub view JobEditor(job: Job) {
           }
         </select>
       </label>
-      <WeeksField label="Weeks of work" weeks={job.weeks} on.enter={save(Job { ..job, weeks: value })}/>
+      <WeeksField
+        label="Weeks of work"
+        weeks={job.weeks}
+        on.enter={save(Job { ..job, weeks: value })}
+      />
       if job.trade.uses_mortar {
-        <WeeksField label="Weeks to cure" weeks={job.cure_weeks} on.enter={save(Job { ..job, cure_weeks: value })}/>
+        <WeeksField
+          label="Weeks to cure"
+          weeks={job.cure_weeks}
+          on.enter={save(Job { ..job, cure_weeks: value })}
+        />
       }
       <label class="whole-row">
         <input
@@ -104,7 +112,11 @@ pub view ClosureEditor(closure: Closure) {
     <div class="fields">
       <NameField name={closure.name} on.rename={save(Closure { ..closure, name: value })}/>
       <StartField item={@item} on.pick={save(Closure { ..closure, start: value })}/>
-      <WeeksField label="Weeks clear" weeks={closure.weeks} on.enter={save(Closure { ..closure, weeks: value })}/>
+      <WeeksField
+        label="Weeks clear"
+        weeks={closure.weeks}
+        on.enter={save(Closure { ..closure, weeks: value })}
+      />
     </div>
     <fieldset class="fields">
       <legend>"Bays that must be clear"</legend>
