@@ -1,8 +1,8 @@
 // A closure's levels, from its card to the bill.
 import json
 import messages
-import test_tabs { BrowserTab, becomes_true, css, role }
-import ./pages { job, open_example, open_example_by_touch, open_small_plan, open_with }
+import test_tabs { BrowserTab, css, role }
+import ./pages { job, open_example, open_example_by_touch, open_small_plan, open_with, places, propose_plan, save_settings, start_on, total }
 import ./rules/building { Level, all_levels }
 import ./rules/plan { Plan, Settings }
 import ./rules/samples
@@ -26,13 +26,6 @@ fn tick_only(tab: BrowserTab, closure: Str, levels: [Level]) {
     tab.click(box(level))
   }
 }
-
-fn start(tab: BrowserTab, name: Str, monday: Str) {
-  tab.click(job(name))
-  tab.type("Starts", monday)
-}
-
-fn total(tab: BrowserTab) -> Text { tab.texts(css(".total")).join(", ") }
 
 fn transept_rows(tab: BrowserTab) -> List<Text> {
   tab.texts(css(".ledger tbody tr[aria-rowindex]")).filter(row => row.starts_with("Transept"))
@@ -81,10 +74,7 @@ test "the ticks survive a change of years and a reload, and the last can't be re
   set_time_limit(120s)
   tab = open_example()
   tick_only(tab, easter, [3])
-  tab.click("Prices and seasons")
-  tab.type(role(:field, "First year"), "2026")
-  tab.type(role(:field, "Years"), "4")
-  tab.click("Save")
+  save_settings(tab, [("First year", "2026"), ("Years", "4")])
   tab.reload()
   tab.click(easter)
   expect tab.texts(css(".year b")) == ["2026", "2027", "2028", "2029"]
@@ -118,7 +108,7 @@ test "a job beneath the ticked levels isn't flagged" {
   set_time_limit(120s)
   tab = open_example()
   tick_only(tab, light_show, [3, 4, 5, 6])
-  start(tab, "Clean the portal", "Jun 18, 2029")
+  start_on(tab, "Clean the portal", "Jun 18, 2029")
   expect tab.texts(css(".problem")) == [] and total(tab) == "€757,350"
   tick_only(tab, light_show, [2, 3, 4, 5, 6])
   tab.click(job("Clean the portal"))
@@ -130,7 +120,7 @@ test "a job is flagged if its removal meets a ticked level" {
   set_time_limit(120s)
   tab = open_example()
   tick_only(tab, easter, [3])
-  start(tab, "Rose window", "Dec 6, 2027")
+  start_on(tab, "Rose window", "Dec 6, 2027")
   expect tab.texts(css(".problem")) == [] and total(tab) == "€738,980"
   tab.type("Starts", "Dec 13, 2027")
   expect tab.texts(css(".problem")) == ["Its scaffold is in the way of “Easter”."]
@@ -138,11 +128,6 @@ test "a job is flagged if its removal meets a ticked level" {
   tick_only(tab, easter, [4, 5, 6])
   tab.click(job("Rose window"))
   expect tab.texts(css(".problem")) == [] and total(tab) == "€734,200"
-}
-
-fn propose(tab: BrowserTab) {
-  tab.click("Propose a plan")
-  expect becomes_true(10s, () => tab.count(css(".searching")) == 0)
 }
 
 test "safe starts and proposals use the weeks in which only higher levels must be clear" {
@@ -165,10 +150,8 @@ test "safe starts and proposals use the weeks in which only higher levels must b
   tab = open_with(plan)
   tab.click(job("Cleaning"))
   expect total(tab) == "€36,200"
-  expect tab.attribute(css(".track > :nth-child(1 of .opening)"), "style")
-      ?.starts_with("--from: 29;")
-    == true
-  propose(tab)
+  expect places(tab, "apse", ".opening")[0].starts_with("weeks 29..30")
+  propose_plan(tab)
   expect tab.texts(css("dialog footer button")) == ["Cancel"]
   tab.click("Cancel")
 
@@ -176,7 +159,7 @@ test "safe starts and proposals use the weeks in which only higher levels must b
   tab.click(job("Cleaning"))
   expect total(tab) == "€32,520"
   expect tab.texts(css(".suggestion")) == ["Cheapest safe start May 3, 2027 €2,720 less"]
-  propose(tab)
+  propose_plan(tab)
   expect tab.texts(css("dialog tbody tr[aria-rowindex]"))
     == ["Cleaning Apse Aug 30, 2027 May 3, 2027"]
   tab.click("Accept")

@@ -1,13 +1,8 @@
 // The keys for Undo and Redo, in a card.
 import test_tabs { BrowserTab, css }
-import ./pages { job, open_example }
+import ./pages { enter, job, open_example }
 
 with test_tabs
-
-fn enter(tab: BrowserTab, field: Str, text: Str) {
-  tab.type(field, text)
-  tab.press("enter")
-}
 
 test "Ctrl+Z after a link takes back the link, and not the length that was typed before it" {
   (times, curing, flags, total) = each((1, "18", 1, "€748,650"), (2, "4", 0, "€746,530"))

@@ -7,8 +7,7 @@ with test_tabs
 
 test "a plan that's saved to a file opens in another browser" {
   tab = open_small_plan()
-  tab.click("More")
-  tab.click("Save to a file")
+  choose(tab, "Save to a file")
   other = open_tab("/", browser: "office")
   choose_file(other, tab.downloads()[0].body)
   expect other.texts(css(".total")) == ["€74,800"]
@@ -25,12 +24,10 @@ test "a file that isn't a plan changes nothing" {
 
 test "an empty plan keeps the settings, and the example can be brought back" {
   tab = open_small_plan()
-  tab.click("More")
-  tab.click("Start an empty plan")
+  choose(tab, "Start an empty plan")
   tab.click("Replace")
   expect tab.texts(css(".year")) == ["2027 €0", "2028 €0"] and tab.count(css(".bar")) == 0
-  tab.click("More")
-  tab.click("Load the example")
+  choose(tab, "Load the example")
   expect tab.count(css(".job")) == 14
 }
 

@@ -1,9 +1,12 @@
 // Helpers that the page tests share.
 import json
-import test_tabs { BrowserTab, css, open_blank_tab }
+import test_tabs { BrowserTab, becomes_true, css, open_blank_tab, role }
 import ./example
+import ./rules/building { Bay }
 import ./rules/plan { Plan }
 import ./rules/samples
+
+// Opening a plan
 
 pub fn open_with(plan: Plan) -> BrowserTab {
   tab = open_blank_tab()
@@ -30,6 +33,8 @@ pub fn busy_plans() -> List<Plan> {
   [229, 304].map(number => samples.fixed_sketch(number).plan())
 }
 
+// Steps
+
 pub fn choose(tab: BrowserTab, command: Str) {
   tab.click("More")
   tab.click(command)
@@ -40,9 +45,54 @@ pub fn choose_file(tab: BrowserTab, contents: [u8]) {
   tab.type(css("input[type=file]"), "plan.json")
 }
 
+pub fn enter(tab: BrowserTab, field: Str, text: Str) {
+  tab.type(field, text)
+  tab.press("enter")
+}
+
+// This leaves the job's card open.
+pub fn start_on(tab: BrowserTab, name: Str, monday: Str) {
+  tab.click(job(name))
+  tab.type("Starts", monday)
+}
+
+pub fn save_settings(tab: BrowserTab, entries: [(Str, Str)]) {
+  tab.click("Prices and seasons")
+  for (field, text) in entries { tab.type(role(:field, field), text) }
+  tab.click("Save")
+}
+
+// Opens the dialog, and waits for its answer.
+pub fn propose_plan(tab: BrowserTab, from: Str? = none) {
+  tab.click("Propose a plan")
+  if from is some(monday) { tab.type(css("dialog select"), monday) }
+  expect becomes_true(10s, () => tab.count(css(".searching")) == 0)
+}
+
+// Reading the page back
+
+pub fn stored(tab: BrowserTab) -> Plan { json.decode<Plan>(tab.stored(:unsent, "plan") else "") }
+
+pub fn total(tab: BrowserTab) -> Text { tab.texts(css(".total")).join(", ") }
+
 pub fn job(name: Str) -> Text { css("[data-job='{name}']") }
 
-// Reads back where a piece of the timeline is drawn, as in "weeks 20..30, levels 1-2".
+// A target for each child of one kind, in the page's order.
+pub fn children(tab: BrowserTab, parent: Str, kind: Str) -> List<Text> {
+  List.filled_by(tab.count(css("{parent} {kind}")), i => {
+    css("{parent} > :nth-child({i + 1} of {kind})")
+  })
+}
+
+pub fn in_lane(tab: BrowserTab, bay: Str, kind: Str) -> List<Text> {
+  children(tab, "[data-bay={bay}] .track", kind)
+}
+
+pub fn in_all_lanes(tab: BrowserTab, kind: Str) -> List<Text> {
+  Bay.all.flat_map(bay => in_lane(tab, bay.name, kind))
+}
+
+// Where something is drawn on the timeline, as in "weeks 20..30, levels 1-2".
 pub fn place(tab: BrowserTab, target: Str) -> Text {
   var values = Map<Text, Text>()
   for declaration in (tab.attribute(target, "style") else "").split(';') {
@@ -57,13 +107,11 @@ pub fn place(tab: BrowserTab, target: Str) -> Text {
   "weeks {from}..{to}, levels {lowest}-{highest}"
 }
 
-// The places of all the pieces of one kind in a bay's lane.
 pub fn places(tab: BrowserTab, bay: Str, kind: Str) -> List<Text> {
-  lane = ".lane[data-bay={bay}]"
-  List.filled_by(tab.count(css("{lane} {kind}")), i => {
-    place(tab, css("{lane} .track > :nth-child({i + 1} of {kind})"))
-  })
+  in_lane(tab, bay, kind).map(target => place(tab, target))
 }
+
+// The pointer on the timeline
 
 // Moves the pointer to the middle of a week, at the height of the ruler.
 pub fn point_at_week(tab: BrowserTab, week: F64) {

@@ -1,8 +1,8 @@
 // A double click does the one thing that it was aimed at.
 import json
 import messages
-import test_tabs { BrowserTab, becomes_true, css, open_blank_tab, wait }
-import ./pages { choose, job, open_example }
+import test_tabs { BrowserTab, css, open_blank_tab, wait }
+import ./pages { choose, job, open_example, propose_plan }
 import ./rules/samples
 
 with test_tabs, Intl = messages.English {}
@@ -15,8 +15,7 @@ test "a double click on Accept gives the total that was shown, and is one step o
   set_time_limit(120s)
   tab = open_example()
   tab.resize(1440, 900)
-  tab.click("Propose a plan")
-  expect becomes_true(10s, () => tab.is_visible("Accept"))
+  propose_plan(tab)
   wait(1s)
   tab.double_click("Accept")
   expect summary(tab) == (14, ["€669,840"])
@@ -58,8 +57,8 @@ table Button      | target: Str {
 fn bring_up(tab: BrowserTab, button: Button) {
   match button {
     :accept | :cancel_proposal | :sort_moves => {
-      tab.click("Propose a plan")
-      expect becomes_true(10s, () => tab.is_visible("Accept"))
+      propose_plan(tab)
+      expect tab.is_visible("Accept")
     }
     :save_settings | :cancel_settings => tab.click("Prices and seasons")
     :replace | :cancel_replace | :save_to_file => choose(tab, "Load the example")

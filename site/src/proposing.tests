@@ -1,8 +1,8 @@
 import json
 import messages
-import test_tabs { BrowserTab, becomes_true, css, open_tab, wait }
+import test_tabs { BrowserTab, css, open_tab, wait }
 import ./example
-import ./pages { job, open_example, open_with }
+import ./pages { job, open_example, open_with, propose_plan, stored }
 import ./rules/building { Bay }
 import ./rules/model
 import ./rules/samples
@@ -11,27 +11,19 @@ with test_tabs, Intl = messages.English {}
 
 const moves = css("dialog tbody tr[aria-rowindex]")
 
-fn propose_from(tab: BrowserTab, monday: Str? = none) {
-  tab.click("Propose a plan")
-  if monday is some(day) { tab.type(css("dialog select"), day) }
-  expect becomes_true(10s, () => tab.count(css(".searching")) == 0)
-}
-
-fn stored(tab: BrowserTab) -> Plan { json.decode<Plan>(tab.stored(:unsent, "plan") else "") }
-
 test "the example's proposal changes nothing until it's accepted, and is one step of Undo" {
   set_time_limit(120s)
   tab = open_example()
-  propose_from(tab)
+  propose_plan(tab)
   expect tab.texts(css(".totals dd")) == ["€746,530", "€669,840", "€76,690 less"]
   expect tab.texts(css(".outcome")) == ["No job stays flagged."]
   listed = tab.texts(moves)
   tab.click("Cancel")
-  propose_from(tab)
+  propose_plan(tab)
   tab.press("escape")
   expect tab.count(css("dialog")) == 0 and stored(tab) == example.plan() and tab.is_disabled("Undo")
 
-  propose_from(tab)
+  propose_plan(tab)
   expect tab.texts(moves) == listed
   tab.click("Accept")
   expect tab.texts(css(".total")) == ["€669,840"] and tab.count(css(".flagged")) == 0
@@ -53,7 +45,7 @@ test "the example's proposal changes nothing until it's accepted, and is one ste
 test "jobs that start before the week that's picked stay, flags and all" {
   set_time_limit(120s)
   tab = open_example()
-  propose_from(tab, monday: "Jan 3, 2028")
+  propose_plan(tab, from: "Jan 3, 2028")
   expect tab.texts(css(".outcome")) == ["1 job stays flagged: “Flying buttress”."]
   tab.click("Accept")
   expect tab.texts(css(".total")) == ["€715,640"]
@@ -70,7 +62,7 @@ test "a proposal warns if it counts on scaffold that the plan had already taken 
     ("Jan 4, 2027", "€669,840", ""),
   )
   tab = open_example()
-  propose_from(tab, monday: monday)
+  propose_plan(tab, from: monday)
   expect tab.texts(css(".totals dd"))[1] == total
     and tab.texts(css(".past li")).join("; ") == counted_on
   expect tab.has_text(css("dialog"), "The totals count on") == (counted_on != "")
@@ -120,7 +112,7 @@ test "the warning has just the levels whose past a proposal changes, whichever w
   for plan in [samples.small_plan(), delayed, example.plan(), samples.fixed_sketch(29).plan()] {
     tab = open_with(plan)
     for from in [30, 32, 45, 75] {
-      propose_from(tab, monday: words.monday(plan.settings.calendar(), from))
+      propose_plan(tab, from: words.monday(plan.settings.calendar(), from))
       warned = warned_levels(tab)
       tab.click(if tab.is_visible("Accept") { "Accept" } else { "Cancel" })
       expect warned.sorted() == changed_levels(plan, stored(tab), from).sorted()
@@ -140,7 +132,7 @@ test "three jobs slip together after an overrun, or nothing is offered if the la
   expect tab.texts(css(".flagged")) == ["Survey", "Repointing"]
   tab.click(job("Repointing"))
   expect tab.has_text(css(".advice"), "No start is free of problems.")
-  propose_from(tab)
+  propose_plan(tab)
   expect tab.texts(css(".totals dd")) == ["€77,200", "€78,160", "€960 more"]
   expect tab.texts(css(".outcome")) == ["No job stays flagged."]
   expect tab.texts(moves) == [
@@ -152,7 +144,7 @@ test "three jobs slip together after an overrun, or nothing is offered if the la
   tab.click("Cancel")
   tab.click(job("Cleaning"))
   tab.click("Pin its start")
-  propose_from(tab)
+  propose_plan(tab)
   expect tab.texts(css(".answer p")) == [
     "No plan was found with fewer flagged jobs, or as many and a lower total.",
     "2 jobs stay flagged: “Survey”, “Repointing”.",
@@ -166,7 +158,7 @@ const out_of_date = "Another tab has changed the plan, so this proposal can't be
 test "once another tab has added a job, the proposal can't be accepted" {
   set_time_limit(120s)
   first = open_tab("/")
-  propose_from(first)
+  propose_plan(first)
   expect first.is_enabled("Accept")
   open_tab("/").click("Add a job")
   expect first.is_visible(out_of_date) and first.is_disabled("Accept")
@@ -177,20 +169,20 @@ test "once another tab has added a job, the proposal can't be accepted" {
 test "a change that this tab didn't hear of stops Accept too, and a new proposal takes it in" {
   set_time_limit(120s)
   tab = open_with(samples.overrun_plan())
-  propose_from(tab)
+  propose_plan(tab)
   theirs = json.encode(samples.overrun_plan()).replace("Glass", "Lancets")
   tab.store(:unsent, "plan", theirs, is_heard: false)
   tab.click("Accept")
   expect tab.is_visible(out_of_date) and tab.stored(:unsent, "plan") == theirs
   tab.click("Cancel")
-  propose_from(tab)
+  propose_plan(tab)
   tab.click("Accept")
   expect tab.name_of(job("Lancets")) == "Lancets, Aug 16, 2027 to Sep 12, 2027"
 }
 
 test "a change that's saved where earlier versions did stops Accept too" {
   tab = open_tab("/")
-  propose_from(tab)
+  propose_plan(tab)
   tab.store(:local, "plan", json.encode(samples.small_plan()))
   expect tab.is_visible(out_of_date) and tab.is_disabled("Accept")
 }
@@ -200,7 +192,7 @@ test "no key reaches the plan or the open card behind a proposal" {
   tab.click(job("Cleaning"))
   tab.press("right")
   before = stored(tab)
-  propose_from(tab)
+  propose_plan(tab)
   for key in ["ctrl+z", "escape"] { tab.press(key) }
   expect stored(tab) == before and tab.value("Name") == "Cleaning"
 }
@@ -209,7 +201,7 @@ test "on a phone, the last of many moves can be scrolled to, and Accept stays in
   set_time_limit(180s)
   tab = open_with(samples.large_plan(:scattered))
   tab.resize(390, 800)
-  propose_from(tab)
+  propose_plan(tab)
   last_row = tab.attribute(css("dialog table"), "aria-rowcount") else ""
   for _ in 0..2 { tab.scroll_by(css(".answer"), 0.0, 100_000.0) }
   expect (last_row.to_int() else 0) > 50
@@ -225,7 +217,7 @@ test "on a phone, the moves don't scroll sideways, even with a long name" {
   plan.put_job(Job { ..plan.jobs[2], name: each("Glass", "Glass".repeat(30)) })
   tab = open_with(plan)
   tab.resize(390, 800)
-  propose_from(tab)
+  propose_plan(tab)
   expect tab.count(moves) == 3
   expect not tab.overflows_horizontally(css("dialog, .answer, dialog .data-table"))
 }

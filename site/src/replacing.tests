@@ -1,7 +1,7 @@
 import json
 import test_tabs { BrowserTab, css, open_tab }
 import ./example
-import ./pages { choose, choose_file, job, open_small_plan, open_with }
+import ./pages { choose, choose_file, job, open_small_plan, open_with, stored }
 import ./rules/plan { Plan, Settings }
 import ./rules/samples { small_plan }
 
@@ -27,8 +27,6 @@ fn Way.outcome(self, present: Plan) -> Plan {
     :file => filed_plan()
   }
 }
-
-fn stored(tab: BrowserTab) -> Plan? { json.try_decode<Plan>(try tab.stored(:unsent, "plan")) }
 
 // The plans that come closest to needing no question.
 table Work    | tally: Str {

@@ -1,6 +1,6 @@
 import json
 import test_tabs { BrowserTab, css, open_blank_tab, open_tab, role }
-import ./pages { choose_file, drag_to_week, job, open_small_plan, place }
+import ./pages { choose, choose_file, drag_to_week, job, open_small_plan, place, save_settings, stored }
 import ./rules/plan { Plan }
 import ./rules/samples
 
@@ -10,8 +10,7 @@ with test_tabs
 test "a change is saved where a crash can't take it" {
   tab = open_tab("/")
   tab.press_in(job("Gargoyles"), "right")
-  saved = json.try_decode<Plan>(tab.stored(:unsent, "plan") else "")
-  expect saved?.job(3)?.start == 67
+  expect stored(tab).job(3)?.start == 67
 }
 
 test "a plan that an earlier version saved is shown, and gives way to its changes" {
@@ -72,19 +71,9 @@ fn make(tab: BrowserTab, change: Change) {
     :suggestion => tab.click(css(".suggestion"))
     :add => tab.click("Add a job")
     :delete => tab.click("Delete")
-    :prices => {
-      tab.click("Prices and seasons")
-      tab.type(role(:field, "Teams"), "5")
-      tab.click("Save")
-    }
-    :file => {
-      tab.add_file("plan.json", "application/json", json.encode(Plan()).bytes)
-      tab.type(css("input[type=file]"), "plan.json")
-    }
-    :empty => {
-      tab.click("More")
-      tab.click("Start an empty plan")
-    }
+    :prices => save_settings(tab, [("Teams", "5")])
+    :file => choose_file(tab, json.encode(Plan()).bytes)
+    :empty => choose(tab, "Start an empty plan")
     :undo => tab.click("Undo")
     :redo => tab.click("Redo")
   }
@@ -135,6 +124,6 @@ test "a plan from before there were links or pins opens with none, and keeps its
   expect place(tab, job("Belfry")) == "weeks 20..30, levels 3-3"
   expect tab.texts(css(".total")) == ["€27,000"]
   tab.press_in(job("Belfry"), "right")
-  saved = json.decode<Plan>(tab.stored(:unsent, "plan") else "")
+  saved = stored(tab)
   expect saved.links == [] and saved.job(1)?.start == 21 and saved.job(1)?.is_pinned == false
 }

@@ -1,21 +1,14 @@
 import json
 import test_tabs { BrowserTab, css, open_tab, role }
 import ./example
-import ./pages { job, open_small_plan, open_with, places }
-import ./rules/building { Bay }
+import ./pages { in_all_lanes, job, open_small_plan, open_with, places, save_settings, start_on }
 import ./rules/plan { Plan }
 
 with test_tabs
 
-fn set(tab: BrowserTab, entries: [(Str, Str)]) {
-  tab.click("Prices and seasons")
-  for (field, text) in entries { tab.type(role(:field, field), text) }
-  tab.click("Save")
-}
-
 test "each price reaches the bill" {
   tab = open_small_plan()
-  set(tab, [
+  save_settings(tab, [
     ("Erection", "5000"), ("Removal", "2000"), ("Rent a week", "10"),
     ("Extra a week in winter", "1"), ("Euros a week for a team", "100"),
   ])
@@ -28,24 +21,23 @@ test "each price reaches the bill" {
 
 test "a longer winter flags the mortar, and brings down a scaffold that was staying" {
   tab = open_small_plan()
-  set(tab, [("First frost-free month", "May"), ("Last frost-free month", "June")])
+  save_settings(tab, [("First frost-free month", "May"), ("Last frost-free month", "June")])
   expect tab.texts(css(".flagged")) == ["Belfry"]
   expect places(tab, "tower", "[data-verdict=leave_up]") == ["weeks 30..38, levels 1-2"]
 }
 
 test "with one team, jobs that overlap are flagged" {
   tab = open_small_plan()
-  set(tab, [("Teams", "1")])
+  save_settings(tab, [("Teams", "1")])
   expect tab.texts(css(".flagged")) == ["Belfry", "Lancets"]
 }
 
 test "a plan can be lengthened, but not shortened past a job" {
   tab = open_small_plan()
-  set(tab, [("Years", "3")])
+  save_settings(tab, [("Years", "3")])
   expect tab.texts(css(".year b")) == ["2027", "2028", "2029"]
-  tab.click(job("Louvers"))
-  tab.type("Starts", "Jun 4, 2029")
-  set(tab, [("Years", "2")])
+  start_on(tab, "Louvers", "Jun 4, 2029")
+  save_settings(tab, [("Years", "2")])
   expect tab.texts(css("dialog li")) == ["Louvers"]
   tab.click("Cancel")
   expect tab.count(css(".year")) == 3
@@ -60,7 +52,7 @@ test "an entry that makes no sense keeps the dialog open, and saves nothing" {
     ("Years", "7"),
     ("First frost-free month", "December"),
   )
-  set(tab, [("Removal", "1"), entry])
+  save_settings(tab, [("Removal", "1"), entry])
   expect tab.count(css("dialog :is(.field-error, .form-error)")) == 1
   tab.press("escape")
   expect tab.is_disabled("Undo")
@@ -70,7 +62,7 @@ test "saving keeps a price that another tab has changed meanwhile" {
   first = open_small_plan()
   first.click("Prices and seasons")
   first.type(role(:field, "Euros a week for a team"), "100")
-  set(open_tab("/"), [("Removal", "2000")])
+  save_settings(open_tab("/"), [("Removal", "2000")])
   first.click("Save")
   first.click("Prices and seasons")
   expect first.value(role(:field, "Euros a week for a team")) == "100"
@@ -93,12 +85,7 @@ test "a stray click outside the dialog doesn't throw away its prices" {
 
 // When each job and closure begins and ends, as in "Easter, Apr 3, 2028 to Apr 23, 2028".
 fn dates(tab: BrowserTab) -> List<Text> {
-  Bay.all.flat_map(bay => {
-    lane = ".lane[data-bay={bay.name}]"
-    List.filled_by(tab.count(css("{lane} .bar")), i => {
-      tab.name_of(css("{lane} .track > :nth-child({i + 1} of .bar)"))
-    })
-  })
+  in_all_lanes(tab, ".bar").map(bar => tab.name_of(bar))
 }
 
 test "making room at the front keeps every date, rental and price, and is one step of Undo" {
@@ -110,7 +97,7 @@ test "making room at the front keeps every date, rental and price, and is one st
 
   // The first Mondays of 2024 and 2025 are 53 weeks apart.
   for (first_year, years) in [("2026", "4"), ("2024", "6")] {
-    set(tab, [("First year", first_year), ("Years", years)])
+    save_settings(tab, [("First year", first_year), ("Years", years)])
     expect tab.texts(css(".year b"))[0] == first_year
     expect dates(tab) == before
     expect tab.texts(css(".ledger tbody tr")) == rentals
@@ -127,7 +114,7 @@ test "a later first year is refused, prices and all, until the jobs before it ha
     "Survey the top", "Repoint the belfry", "Flying buttress", "Rose window", "Chapel walls",
   ]
   entries = [("First year", "2028"), ("Years", "3"), ("Rent a week", "200")]
-  set(tab, entries)
+  save_settings(tab, entries)
   expect tab.texts(css("dialog li")) == early
   for (field, text) in entries { expect tab.value(role(:field, field)) == text }
   tab.click("Cancel")
@@ -138,7 +125,7 @@ test "a later first year is refused, prices and all, until the jobs before it ha
 
   for name in early { tab.press_in(job(name), "delete") }
   expect tab.texts(css(".total")) == ["€497,900"]
-  set(tab, entries[..2])
+  save_settings(tab, entries[..2])
   expect tab.texts(css(".year b")) == ["2028", "2029", "2030"]
   expect dates(tab).has("Clerestory glass, Jan 10, 2028 to Apr 9, 2028")
   expect tab.texts(css(".total")) == ["€497,900"]
@@ -146,7 +133,7 @@ test "a later first year is refused, prices and all, until the jobs before it ha
 
 test "an earlier first year with the same length names all that would fall off the end" {
   tab = open_tab("/")
-  set(tab, [("First year", "2026"), ("Years", "3")])
+  save_settings(tab, [("First year", "2026"), ("Years", "3")])
   expect tab.texts(css("dialog li"))
     == ["Parapet", "Gutters", "Pinnacles", "Clean the chevet", "Light show"]
 }
@@ -156,7 +143,7 @@ test "the picture keeps its date when the first year changes, whatever is select
   tab = open_small_plan()
   tab.click(each(css("h1"), job("Louvers"), css("[data-verdict=rebuild]")))
   tab.type("Week shown", "50")
-  set(tab, [("First year", "2024"), ("Years", "6")])
+  save_settings(tab, [("First year", "2024"), ("Years", "6")])
   expect tab.texts(css(".caption h2")) == ["Week of Dec 20, 2027"]
   tab.click("Undo")
   expect tab.texts(css(".caption h2")) == ["Week of Dec 20, 2027"]
@@ -164,10 +151,10 @@ test "the picture keeps its date when the first year changes, whatever is select
 
 test "the picture keeps a date that wasn't chosen, or else shows the nearest that the plan has" {
   tab = open_with(Plan())
-  set(tab, [("First year", "2026")])
+  save_settings(tab, [("First year", "2026")])
   expect tab.texts(css(".caption h2")) == ["Week of Jan 4, 2027"]
-  set(tab, [("First year", "2028")])
+  save_settings(tab, [("First year", "2028")])
   expect tab.texts(css(".caption h2")) == ["Week of Jan 3, 2028"]
-  set(tab, [("First year", "2020")])
+  save_settings(tab, [("First year", "2020")])
   expect tab.texts(css(".caption h2")) == ["Week of Dec 26, 2022"]
 }

@@ -1,5 +1,5 @@
 import test_tabs { css, role }
-import ../pages { busy_plans, job, open_small_plan, open_with }
+import ../pages { busy_plans, job, open_small_plan, open_with, start_on }
 import ../rules/model { Model }
 import ../rules/plan { Plan }
 import ../rules/schedule
@@ -37,8 +37,7 @@ test "the rentals are listed with their erection and removal, and can be downloa
 
 test "the jobs are listed with their flags, and a name opens its job" {
   tab = open_small_plan()
-  tab.click(job("Belfry"))
-  tab.type("Starts", "Sep 6, 2027")
+  start_on(tab, "Belfry", "Sep 6, 2027")
   tab.click(role(:tab, "Jobs"))
   expect tab.texts(css(rows))[2..] == [
     "Belfry West tower, level 3 Sep 6, 2027 Oct 17, 2027 Nov 14, 2027 €12,000 Out of season",

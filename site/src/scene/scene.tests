@@ -1,5 +1,5 @@
 import test_tabs { BrowserTab, css, wait }
-import ../pages { job, open_small_plan, open_with, place, point_at_week }
+import ../pages { children, job, open_small_plan, open_with, place, point_at_week }
 import ../rules/building { Level }
 import ../rules/samples
 import ../rules/work { Closure }
@@ -8,10 +8,7 @@ with test_tabs
 
 // The stage of each level that's drawn on a wall, from the ground up.
 fn lifts(tab: BrowserTab, bay: Str) -> List<Text> {
-  levels = "[data-wall={bay}] > .lift"
-  List.filled_by(tab.count(css(levels)), i => {
-    tab.attribute(css("{levels}:nth-child({i + 1})"), "data-stage") else ""
-  })
+  children(tab, "[data-wall={bay}]", ".lift").map(lift => tab.attribute(lift, "data-stage") else "")
 }
 
 test "the wall shows each level going up, standing and coming down" {

@@ -1,12 +1,7 @@
 import test_tabs { BrowserTab, css, open_tab, role, wait }
-import ../pages { drag_to_week, job, open_small_plan, place, places }
+import ../pages { drag_to_week, enter, job, open_small_plan, place, places, start_on }
 
 with test_tabs
-
-fn enter(tab: BrowserTab, field: Str, text: Str) {
-  tab.type(field, text)
-  tab.press("enter")
-}
 
 test "each field of a job changes the drawing" {
   tab = open_small_plan()
@@ -120,8 +115,7 @@ test "a new closure brings down the scaffold in its gap, and always keeps one ba
 
 test "a problem leads to its job, and Escape leads back" {
   tab = open_small_plan()
-  tab.click(job("Belfry"))
-  tab.type("Starts", "Oct 25, 2027")
+  start_on(tab, "Belfry", "Oct 25, 2027")
   tab.press("escape")
   expect tab.is_visible("1 job needs attention")
   tab.click(css(".finding"))

@@ -1,5 +1,5 @@
 import test_tabs { css }
-import ../pages { busy_plans, job, open_small_plan, open_with }
+import ../pages { busy_plans, in_lane, job, open_small_plan, open_with }
 import ../rules/building { Bay }
 import ../rules/plan { Plan, Settings }
 import ../rules/samples { small_plan }
@@ -105,9 +105,8 @@ test "each gap that must be clear says so of just its own levels" {
   tab = open_with(busy_plans()[each(0, 1)])
   expect tab.count(css("[data-verdict=must_clear]")) > 0
   for bay in Bay.all {
-    track = "[data-bay={bay.name}] .track"
-    for i in 1..=tab.count(css("{track} > [data-verdict=must_clear]")) {
-      tab.press_in(css("{track} > :nth-child({i} of [data-verdict=must_clear])"), "enter")
+    for gap in in_lane(tab, bay.name, "[data-verdict=must_clear]") {
+      tab.press_in(gap, "enter")
       levels = tab.texts(css(".editor p b"))[0].replace("{bay.label}, ", "")
       expect tab.has_text(css(".verdict"), "since {levels} must be clear for")
     }

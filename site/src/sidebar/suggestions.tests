@@ -1,5 +1,5 @@
 import test_tabs { css }
-import ../pages { job, open_small_plan, place, places }
+import ../pages { enter, job, open_small_plan, place, places, start_on }
 
 with test_tabs
 
@@ -14,8 +14,7 @@ test "the cheapest start saves what it says" {
 
 test "the nearest safe start takes a job's curing out of winter" {
   tab = open_small_plan()
-  tab.click(job("Belfry"))
-  tab.type("Starts", "Sep 6, 2027")
+  start_on(tab, "Belfry", "Sep 6, 2027")
   expect tab.texts(css(".flagged")) == ["Belfry", "Portal"]
   tab.click(css(".suggestion:first-child"))
   expect place(tab, job("Belfry")) == "weeks 32..42, levels 3-3"
@@ -41,7 +40,6 @@ test "the strip is strongest at the cheapest start" {
 test "a job that fits in no season is told so" {
   tab = open_small_plan()
   tab.click(job("Belfry"))
-  tab.type("Weeks of work", "27")
-  tab.press("enter")
+  enter(tab, "Weeks of work", "27")
   expect tab.has_text(css(".advice"), "No start is free of problems.")
 }

@@ -1,8 +1,6 @@
 import json
 import test_tabs { BrowserTab, css, open_tab }
-import ../pages {
-  drag_to_week, job, open_example, open_small_plan, open_with, grab, place, places, point_at_week,
-}
+import ../pages { drag_to_week, grab, job, open_example, open_small_plan, open_with, place, places, point_at_week, save_settings }
 import ../rules/samples
 import ../rules/work { Closure, Job }
 
@@ -198,10 +196,7 @@ test "a pinned job keeps its start, through drags, keys, new years and a reload,
   expect tab.count(css(".job .pin")) == 0 and tab.is_disabled("Undo")
   tab.click("Redo")
   tab.press_in(gargoyles, "shift+right")
-  tab.click("Prices and seasons")
-  tab.type("First year", "2026")
-  tab.type("Years", "4")
-  tab.click("Save")
+  save_settings(tab, [("First year", "2026"), ("Years", "4")])
   tab.reload()
   tab.click(gargoyles)
   expect tab.name_of(gargoyles) == "Gargoyles, Apr 10, 2028 to Jul 9, 2028, pinned"

@@ -1,15 +1,12 @@
 import test_tabs { BrowserTab, css }
 import ../example
-import ../pages { job, open_example, open_with }
+import ../pages { children, job, open_example, open_with }
 import ../rules/work { Job }
 
 with test_tabs
 
 fn arrows(tab: BrowserTab, kind: Str = ".link-arrow") -> List<Text> {
-  List.filled_by(
-    tab.count(css(kind)),
-    i => tab.name_of(css(".links > :nth-child({i + 1} of {kind})")),
-  )
+  children(tab, ".links", kind).map(arrow => tab.name_of(arrow))
 }
 
 test "only the selected job's links are drawn, both ways, and one that's broken stands out" {

@@ -1,20 +1,19 @@
 // Taps and drags by a finger, which seldom holds still.
 import test_tabs { BrowserTab, css, role, wait }
-import ../pages { job, open_example_by_touch }
-import ../rules/building { Bay }
+import ../pages { in_all_lanes, job, open_example_by_touch }
 
 with test_tabs
 
-// Lands `along` a piece, goes through some points that are measured from there, and lifts.
-fn touch(tab: BrowserTab, piece: Str, path: [(F64, F64)], along: F64 = 0.5) {
-  size = tab.bounding_box(piece)
+// Lands `along` a target, goes through some points that are measured from there, and lifts.
+fn touch(tab: BrowserTab, target: Str, path: [(F64, F64)], along: F64 = 0.5) {
+  size = tab.bounding_box(target)
   (x, y) = (size.width * along, size.height / 2.0)
-  tab.finger_down(piece, x, y)
-  landed = tab.bounding_box(piece)
+  tab.finger_down(target, x, y)
+  landed = tab.bounding_box(target)
   for (right, down) in path {
-    // The piece may have followed the finger.
-    shift = tab.bounding_box(piece).x - landed.x
-    tab.finger_move(piece, x + right - shift, y + down)
+    // The target may have followed the finger.
+    shift = tab.bounding_box(target).x - landed.x
+    tab.finger_move(target, x + right - shift, y + down)
   }
 
   tab.finger_up()
@@ -34,16 +33,6 @@ test "a tap that moves a pixel opens its job, and presses nothing in the card th
   expect tab.value("Name") == name and not tab.is_checked("Pin its start")
 }
 
-// Every job, closure and gap on the timeline.
-fn pieces(tab: BrowserTab) -> List<Text> {
-  Bay.all.flat_map(bay => {
-    track = "[data-bay={bay.name}] .track"
-    List.filled_by(tab.count(css("{track} > button")), i => {
-      css("{track} > :nth-child({i + 1} of button)")
-    })
-  })
-}
-
 test "a tap on any job, closure or gap opens its card and does nothing else" {
   set_time_limit(180s)
   (width, height) = each((820, 1180), (768, 1024), (390, 844))
@@ -52,12 +41,13 @@ test "a tap on any job, closure or gap opens its card and does nothing else" {
   path = each([(0.0, 1.0)].list(), [(13.0, 0.0), (0.0, 0.0)].list())
   tab = open_example_by_touch(width, height)
   tab.set_frame_rate(4)
-  expect pieces(tab).size == 26
-  for piece in pieces(tab) {
+  targets = in_all_lanes(tab, "button")
+  expect targets.size == 26
+  for target in targets {
     // Easter covers the middle of the Transept's gap.
-    touch(tab, piece, path, along: 0.25)
-    expect is_untouched(tab) and tab.is_focused(piece) and tab.is_visible(css(".editor"))
-    expect tab.attribute(piece, "class")?.contains("selected") == true
+    touch(tab, target, path, along: 0.25)
+    expect is_untouched(tab) and tab.is_focused(target) and tab.is_visible(css(".editor"))
+    expect tab.attribute(target, "class")?.contains("selected") == true
     tab.press("escape")
     expect tab.count(css(".editor")) == 0
     wait(1s)
@@ -105,7 +95,7 @@ test "a tap that slips a few pixels moves nothing, and a drag of eight weeks doe
   expect tab.texts(css(".total")) == ["€748,020"]
 }
 
-// Each piece, how far along it to land, and its dates before and after a drag of one week.
+// Each target, how far along it to land, and its dates before and after a drag of one week.
 const holds: List<(Text, F64, Text, Text)> = [
   ("#job-1", 0.25, "Apr 12, 2027 to May 9, 2027", "Apr 19, 2027 to May 16, 2027"),
   ("#job-1", 0.9, "Apr 12, 2027 to May 9, 2027", "Apr 12, 2027 to May 16, 2027"),
@@ -116,17 +106,17 @@ const holds: List<(Text, F64, Text, Text)> = [
 test "a finger moves or stretches nothing within ten pixels, and beyond them can end a week away" {
   set_time_limit(120s)
   (selector, along, before, after) = each(holds)
-  (tab, piece) = (open_example_by_touch(390, 844), css(selector))
+  (tab, target) = (open_example_by_touch(390, 844), css(selector))
   tab.set_frame_rate(4)
   for slip in [(10.0, 0.0), (-10.0, 0.0), (3.0, 0.0), (6.0, -8.0), (-7.0, 7.0)] {
-    touch(tab, piece, [slip], along: along)
-    expect tab.name_of(piece).ends_with(before) and is_untouched(tab)
+    touch(tab, target, [slip], along: along)
+    expect tab.name_of(target).ends_with(before) and is_untouched(tab)
     expect tab.is_visible(css(".editor"))
     tab.press("escape")
     wait(1s)
   }
 
   // A week is five pixels wide here.
-  touch(tab, piece, [(11.0, 0.0), (5.0, 0.0)], along: along)
-  expect tab.name_of(piece).ends_with(after)
+  touch(tab, target, [(11.0, 0.0), (5.0, 0.0)], along: along)
+  expect tab.name_of(target).ends_with(after)
 }
