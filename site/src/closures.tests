@@ -2,7 +2,10 @@
 import json
 import messages
 import test_tabs { BrowserTab, css, role }
-import ./pages { job, open_example, open_example_by_touch, open_small_plan, open_with, places, propose_plan, save_settings, start_on, total }
+import ./pages {
+  job, open_example, open_example_by_touch, open_small_plan, open_with, places, propose_plan,
+  save_settings, start_on, total, week_width,
+}
 import ./rules/building { Level, all_levels }
 import ./rules/plan { Plan, Settings }
 import ./rules/samples
@@ -187,8 +190,7 @@ fn add_procession(tab: BrowserTab, levels: [Level]) {
 // Presses the middle of a level in Easter's second week, and lets go some weeks later.
 fn press_level(tab: BrowserTab, bay: Str, level: Level, weeks: Int = 0) {
   track = css("[data-bay={bay}] .track")
-  lane = tab.bounding_box(track)
-  (week, y) = (lane.width / 156.0, lane.height - 17.0 * (F64(level) - 0.5))
+  (week, y) = (week_width(tab), tab.bounding_box(track).height - 17.0 * (F64(level) - 0.5))
   tab.point_at(track, 66.5 * week, y)
   tab.pointer_down()
   tab.point_at(track, (66.5 + F64(weeks)) * week, y)
@@ -200,14 +202,14 @@ test "a closure that another hides entirely is opened and dragged by its tag, by
   is_touch = each(false, true)
   tab = if is_touch { open_example_by_touch(1440, 1200) } else { open_example() }
   add_procession(tab, all_levels)
-  (easter_tag, track) = (css("#closure-15-choir .tag"), css("[data-bay=choir] .track"))
+  easter_tag = css("#closure-15-choir .tag")
   for (tag, name) in [(css("#closure-17-choir .tag"), "Procession"), (easter_tag, "Easter")] {
     if is_touch { tab.tap(tag) } else { tab.click(tag) }
     expect tab.value("Name") == name
   }
 
   // Now that Easter is selected, it can be held by a level too.
-  back = -21.0 * tab.bounding_box(track).width / 156.0
+  back = -21.0 * week_width(tab)
   if is_touch {
     tab.finger_down(easter_tag, 20.0, 10.0)
     tab.finger_move(easter_tag, 20.0 + back, 10.0)

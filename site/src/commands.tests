@@ -1,11 +1,11 @@
 // The keys for Undo and Redo, in a card.
 import test_tabs { BrowserTab, css }
-import ./pages { enter, job, open_example }
+import ./pages { enter, job, open_example, total }
 
 with test_tabs
 
 test "Ctrl+Z after a link takes back the link, and not the length that was typed before it" {
-  (times, curing, flags, total) = each((1, "18", 1, "€748,650"), (2, "4", 0, "€746,530"))
+  (times, curing, flags, cost) = each((1, "18", 1, "€748,650"), (2, "4", 0, "€746,530"))
   tab = open_example()
   tab.click(job("Aisle wall"))
   enter(tab, "Weeks to cure", "18")
@@ -17,7 +17,7 @@ test "Ctrl+Z after a link takes back the link, and not the length that was typed
     tab.click(job("Aisle wall"))
     expect tab.count(css(".chip")) == 0 and tab.value("Weeks to cure") == curing
     expect tab.count(css(".problem"), showing: "into winter") == flags
-    expect tab.texts(css(".total")) == [total]
+    expect total(tab) == cost
     tab.reload()
   }
 }

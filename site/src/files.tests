@@ -1,6 +1,6 @@
 import test_tabs { BrowserTab, css, open_tab, role }
 import ./example
-import ./pages { choose, choose_file, job, open_small_plan }
+import ./pages { choose, choose_file, job, open_small_plan, total }
 import ./rules/samples
 
 with test_tabs
@@ -10,7 +10,7 @@ test "a plan that's saved to a file opens in another browser" {
   choose(tab, "Save to a file")
   other = open_tab("/", browser: "office")
   choose_file(other, tab.downloads()[0].body)
-  expect other.texts(css(".total")) == ["€74,800"]
+  expect total(other) == "€74,800"
   other.click("Undo")
   expect other.count(css(".job")) == 14
 }
@@ -82,11 +82,11 @@ fn earlier_buttress(curing: Str) -> List<u8> {
 test "a misspelled curing time is refused, and one that's left out is four weeks" {
   tab = open_tab("/")
   choose_file(tab, earlier_buttress(`,"cure_week":8`))
-  expect tab.texts(css(".total")) == ["€746,530"]
+  expect total(tab) == "€746,530"
   expect tab.is_visible(refusal("cure_week")) and tab.count(css("dialog")) == 0
 
   choose_file(tab, earlier_buttress(`,"cure_weeks":8`))
-  expect tab.texts(css(".total")) == ["€747,010"]
+  expect total(tab) == "€747,010"
   expect tab.texts(css(".finding")) == ["Flying buttress Its curing runs 4 weeks into winter."]
 
   choose_file(tab, earlier_buttress(""))
@@ -134,7 +134,7 @@ test "a job's field isn't known in a closure" {
 }
 
 test "a file that writes a whole number with a point opens" {
-  expect open_edited_file(`"start":20`, `"start":20.0`).texts(css(".total")) == ["€74,800"]
+  expect total(open_edited_file(`"start":20`, `"start":20.0`)) == "€74,800"
 }
 
 test "a long unknown name stays inside its notice" {
@@ -185,7 +185,7 @@ test "an example from before closures had levels has all six, and still isn't yo
     choose_file(tab, example_file(""))
   }
 
-  expect tab.texts(css(".total")) == ["€746,530"] and tab.count(css(".alert")) == 0
+  expect total(tab) == "€746,530" and tab.count(css(".alert")) == 0
   choose(tab, "Save to a file")
   expect tab.downloads()[0].text() == json.encode(example.plan())
   choose(tab, "Start an empty plan")

@@ -113,14 +113,19 @@ pub fn places(tab: BrowserTab, bay: Str, kind: Str) -> List<Text> {
 
 // The pointer on the timeline
 
-// Moves the pointer to the middle of a week, at the height of the ruler.
-pub fn point_at_week(tab: BrowserTab, week: F64) {
-  tab.point_at(css("#ruler"), tab.bounding_box(css("#ruler")).width * (week + 0.5) / 104.0, 10.0)
+// How many pixels wide a week is, in a plan of any length.
+pub fn week_width(tab: BrowserTab) -> F64 {
+  tab.bounding_box(css("#ruler")).width / F64(52 * tab.count(css(".year")))
 }
 
-// Presses a bar of the small plan in its first week.
+// Moves the pointer to the middle of a week, at the height of the ruler.
+pub fn point_at_week(tab: BrowserTab, week: F64) {
+  tab.point_at(css("#ruler"), (week + 0.5) * week_width(tab), 10.0)
+}
+
+// Presses a bar in its first week.
 pub fn grab(tab: BrowserTab, bar: Str) {
-  tab.point_at(bar, tab.bounding_box(css("#ruler")).width / 104.0 / 2.0, 8.0)
+  tab.point_at(bar, week_width(tab) / 2.0, 8.0)
   tab.pointer_down()
 }
 

@@ -2,14 +2,12 @@
 import json
 import messages
 import test_tabs { BrowserTab, css, open_blank_tab, wait }
-import ./pages { choose, job, open_example, propose_plan }
+import ./pages { choose, job, open_example, propose_plan, total }
 import ./rules/samples
 
 with test_tabs, Intl = messages.English {}
 
-fn summary(tab: BrowserTab) -> (Int, List<Text>) {
-  (tab.count(css(".job")), tab.texts(css(".total")))
-}
+fn summary(tab: BrowserTab) -> (Int, Text) { (tab.count(css(".job")), total(tab)) }
 
 test "a double click on Accept gives the total that was shown, and is one step of Undo" {
   set_time_limit(120s)
@@ -18,9 +16,9 @@ test "a double click on Accept gives the total that was shown, and is one step o
   propose_plan(tab)
   wait(1s)
   tab.double_click("Accept")
-  expect summary(tab) == (14, ["€669,840"])
+  expect summary(tab) == (14, "€669,840")
   tab.click("Undo")
-  expect summary(tab) == (14, ["€746,530"]) and tab.is_disabled("Undo")
+  expect summary(tab) == (14, "€746,530") and tab.is_disabled("Undo")
 }
 
 test "a double click on Cancel, or on Save with nothing typed, changes nothing" {
@@ -35,7 +33,7 @@ test "a double click on Cancel, or on Save with nothing typed, changes nothing" 
   tab.click(dialog)
   wait(1s)
   tab.double_click(button)
-  expect summary(tab) == (14, ["€746,530"]) and tab.is_disabled("Undo")
+  expect summary(tab) == (14, "€746,530") and tab.is_disabled("Undo")
 }
 
 // The buttons that take themselves away, or whose work mustn't be done twice.

@@ -2,7 +2,7 @@ import json
 import messages
 import test_tabs { BrowserTab, css, open_tab, wait }
 import ./example
-import ./pages { job, open_example, open_with, propose_plan, stored }
+import ./pages { job, open_example, open_with, propose_plan, stored, total }
 import ./rules/building { Bay }
 import ./rules/model
 import ./rules/samples
@@ -26,7 +26,7 @@ test "the example's proposal changes nothing until it's accepted, and is one ste
   propose_plan(tab)
   expect tab.texts(moves) == listed
   tab.click("Accept")
-  expect tab.texts(css(".total")) == ["€669,840"] and tab.count(css(".flagged")) == 0
+  expect total(tab) == "€669,840" and tab.count(css(".flagged")) == 0
   var made = List<Text>()
   for i, now in stored(tab).jobs {
     was = example.plan().jobs[i]
@@ -48,26 +48,25 @@ test "jobs that start before the week that's picked stay, flags and all" {
   propose_plan(tab, from: "Jan 3, 2028")
   expect tab.texts(css(".outcome")) == ["1 job stays flagged: “Flying buttress”."]
   tab.click("Accept")
-  expect tab.texts(css(".total")) == ["€715,640"]
-    and tab.texts(css(".flagged")) == ["Flying buttress"]
+  expect total(tab) == "€715,640" and tab.texts(css(".flagged")) == ["Flying buttress"]
   expect stored(tab).jobs.filter(it => it.start < 52)
     == example.plan().jobs.filter(it => it.start < 52)
 }
 
 test "a proposal warns if it counts on scaffold that the plan had already taken down" {
   set_time_limit(120s)
-  (monday, total, counted_on) = each(
+  (monday, proposed, counted_on) = each(
     ("Jan 3, 2028", "€715,640", "Apse levels 1–2 staying up from Aug 2, 2027"),
     ("Jul 3, 2028", "€733,530", ""),
     ("Jan 4, 2027", "€669,840", ""),
   )
   tab = open_example()
   propose_plan(tab, from: monday)
-  expect tab.texts(css(".totals dd"))[1] == total
+  expect tab.texts(css(".totals dd"))[1] == proposed
     and tab.texts(css(".past li")).join("; ") == counted_on
   expect tab.has_text(css("dialog"), "The totals count on") == (counted_on != "")
   tab.click("Accept")
-  expect tab.texts(css(".total")) == [total]
+  expect total(tab) == proposed
 }
 
 // The model's account of each level whose renting changes before a week, from the ground up.

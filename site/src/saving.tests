@@ -1,6 +1,8 @@
 import json
 import test_tabs { BrowserTab, css, open_blank_tab, open_tab, role }
-import ./pages { choose, choose_file, drag_to_week, job, open_small_plan, place, save_settings, stored }
+import ./pages {
+  choose, choose_file, drag_to_week, job, open_small_plan, place, save_settings, stored, total,
+}
 import ./rules/plan { Plan }
 import ./rules/samples
 
@@ -17,7 +19,7 @@ test "a plan that an earlier version saved is shown, and gives way to its change
   tab = open_blank_tab()
   tab.store(:local, "plan", json.encode(samples.small_plan()))
   tab.visit("/")
-  expect tab.texts(css(".total")) == ["€74,800"]
+  expect total(tab) == "€74,800"
   tab.press_in(job("Louvers"), "right")
   tab.reload()
   expect place(tab, job("Louvers")) == "weeks 71..75, levels 3-3"
@@ -27,7 +29,7 @@ test "a damaged plan from an earlier version is still warned of beside a newer o
   tab = open_small_plan()
   tab.store(:local, "plan", "\{")
   tab.reload()
-  expect tab.count(css(".alert")) == 1 and tab.texts(css(".total")) == ["€74,800"]
+  expect tab.count(css(".alert")) == 1 and total(tab) == "€74,800"
 }
 
 // Another tab saves the small plan with one job renamed, while this one is frozen and can't hear.
@@ -122,7 +124,7 @@ test "a plan from before there were links or pins opens with none, and keeps its
   }
 
   expect place(tab, job("Belfry")) == "weeks 20..30, levels 3-3"
-  expect tab.texts(css(".total")) == ["€27,000"]
+  expect total(tab) == "€27,000"
   tab.press_in(job("Belfry"), "right")
   saved = stored(tab)
   expect saved.links == [] and saved.job(1)?.start == 21 and saved.job(1)?.is_pinned == false

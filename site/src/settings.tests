@@ -1,7 +1,9 @@
 import json
 import test_tabs { BrowserTab, css, open_tab, role }
 import ./example
-import ./pages { in_all_lanes, job, open_small_plan, open_with, places, save_settings, start_on }
+import ./pages {
+  in_all_lanes, job, open_small_plan, open_with, places, save_settings, start_on, total,
+}
 import ./rules/plan { Plan }
 
 with test_tabs
@@ -16,7 +18,7 @@ test "each price reaches the bill" {
   // The tower's three levels now stand for 54 weeks, with 22 in winter, and the apse's for 4.
   expect tab.texts(css(".parts dd")) == ["€1,800", "€25,000", "€1,726", "€10,000"]
   tab.click("Undo")
-  expect tab.texts(css(".total")) == ["€74,800"]
+  expect total(tab) == "€74,800"
 }
 
 test "a longer winter flags the mortar, and brings down a scaffold that was staying" {
@@ -84,9 +86,7 @@ test "a stray click outside the dialog doesn't throw away its prices" {
 }
 
 // When each job and closure begins and ends, as in "Easter, Apr 3, 2028 to Apr 23, 2028".
-fn dates(tab: BrowserTab) -> List<Text> {
-  in_all_lanes(tab, ".bar").map(bar => tab.name_of(bar))
-}
+fn dates(tab: BrowserTab) -> List<Text> { in_all_lanes(tab, ".bar").map(bar => tab.name_of(bar)) }
 
 test "making room at the front keeps every date, rental and price, and is one step of Undo" {
   tab = open_tab("/")
@@ -101,7 +101,7 @@ test "making room at the front keeps every date, rental and price, and is one st
     expect tab.texts(css(".year b"))[0] == first_year
     expect dates(tab) == before
     expect tab.texts(css(".ledger tbody tr")) == rentals
-    expect tab.texts(css(".total")) == ["€746,530"]
+    expect total(tab) == "€746,530"
   }
 
   for _ in 0..2 { tab.click("Undo") }
@@ -124,11 +124,11 @@ test "a later first year is refused, prices and all, until the jobs before it ha
   tab.click("Cancel")
 
   for name in early { tab.press_in(job(name), "delete") }
-  expect tab.texts(css(".total")) == ["€497,900"]
+  expect total(tab) == "€497,900"
   save_settings(tab, entries[..2])
   expect tab.texts(css(".year b")) == ["2028", "2029", "2030"]
   expect dates(tab).has("Clerestory glass, Jan 10, 2028 to Apr 9, 2028")
-  expect tab.texts(css(".total")) == ["€497,900"]
+  expect total(tab) == "€497,900"
 }
 
 test "an earlier first year with the same length names all that would fall off the end" {

@@ -1,5 +1,5 @@
 import test_tabs { BrowserTab, css, open_tab, role, wait }
-import ../pages { drag_to_week, enter, job, open_small_plan, place, places, start_on }
+import ../pages { drag_to_week, enter, job, open_small_plan, place, places, start_on, total }
 
 with test_tabs
 
@@ -96,7 +96,7 @@ test "a deleted job takes its scaffold with it, and Undo brings both back" {
   expect places(tab, "tower", ".standing")
     == ["weeks 20..42, levels 1-2", "weeks 20..30, levels 3-3"]
   tab.press("ctrl+z")
-  expect tab.texts(css(".total")) == ["€74,800"]
+  expect total(tab) == "€74,800"
 }
 
 test "a new closure brings down the scaffold in its gap, and always keeps one bay" {

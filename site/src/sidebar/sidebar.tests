@@ -1,6 +1,8 @@
 import json
 import test_tabs { css }
-import ../pages { drag_to_week, grab, job, open_small_plan, open_with, point_at_week }
+import ../pages {
+  children, drag_to_week, grab, job, open_small_plan, open_with, point_at_week, total,
+}
 import ../rules/plan { Plan, Settings }
 import ../rules/samples
 import ../rules/work { Rates }
@@ -9,7 +11,7 @@ with test_tabs
 
 test "the bill adds up the small plan" {
   tab = open_small_plan()
-  expect tab.texts(css(".total")) == ["€74,800"]
+  expect total(tab) == "€74,800"
   expect tab.texts(css(".parts div"))
     == ["Stonework €36,000", "Erection €18,000", "Rent €14,800", "Removal €6,000"]
   expect tab.is_visible("Scaffolding costs €2,800 more than stonework.")
@@ -62,13 +64,13 @@ test "each problem is explained" {
 
 test "an empty plan costs nothing, and says how to begin" {
   tab = open_with(Plan())
-  expect tab.texts(css(".total")) == ["€0"]
+  expect total(tab) == "€0"
   expect tab.is_visible("No jobs yet")
 }
 
 test "the bill's bars are in proportion to its figures" {
   tab = open_small_plan()
-  expect [1, 2, 3].map(n => tab.attribute(css(".choices > :nth-child({n})"), "style") else "")
+  expect children(tab, ".choices", "div").map(bar => tab.attribute(bar, "style") else "")
     == ["--share: 85%;", "--share: 100%;", "--share: 87%;"]
   widths = tab.bounding_boxes(css(".shares i")).map(box => box.width)
   expect widths.map(width => (width / widths[0] * 36.0).round()) == [36.0, 18.0, 15.0, 6.0]

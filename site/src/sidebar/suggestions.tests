@@ -1,5 +1,5 @@
 import test_tabs { css }
-import ../pages { enter, job, open_small_plan, place, places, start_on }
+import ../pages { enter, job, open_small_plan, place, places, start_on, total }
 
 with test_tabs
 
@@ -8,7 +8,7 @@ test "the cheapest start saves what it says" {
   tab.click(job("Louvers"))
   expect tab.texts(css(".suggestion")) == ["Cheapest safe start Aug 2, 2027 €12,600 less"]
   tab.click(css(".suggestion"))
-  expect tab.texts(css(".total")) == ["€62,200"]
+  expect total(tab) == "€62,200"
   expect tab.texts(css(".advice")) == ["No other safe start is cheaper."]
 }
 

@@ -1,7 +1,7 @@
 import json
 import test_tabs { BrowserTab, css }
 import ../example
-import ../pages { job, open_example, places }
+import ../pages { job, open_example, places, total }
 
 with test_tabs
 
@@ -106,7 +106,7 @@ test "a screen reader isn't told of a change that another tab's has stopped" {
 test "a deleted job takes its links with it, and one Undo brings them back" {
   tab = open_example()
   tab.press_in(job("Repoint the belfry"), "delete")
-  expect awaited(tab, "Gargoyles") == [] and tab.texts(css(".total")) == ["€701,250"]
+  expect awaited(tab, "Gargoyles") == [] and total(tab) == "€701,250"
   tab.click("Undo")
   expect awaited(tab, "Gargoyles") == ["Repoint the belfry"]
   expect awaited(tab, "Repoint the belfry") == ["Survey the top"]

@@ -2,7 +2,7 @@
 import json
 import random
 import test_tabs { BrowserTab, css }
-import ../pages { grab, job, open_with, point_at_week }
+import ../pages { grab, job, open_with, point_at_week, week_width }
 import ../rules/building { all_levels }
 import ../rules/plan { Plan }
 import ../rules/samples
@@ -47,7 +47,7 @@ test "a click on a level that just one closure shades takes that one, whichever 
   for week in 0..104 {
     for level in 1..=4 {
       [alone] = crowd(plan).filter(it => it.span().has(week) and it.levels.has(level)) else continue
-      click_at(tab, lane.width * (F64(week) + 0.7) / 104.0, lane.height - 17.0 * F64(level) + 8.0)
+      click_at(tab, (F64(week) + 0.7) * week_width(tab), lane.height - 17.0 * F64(level) + 8.0)
       expect tab.value("Name") == alone.name
       clicks += 1
     }
@@ -71,7 +71,7 @@ test "no two names overlap, and each closure can be opened and dragged by its ow
 
     weeks = if closure.start < 52 { 20 } else { -20 }
     tab.pointer_down()
-    tab.point_at(track, x + lane.width * F64(weeks) / 104.0, y)
+    tab.point_at(track, x + F64(weeks) * week_width(tab), y)
     tab.pointer_up()
     var moved = copy plan
     moved.put_closure(Closure { ..closure, start: closure.start + weeks })

@@ -1,6 +1,9 @@
 import json
 import test_tabs { BrowserTab, css, open_tab }
-import ../pages { drag_to_week, grab, job, open_example, open_small_plan, open_with, place, places, point_at_week, save_settings }
+import ../pages {
+  drag_to_week, grab, job, open_example, open_small_plan, open_with, place, places, point_at_week,
+  save_settings,
+}
 import ../rules/samples
 import ../rules/work { Closure, Job }
 
@@ -204,6 +207,10 @@ test "a pinned job keeps its start, through drags, keys, new years and a reload,
   tab.click("Pin its start")
   tab.press_in(gargoyles, "right")
   expect tab.name_of(gargoyles) == "Gargoyles, Apr 17, 2028 to Jul 16, 2028"
+
+  // The drag that did nothing moves it now.
+  drag_to_week(tab, gargoyles, 20.0)
+  expect place(tab, gargoyles) == "weeks 20..37, levels 4-4"
 }
 
 test "a job that another tab pins in the middle of a drag stays, and can be stretched by its handle" {

@@ -1,6 +1,6 @@
 // Taps and drags by a finger, which seldom holds still.
 import test_tabs { BrowserTab, css, role, wait }
-import ../pages { in_all_lanes, job, open_example_by_touch }
+import ../pages { in_all_lanes, job, open_example_by_touch, total, week_width }
 
 with test_tabs
 
@@ -20,9 +20,7 @@ fn touch(tab: BrowserTab, target: Str, path: [(F64, F64)], along: F64 = 0.5) {
 }
 
 fn is_untouched(tab: BrowserTab) -> Bool {
-  tab.count(css(".job")) == 14
-    and tab.texts(css(".total")) == ["€746,530"]
-    and tab.is_disabled("Undo")
+  tab.count(css(".job")) == 14 and total(tab) == "€746,530" and tab.is_disabled("Undo")
 }
 
 test "a tap that moves a pixel opens its job, and presses nothing in the card that rises under it" {
@@ -90,9 +88,9 @@ test "a tap that slips a few pixels moves nothing, and a drag of eight weeks doe
     tab.click("Close")
   }
 
-  touch(tab, belfry, [(8.0 * tab.bounding_box(css("#ruler")).width / 156.0, 0.0)])
+  touch(tab, belfry, [(8.0 * week_width(tab), 0.0)])
   expect tab.name_of(belfry) == "Repoint the belfry, Jul 19, 2027 to Oct 24, 2027, needs attention"
-  expect tab.texts(css(".total")) == ["€748,020"]
+  expect total(tab) == "€748,020"
 }
 
 // Each target, how far along it to land, and its dates before and after a drag of one week.
