@@ -56,6 +56,12 @@ pub fn start_on(tab: BrowserTab, name: Str, monday: Str) {
   tab.type("Starts", monday)
 }
 
+pub fn wait_for(tab: BrowserTab, name: Str, other: Str) {
+  tab.click(job(name))
+  tab.type(css("#waits-for"), other)
+  tab.click(css("[role=option]"))
+}
+
 pub fn save_settings(tab: BrowserTab, entries: [(Str, Str)]) {
   tab.click("Prices and seasons")
   for (field, text) in entries { tab.type(role(:field, field), text) }

@@ -36,6 +36,15 @@ test "a double click on Cancel, or on Save with nothing typed, changes nothing" 
   expect summary(tab) == (14, "€746,530") and tab.is_disabled("Undo")
 }
 
+test "a double click on Undo is two steps" {
+  tab = open_example()
+  tab.click(job("Aisle wall"))
+  for _ in 0..3 { tab.press("right") }
+  expect tab.name_of(job("Aisle wall")).starts_with("Aisle wall, May 8, 2028 to")
+  tab.double_click("Undo")
+  expect tab.name_of(job("Aisle wall")).starts_with("Aisle wall, Apr 24, 2028 to")
+}
+
 // The buttons that take themselves away, or whose work mustn't be done twice.
 table Button      | target: Str {
   accept          | "Accept"

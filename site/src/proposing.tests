@@ -2,7 +2,7 @@ import json
 import messages
 import test_tabs { BrowserTab, css, open_tab, wait }
 import ./example
-import ./pages { job, open_example, open_with, propose_plan, stored, total }
+import ./pages { job, open_example, open_with, propose_plan, stored, total, wait_for }
 import ./rules/building { Bay }
 import ./rules/model
 import ./rules/samples
@@ -67,6 +67,17 @@ test "a proposal warns if it counts on scaffold that the plan had already taken 
   expect tab.has_text(css("dialog"), "The totals count on") == (counted_on != "")
   tab.click("Accept")
   expect total(tab) == proposed
+}
+
+test "a proposal that costs more warns of scaffold that would have to have come down" {
+  set_time_limit(120s)
+  tab = open_example()
+  wait_for(tab, "Clean the portal", "Parapet")
+  propose_plan(tab, from: "Aug 21, 2028")
+  expect tab.texts(css(".totals dd")) == ["€746,530", "€747,170", "€640 more"]
+  expect tab.texts(moves).has("Clean the portal West tower Aug 28, 2028 Sep 10, 2029")
+  expect tab.texts(css(".outcome")) == ["1 job stays flagged: “Flying buttress”."]
+  expect tab.texts(css(".past li")) == ["West tower levels 1–2 coming down from Jul 31, 2028"]
 }
 
 // The model's account of each level whose renting changes before a week, from the ground up.

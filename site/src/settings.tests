@@ -2,7 +2,8 @@ import json
 import test_tabs { BrowserTab, css, open_tab, role }
 import ./example
 import ./pages {
-  in_all_lanes, job, open_small_plan, open_with, places, save_settings, start_on, total,
+  in_all_lanes, job, open_example, open_small_plan, open_with, places, save_settings, start_on,
+  total,
 }
 import ./rules/plan { Plan }
 
@@ -157,4 +158,16 @@ test "the picture keeps a date that wasn't chosen, or else shows the nearest tha
   expect tab.texts(css(".caption h2")) == ["Week of Jan 3, 2028"]
   save_settings(tab, [("First year", "2020")])
   expect tab.texts(css(".caption h2")) == ["Week of Dec 26, 2022"]
+}
+
+test "Ctrl+Z in a price doesn't undo the plan behind the dialog" {
+  tab = open_example()
+  tab.click(job("Aisle wall"))
+  tab.press("right")
+  tab.click("Prices and seasons")
+  tab.type(role(:field, "Erection"), "5000")
+  for _ in 0..2 { tab.press("ctrl+z") }
+  tab.click("Cancel")
+  expect tab.name_of(job("Aisle wall")).starts_with("Aisle wall, Apr 24, 2028 to")
+  expect total(tab) == "€746,530"
 }

@@ -1,5 +1,5 @@
 import test_tabs { css, role }
-import ../pages { busy_plans, job, open_small_plan, open_with, start_on }
+import ../pages { busy_plans, job, open_example, open_small_plan, open_with, start_on }
 import ../rules/model { Model }
 import ../rules/plan { Plan }
 import ../rules/schedule
@@ -33,6 +33,20 @@ test "the rentals are listed with their erection and removal, and can be downloa
   lines = tab.downloads()[0].text().lines()
   expect lines.size == 6
   expect lines[2] == `"West tower, levels 1–2",2027-05-17,2028-06-05,54,21000`
+}
+
+test "the scaffolder's file is in the table's order" {
+  tab = open_example()
+  tab.click(role(:tab, "Rentals"))
+  tab.click(role(:button, "Cost in all"))
+  tab.click("Download for the scaffolder")
+  file = tab.downloads()[0].text()
+  lines = file.lines()[1..]
+  expect lines.size == 13
+  expect lines[0] == `"West tower, level 6",2027-04-05,2027-05-10,4,7040`
+  expect lines[12] == `"Choir, levels 1–4",2028-11-27,2029-08-20,37,54040`
+  costs = tab.texts(css(rows)).map(row => Text(row.cut_text("€").1 else "").replace(",", ""))
+  expect lines.map(line => Text(line.cut_last(',').1 else "")) == costs
 }
 
 test "the jobs are listed with their flags, and a name opens its job" {

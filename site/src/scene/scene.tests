@@ -1,5 +1,8 @@
 import test_tabs { BrowserTab, css, wait }
-import ../pages { children, job, open_small_plan, open_with, place, point_at_week }
+import ../pages {
+  children, job, open_example, open_small_plan, open_with, place, point_at_week, save_settings,
+  start_on, total,
+}
 import ../rules/building { Level }
 import ../rules/samples
 import ../rules/work { Closure }
@@ -35,6 +38,32 @@ test "masons stand on their job's level, and sacking hangs there while it cures"
   expect tab.count(css(".masons")) == 0
   expect tab.count(css("[data-wall=tower] .hessian [d^='M58 156h']")) == 1
   expect tab.texts(css(".diary li")) == ["Frost-free. 3 levels standing.", "Belfry curing"]
+}
+
+test "the picture says when mortar is curing in frost, and doesn't say so of dry work" {
+  tab = open_example()
+  for (week, monday, weather, buttress) in [
+    ("42", "Oct 25, 2027", "Frost-free.", "Flying buttress curing"),
+    ("43", "Nov 1, 2027", "Winter.", "Flying buttress curing in frost"),
+  ] {
+    tab.type("Week shown", week)
+    expect tab.is_visible("Week of {monday}")
+    expect tab.texts(css(".diary li"))
+      == ["{weather} 10 levels standing, 4 idle.", Text(buttress), "Rose window under way"]
+  }
+}
+
+test "a scaffold that comes down for just one week is both removed and erected in it" {
+  tab = open_example()
+  save_settings(tab, [("Erection", "100"), ("Removal", "60")])
+  start_on(tab, "Repoint the belfry", "May 17, 2027")
+  expect total(tab) == "€505,000"
+  expect tab.texts(css(".ledger tbody tr"))
+    .has("West tower, levels 1–5 May 10, 2027 1 0 €800 €800 Comes down")
+  tab.type("Week shown", "18")
+  expect tab.is_visible("Week of May 10, 2027")
+  expect tab.texts(css(".diary li"))[1..3]
+    == ["Scaffolders erecting 5 levels", "Scaffolders removing 6 levels"]
 }
 
 test "a closed bay is hung with bunting" {

@@ -1,5 +1,7 @@
 import test_tabs { BrowserTab, css, open_tab, role, wait }
-import ../pages { drag_to_week, enter, job, open_small_plan, place, places, start_on, total }
+import ../pages {
+  drag_to_week, enter, job, open_example, open_small_plan, place, places, start_on, total,
+}
 
 with test_tabs
 
@@ -15,6 +17,18 @@ test "each field of a job changes the drawing" {
   expect place(tab, job("Spire")) == "weeks 17..26, levels 5-5"
   tab.type("Trade", "Cleaning")
   expect place(tab, job("Spire")) == "weeks 17..24, levels 5-5"
+}
+
+test "a job keeps its curing time while its trade has no mortar, even through a reload" {
+  tab = open_example()
+  tab.click(job("Flying buttress"))
+  tab.type("Trade", "Cleaning")
+  expect tab.count(css(".flagged")) == 0 and total(tab) == "€746,530"
+  tab.reload()
+  tab.click(job("Flying buttress"))
+  tab.type("Trade", "New stone")
+  expect tab.value("Weeks to cure") == "8"
+  expect tab.texts(css(".problem")) == ["Its curing runs 5 weeks into winter."]
 }
 
 test "a job that's moved to a lower bay comes down to its top level" {

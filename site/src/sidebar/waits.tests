@@ -1,15 +1,9 @@
 import json
 import test_tabs { BrowserTab, css }
 import ../example
-import ../pages { job, open_example, places, total }
+import ../pages { job, open_example, places, total, wait_for }
 
 with test_tabs
-
-fn wait_for(tab: BrowserTab, name: Str, other: Str) {
-  tab.click(job(name))
-  tab.type(css("#waits-for"), other)
-  tab.click(css("[role=option]"))
-}
 
 fn awaited(tab: BrowserTab, name: Str) -> List<Text> {
   tab.click(job(name))

@@ -2,7 +2,7 @@ import json
 import test_tabs { BrowserTab, css, open_tab }
 import ../pages {
   drag_to_week, grab, job, open_example, open_small_plan, open_with, place, places, point_at_week,
-  save_settings,
+  save_settings, total,
 }
 import ../rules/samples
 import ../rules/work { Closure, Job }
@@ -102,6 +102,22 @@ test "the arrows move a job, and with Shift they stretch it" {
   tab = open_small_plan()
   for key in ["right", "right", "left", "shift+right"] { tab.press_in(job("Louvers"), key) }
   expect place(tab, job("Louvers")) == "weeks 71..76, levels 3-3"
+}
+
+test "the keys move, stretch and delete a closure in all its bays, but not with Ctrl" {
+  tab = open_example()
+  (choir, transept) = (css("#closure-15-choir"), css("#closure-15-transept"))
+  tab.click(choir)
+  tab.press("ctrl+right")
+  expect tab.name_of(choir) == "Easter, Apr 3, 2028 to Apr 23, 2028" and tab.is_disabled("Undo")
+  for key in ["right", "shift+right"] { tab.press(key) }
+  for bar in [choir, transept] {
+    expect tab.name_of(bar) == "Easter, Apr 10, 2028 to May 7, 2028"
+  }
+
+  tab.press("backspace")
+  expect [choir, transept, css(".editor")].all(target => tab.count(target) == 0)
+  expect total(tab) == "€739,780"
 }
 
 test "a change in another tab ends this one's drag and its history, and isn't lost" {
