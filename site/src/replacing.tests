@@ -114,6 +114,17 @@ test "no question replaces another tab's change, even one that this tab didn't h
   expect tab.stored(:unsent, "plan") == theirs
 }
 
+test "a change that's saved where earlier versions did isn't replaced either, but has no warning" {
+  tab = open_tab("/")
+  tab.store(:local, "plan", json.encode(small_plan()))
+  choose(tab, "Load the example")
+  tab.store(:local, "plan", json.encode(small_plan()).replace("Portal", "West door"))
+  expect not tab.is_visible(out_of_date)
+  tab.click("Replace")
+  expect tab.count(css("dialog")) == 0 and tab.is_visible(job("West door"))
+  expect tab.stored(:unsent, "plan") is none
+}
+
 test "a tab that still shows the example doesn't replace work that it hasn't heard of" {
   tab = open_tab("/")
   tab.store(:unsent, "plan", json.encode(small_plan()), is_heard: false)

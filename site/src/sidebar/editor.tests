@@ -222,6 +222,15 @@ test "a refusal names its item, is seen however the editor is left, and then goe
   expect not tab.is_visible(refusal)
 }
 
+test "half a week isn't saved, and Close says so" {
+  tab = open_small_plan()
+  tab.click(job("Belfry"))
+  tab.type("Weeks to cure", "18.5")
+  tab.click("Close")
+  expect tab.count(css(".editor")) == 0 and tab.is_disabled("Undo")
+  expect tab.count(role(:alert), showing: "Weeks to cure") == 1
+}
+
 test "the arrow keys take a job past the lower bays without bringing it down" {
   tab = open_small_plan()
   tab.click(job("Louvers"))
