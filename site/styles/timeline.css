@@ -1,4 +1,4 @@
-/* The timeline. Its views give each piece weeks and levels, and these rules turn them into places. */
+/* The timeline. Its views give weeks and rows from layout.stet, and these rules scale them. */
 
 .timeline { --row: 17px; --names: 116px; --ruler: 42px; overflow: hidden }
 .scroller { overflow-x: auto; scroll-padding-left: var(--names) }
@@ -20,11 +20,11 @@
   width: calc(100% * (var(--to) - var(--from)) / var(--plan-weeks));
 }
 
-/* A level has extra rows if its jobs overlap. --raised counts those under a piece, and --taller those in it. */
+/* These four variables are a Band, in layout.stet. */
 .leveled {
   top: auto;
   bottom: calc((var(--lowest) - 1 + var(--raised)) * var(--row));
-  height: calc((var(--highest) - var(--lowest) + 1 + var(--taller, 0)) * var(--row));
+  height: calc((var(--highest) - var(--lowest) + 1 + var(--taller)) * var(--row));
 }
 
 .backdrop { position: absolute; inset: 0 0 0 var(--names); pointer-events: none }
@@ -45,7 +45,7 @@
 /* Lanes */
 
 .lane { display: grid; grid-template-columns: var(--names) 1fr; border-bottom: 1px solid var(--rule) }
-.track { position: relative; height: calc((var(--rows) + 0.5) * var(--row)) }
+.track { position: relative; height: calc(var(--rows) * var(--row)) }
 .track > div { pointer-events: none }
 
 .lane-name {

@@ -56,6 +56,7 @@ fn grip_of(event: PointerEvent) -> Grip {
 
 pub view JobBar(job: Job) {
   live problems = planner.problems_of(job)
+  band = layout.band_of_job(job)
   flag = if @problems.is_empty() { "" } else { ", needs attention" }
   pin = if job.is_pinned { ", pinned" } else { "" }
 
@@ -69,9 +70,10 @@ pub view JobBar(job: Job) {
     aria-label="{job.name}, {words.dates(planner.calendar, job.work())}{pin}{flag}"
     data-job={job.name}
     style.--to={job.stay().to}
-    style.--lowest={job.level}
-    style.--highest={job.level}
-    style.--raised={layout.rows_of(job.bay).extra_under(job)}
+    style.--lowest={band.lowest}
+    style.--highest={band.highest}
+    style.--raised={band.raised}
+    style.--taller={band.taller}
   >
     <span class="work"></span>
     if job.trade.uses_mortar { <FrostBite job={job}/> }
@@ -110,12 +112,13 @@ pub view ClosureBar(closure: Closure, bay: Bay) {
     style.--to={closure.span().to}
   >
     for level in 1..=bay.levels if closure.levels.has(level) {
+      band = layout.band_of_level(bay, level)
       <i
         class="shade leveled"
-        style.--lowest={level}
-        style.--highest={level}
-        style.--raised={layout.rows_of(bay).extra_in(1, level - 1)}
-        style.--taller={layout.rows_of(bay).extra_in(level, level)}
+        style.--lowest={band.lowest}
+        style.--highest={band.highest}
+        style.--raised={band.raised}
+        style.--taller={band.taller}
       >
         <span class="handle"></span>
       </i>

@@ -3,6 +3,7 @@ import page { Window }
 import ../planner
 import ../rules/moves { Grip, Item }
 import ../selection { Choice }
+import ./layout { week_at }
 
 // How many pixels a finger or a pen can slip, and still be making a tap.
 const tap_reach = 10.0
@@ -20,12 +21,6 @@ data Hold {
 }
 
 var hold: Hold? = none
-
-// The pointer's place on the timeline, in weeks. It's measured afresh, since the chart can scroll.
-pub fn week_at(event: PointerEvent) -> F64 {
-  ruler = page.rect("#ruler") else panic("the timeline has no ruler")
-  (event.client_x - ruler.x) / max(ruler.width, 1.0) * F64(planner.calendar.weeks())
-}
 
 pub fn press(item: Item, grip: Grip, event: PointerEvent) {
   if event.button != 0 or planner.draft is not none { return }

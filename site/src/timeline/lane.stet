@@ -6,14 +6,13 @@ import ../rules/schedule { Block, Decision }
 import ../selection
 import ../words
 import ./bars { ClosureBar, JobBar }
-import ./dragging
-import ./layout { rows_of }
+import ./layout { Band }
 
 pub view Lane(bay: Bay) {
   <div
     class="lane"
     data-bay={bay.name}
-    style.--rows={layout.all_rows(bay)}
+    style.--rows={layout.height_of(bay)}
     style.--tag-rows={layout.tag_rows(bay)}
     role="group"
     aria-label={bay.label}
@@ -22,7 +21,7 @@ pub view Lane(bay: Bay) {
       <b>{bay.label}</b>
       <ol class="heights" aria-hidden="true">
         for level in reverse 1..=bay.levels {
-          <li style.--taller={rows_of(bay).extra_in(level, level)}>
+          <li style.--taller={layout.band_of_level(bay, level).taller}>
             "{level * building.meters_a_level} m"
           </li>
         }
@@ -44,38 +43,33 @@ pub view Lane(bay: Bay) {
   </div>
 }
 
-// A lane is half a row taller than its rows.
 fn add_job_at(bay: Bay, event: PointerEvent) {
-  rows = rows_of(bay)
-  rows_up = (1.0 - event.y / event.height) * (F64(layout.all_rows(bay)) + 0.5)
-  level = rows.level_of(rows_up.ceil().to_int_clamped(1, rows.count()))
-  week = dragging.week_at(event).floor().to_int_clamped(0, planner.calendar.weeks())
-  editing.add_job(bay: bay, level: level, week: week)
+  week = layout.week_at(event).floor().to_int_clamped(0, planner.calendar.weeks())
+  editing.add_job(bay: bay, level: layout.level_at(bay, event), week: week)
 }
 
 view Scaffold(block: Block) {
-  span = block.span
+  (span, band) = (block.span, layout.band_of_block(block))
 
-  <Piece kind="erection" block={block} from={span.from - 1} to={span.from}/>
-  <Piece kind="standing" block={block} from={span.from} to={span.to}/>
-  <Piece kind="removal" block={block} from={span.to} to={span.to + 1}/>
+  <ScaffoldPart kind="erection" band={band} from={span.from - 1} to={span.from}/>
+  <ScaffoldPart kind="standing" band={band} from={span.from} to={span.to}/>
+  <ScaffoldPart kind="removal" band={band} from={span.to} to={span.to + 1}/>
 }
 
-// The style sheet places a piece from its weeks and levels.
-view Piece(kind: Literal, block: Block, from: Int, to: Int) {
+view ScaffoldPart(kind: Literal, band: Band, from: Int, to: Int) {
   <div
     class="timed leveled {kind}"
     style.--from={from}
     style.--to={to}
-    style.--lowest={block.lowest}
-    style.--highest={block.highest}
-    style.--raised={rows_of(block.bay).extra_in(1, block.lowest - 1)}
-    style.--taller={rows_of(block.bay).extra_in(block.lowest, block.highest)}
+    style.--lowest={band.lowest}
+    style.--highest={band.highest}
+    style.--raised={band.raised}
+    style.--taller={band.taller}
   ></div>
 }
 
 view IdleGap(gap: Decision) {
-  block = gap.block
+  (block, band) = (gap.block, layout.band_of_block(gap.block))
   (verdict, dates) = (words.verdict(gap.verdict), words.dates(planner.calendar, block.span))
 
   <button
@@ -86,10 +80,10 @@ view IdleGap(gap: Decision) {
     aria-label="{words.place(block)}, idle {dates}: {verdict.lower_ascii()}"
     style.--from={block.span.from}
     style.--to={block.span.to}
-    style.--lowest={block.lowest}
-    style.--highest={block.highest}
-    style.--raised={rows_of(block.bay).extra_in(1, block.lowest - 1)}
-    style.--taller={rows_of(block.bay).extra_in(block.lowest, block.highest)}
+    style.--lowest={band.lowest}
+    style.--highest={band.highest}
+    style.--raised={band.raised}
+    style.--taller={band.taller}
     on.click={selection.choose(selection.choice_of_gap(block))}
   >
     // The closure that's drawn in a gap already says why its scaffold comes down.

@@ -1,9 +1,8 @@
 // The selected job's links. An arrow runs from where a job's curing ends to one that waits for it.
 import ../planner
-import ../rules/building { Bay }
 import ../rules/work { Job }
 import ../selection
-import ./layout
+import ./layout { across, down }
 
 pub view Links() {
   job = selection.job else return
@@ -41,14 +40,3 @@ view Arrow(earlier: Job, later: Job) {
     <line x1={across(from)} y1={down(earlier)} x2={across(to)} y2={down(later)}/>
   </g>
 }
-
-fn across(week: Int) -> Text { percent(week, planner.calendar.weeks()) }
-
-// The middle of a job's bar. This counts in half rows, since each lane has one to spare.
-fn down(job: Job) -> Text {
-  heights = Bay.all.map(bay => 2 * layout.all_rows(bay) + 1)
-  row = job.level + layout.rows_of(job.bay).extra_under(job)
-  percent(heights[..Int(job.bay) + 1].sum() - 2 * row + 1, heights.sum())
-}
-
-fn percent(part: Int, whole: Int) -> Text { "{(100.0 * F64(part) / F64(whole)).to_fixed(3)}%" }

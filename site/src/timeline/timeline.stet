@@ -5,8 +5,8 @@ import ../planner
 import ../rules/building { Bay }
 import ../scene/playhead
 import ../words
-import ./dragging
 import ./lane { Lane }
+import ./layout
 import ./links { Links }
 
 var zoom = 1
@@ -54,7 +54,7 @@ view Ruler() {
 
   fn scrub(event: PointerEvent) {
     if @is_scrubbing {
-      playhead.show(dragging.week_at(event).floor().to_int_clamped(0, playhead.last_week))
+      playhead.show(layout.week_at(event).floor().to_int_clamped(0, playhead.last_week))
     }
   }
 
