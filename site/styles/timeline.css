@@ -5,7 +5,6 @@
 
 .chart {
   position: relative;
-  isolation: isolate;
   width: calc(100% * var(--zoom));
   min-width: calc(var(--names) + var(--plan-weeks) * var(--zoom) * 5px);
   font-size: 11px;
@@ -27,11 +26,10 @@
   height: calc((var(--highest) - var(--lowest) + 1 + var(--taller)) * var(--row));
 }
 
-.backdrop { position: absolute; inset: 0 0 0 var(--names); pointer-events: none }
+.backdrop { position: absolute; inset: 0 0 0 var(--names) }
 .winter, .legend .frost { background: var(--frost) }
 .year-line { border-left: 1px solid color-mix(in srgb, var(--steel) 35%, transparent) }
 
-.backdrop.in-front { z-index: 1 }
 .playhead { top: 22px; background: linear-gradient(var(--primary) 0 0) 50% / 1.5px 100% no-repeat }
 
 .playhead::before {
@@ -42,16 +40,32 @@
   border-top: 8px solid var(--primary);
 }
 
+/* Layers. A click goes to the topmost thing that takes the pointer, and these rules alone decide both. */
+
+.chart { isolation: isolate }
+.backdrop, .track > div, .bar span, .links { pointer-events: none }
+.bar .handle, .closure .tag { pointer-events: auto }
+
+/* From the bottom up. Beneath them all, in the page's order, are scaffolds, gaps and closures' outlines. */
+.backdrop.over-lanes, .closure.selected::before, .closure.selected > .handle { z-index: 1 }
+.closure :is(.shade, .name) { z-index: 2 }
+.closure.selected :is(.shade, .name) { z-index: 3 }
+.job, .gap.over-closures { z-index: 4 }
+.job.selected { z-index: 5 }
+.bar.held, .job:focus-visible, .links { z-index: 6 }
+.lane-name { z-index: 7 }
+
+/* A selected closure rises part by part, even while it's held, so that its outline covers no other's shade. */
+.closure.selected { z-index: auto }
+
 /* Lanes */
 
 .lane { display: grid; grid-template-columns: var(--names) 1fr; border-bottom: 1px solid var(--rule) }
 .track { position: relative; height: calc(var(--rows) * var(--row)) }
-.track > div { pointer-events: none }
 
 .lane-name {
   position: sticky;
   left: 0;
-  z-index: 7;
   display: flex;
   align-items: end;
   justify-content: space-between;
@@ -98,7 +112,6 @@
 .gap[data-verdict=leave_up], .legend .idle { background: color-mix(in srgb, var(--idle) 55%, transparent) }
 .gap[data-verdict=leave_up] span { background: var(--sheet); color: var(--foreground) }
 .gap:not([data-verdict=leave_up]) { border-top: 1px dashed color-mix(in srgb, var(--steel) 60%, transparent) }
-.chart .gap.in-front { z-index: 4 }
 .chart .gap:hover { box-shadow: inset 0 0 0 1px var(--steel) }
 .chart .gap.selected { box-shadow: inset 0 0 0 2px var(--foreground) }
 
@@ -119,16 +132,15 @@
   touch-action: pan-y;
 }
 
-.chart .bar.selected { z-index: 5; box-shadow: 0 0 0 2px var(--foreground), 0 3px 8px #0005 }
-.chart .bar.held { z-index: 6; cursor: grabbing }
-.bar span { position: absolute; top: 0; bottom: 0; pointer-events: none }
+.chart .bar.selected { box-shadow: 0 0 0 2px var(--foreground), 0 3px 8px #0005 }
+.chart .bar.held { cursor: grabbing }
+.bar span { position: absolute; top: 0; bottom: 0 }
 
 /* A handle never takes more than a third of its bar, so a short bar can still be moved. */
 .bar .handle {
   right: calc(100% - var(--work) * var(--week));
   width: min(8px, 33%);
   cursor: ew-resize;
-  pointer-events: auto;
 }
 
 .bar:is(:hover, :focus-visible) .handle { border-right: 3px double var(--edge, var(--closed)) }
@@ -141,7 +153,6 @@
 }
 
 .chart .job {
-  z-index: 4;
   border-radius: 3px;
   color: #2a2017;
   outline: 1px solid var(--edge);
@@ -153,7 +164,7 @@
 .chart .job.flagged { outline: 2px solid var(--alarm); outline-offset: -1px }
 
 /* A job's edge is an outline, which would otherwise hide the mark of the keyboard's focus. */
-.chart .job:focus-visible { z-index: 6; outline: 2px solid var(--foreground); outline-offset: 2px }
+.chart .job:focus-visible { outline: 2px solid var(--foreground); outline-offset: 2px }
 
 .job .bite {
   left: calc(var(--skip) * var(--week));
@@ -186,7 +197,7 @@
   box-shadow: inset 1px 0 var(--closed), inset -1px 0 var(--closed);
 }
 
-.chart .closure, .chart .closure.selected { z-index: auto; border-radius: 0; color: var(--closed) }
+.chart .closure { border-radius: 0; color: var(--closed) }
 .closure::before { content: ""; position: absolute; inset: 0; border: 1px dashed var(--closed) }
 .closure .shade { position: absolute; inset-inline: 0 }
 .closure.selected .shade { background: color-mix(in srgb, var(--closed) 32%, transparent) }
@@ -205,16 +216,10 @@
   line-height: calc(var(--row) - 2px);
   text-align: left;
   text-overflow: ellipsis;
-  pointer-events: auto;
 }
 
 .closure .tag.reaches-back { left: auto; right: 0 }
 .closure.selected .tag { background: var(--closed); color: var(--sheet) }
-
-/* Closures are layered part by part: every shade is over every outline, and of each the selected one is on top. */
-.closure.selected::before, .closure.selected > .handle { z-index: 1 }
-.closure :is(.shade, .name) { z-index: 2 }
-.closure.selected :is(.shade, .name) { z-index: 3 }
 
 /* The selected job's links, which lie over all the lanes */
 
@@ -222,10 +227,8 @@
   position: absolute;
   top: calc(var(--ruler) + 1px);
   left: var(--names);
-  z-index: 6;
   width: calc(100% - var(--names));
   height: calc(100% - var(--ruler) - 1px);
-  pointer-events: none;
 }
 
 /* Safari has no context-stroke. */

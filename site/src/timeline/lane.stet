@@ -75,7 +75,7 @@ view IdleGap(gap: Decision) {
   <button
     class="plain gap timed leveled"
     class.selected={selection.choice == selection.choice_of_gap(block)}
-    class.in-front={gap.verdict != :must_clear and is_behind_closures(block)}
+    class.over-closures={gap.verdict != :must_clear and is_covered_by_closures(block)}
     data-verdict={gap.verdict.name}
     aria-label="{words.place(block)}, idle {dates}: {verdict.lower_ascii()}"
     style.--from={block.span.from}
@@ -94,7 +94,7 @@ view IdleGap(gap: Decision) {
 }
 
 // Closures' bars take the pointer on every level, and would leave none of such a gap to click.
-fn is_behind_closures(block: Block) -> Bool {
+fn is_covered_by_closures(block: Block) -> Bool {
   every week in block.span.from..block.span.to {
     planner.plan.closures.any(closure => closure.bays.has(block.bay) and closure.span().has(week))
   }

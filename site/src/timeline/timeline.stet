@@ -33,7 +33,7 @@ pub view Timeline() {
             <div class="year-line timed" style.--from={year.from} style.--to={year.to}></div>
           }
         </div>
-        <div class="backdrop in-front">
+        <div class="backdrop over-lanes">
           <div
             class="playhead timed"
             style.--from={playhead.week}
