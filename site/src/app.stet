@@ -6,7 +6,7 @@ import ./damaged { DamageWarnings }
 import ./ledger/ledger { Ledger }
 import ./masthead { Masthead }
 import ./planner
-import ./presses
+import ./double_clicks
 import ./proposing { ProposalDialog }
 import ./replacing { ReplaceDialog }
 import ./scene/scene { Scene }
@@ -19,7 +19,7 @@ claim before planner.replace(seen, _) {
 }
 
 view Page() {
-  <div class="app" on.mount={presses.guard()} on.keydown={commands.press(event)}>
+  <div class="app" on.mount={double_clicks.guard()} on.keydown={commands.press(event)}>
     <Masthead/>
     <main>
       <DamageWarnings/>

@@ -2,7 +2,7 @@
 import widgets/shortcuts { Command }
 import ./editing
 import ./planner
-import ./timeline/dragging
+import ./timeline/gestures
 
 pub type Shortcut = undo | redo | let_go
 
@@ -17,8 +17,8 @@ var listener = shortcuts.Listener()
 pub fn press(event: KeyEvent) {
   // No field keeps these keys, since the browser's own undo would reach into what's been saved.
   shortcut = @listener.press(KeyEvent { ..event, in_text_field: false }, commands) else return
-  was_dragging = dragging.is_holding()
-  dragging.cancel()
+  was_dragging = gestures.is_holding()
+  gestures.cancel()
   match shortcut {
     :undo => if not editing.take_back_typing() { planner.undo() }
     :redo => planner.redo()

@@ -1,15 +1,13 @@
 // The bars for jobs and closures.
-import browser
 import icons { Icon }
-import ../editing
 import ../planner
 import ../rules/building { Bay }
-import ../rules/moves { Grip, Item }
+import ../rules/moves { Item }
 import ../rules/tags
 import ../rules/work { Closure, Job }
 import ../selection
 import ../words
-import ./dragging
+import ./gestures
 import ./layout
 
 view Bar(id: HtmlName, item: Item, children: view(), ...button) {
@@ -23,35 +21,17 @@ view Bar(id: HtmlName, item: Item, children: view(), ...button) {
     style.--work={item.span().weeks()}
     on.click={selection.choose(selection.choice_of(item))}
     on.dblclick={event.stop_propagation()}
-    on.pointerdown={
-      // A finger doesn't move the focus by itself, and moving it saves the field that had it.
-      // A focus that showed would bring up the tooltip, which can cover the card's buttons.
-      if document.get_element_by_id(id) is some(bar) { bar.focus(focus_visible: false) }
-      dragging.press(item, grip_of(event), event)
-    }
-    on.pointermove={dragging.follow(item, event)}
-    on.pointerup={dragging.drop(event)}
-    on.pointercancel={dragging.cancel()}
-    // A finger's click would go to whatever is under it by now, which may be the item's card.
-    on.touchend={event.prevent_default()}
-    on.keydown={
-      if dragging.is_holding() { return }
-      if event.key is "Delete" | "Backspace" {
-        editing.delete(item)
-      } else {
-        dragging.nudge(item, id, event)
-      }
-    }
+    on.pointerdown={gestures.press(item, id, event)}
+    on.pointermove={gestures.follow(item, event)}
+    on.pointerup={gestures.release(event)}
+    on.pointercancel={gestures.cancel()}
+    on.touchend={gestures.prevent_click(event)}
+    on.keydown={gestures.press_key(item, id, event)}
     ...
   >
     children()
     <span class="handle"></span>
   </button>
-}
-
-fn grip_of(event: PointerEvent) -> Grip {
-  part = browser.event_of(event.handle)?.target_element
-  if part is some(pressed) and pressed.matches(".handle") { :end } else { :whole }
 }
 
 pub view JobBar(job: Job) {
