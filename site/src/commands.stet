@@ -3,6 +3,7 @@ import widgets/shortcuts { Command }
 import ./editing
 import ./planner
 import ./timeline/gestures
+import ./typing
 
 pub type Shortcut = undo | redo | let_go
 
@@ -20,7 +21,7 @@ pub fn press(event: KeyEvent) {
   was_dragging = gestures.is_holding()
   gestures.cancel()
   match shortcut {
-    :undo => if not editing.take_back_typing() { planner.undo() }
+    :undo => if not typing.take_back() { planner.undo() }
     :redo => planner.redo()
     :let_go => if not was_dragging { editing.close() }
   }

@@ -1,5 +1,4 @@
-// Adds and deletes jobs and closures, and closes their editor.
-import browser
+// Adds and deletes jobs and closures, and closes their card.
 import page { Window }
 import widgets/toasts
 import ./planner
@@ -7,6 +6,7 @@ import ./rules/building { Bay, Level }
 import ./rules/moves { Item }
 import ./rules/work { Closure, Job }
 import ./selection
+import ./typing
 
 pub const new_job_name = "New job"
 pub const new_closure_name = "Feast day"
@@ -40,36 +40,11 @@ pub fn delete(item: Item) {
   toasts.show("Deleted “{item.name()}”. Undo brings it back.")
 }
 
-// A field is saved when it loses the focus, which it doesn't do if it's simply taken away.
-fn save_typing() {
-  if document.active_element is some(field) and field.matches(".editor input") { field.blur() }
-}
-
-// Returns false if the field that has the focus holds nothing unsaved. Each of a card's text fields
-// has its saved text in `data-saved`.
-pub fn take_back_typing() -> Bool {
-  field = document.active_element?.as<HTMLInputElement>() else return false
-  saved = field.get_attribute("data-saved") else return false
-  typed = field.value
-  if typed == saved { return false }
-
-  // The text is typed back in, so that a field's list of matches follows it.
-  field.select()
-  _ = document.exec_command(:insert_text, saved)
-  field.value != typed
-}
-
+// The card stays for one more draw, since a field that's gone by then doesn't hear of its change.
 pub action close() {
   skip if running
 
-  save_typing()
+  typing.save()
   await next_draw()
   selection.clear()
-}
-
-task save_before_leaving {
-  loop {
-    await Window.wait_for(["pagehide"])
-    save_typing()
-  }
 }

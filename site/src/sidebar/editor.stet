@@ -7,7 +7,6 @@ import ../rules/building { Bay, Level }
 import ../rules/moves { Item }
 import ../rules/plan { DoesNotFit, IsPinned }
 import ../rules/work { Closure, Job, Trade, Week, Weeks }
-import ../selection
 import ../words
 import ./findings { Problems }
 import ./suggestions { Suggestions }
@@ -176,7 +175,7 @@ pub view Card(title: Str, item: Item? = none, children: view()) {
           <Icon name={icons.trash_2}/>
         </button>
       }
-      <button class="ghost icon small" aria-label="Close" on.click={selection.clear()}>
+      <button class="ghost icon small" aria-label="Close" on.click={editing.close()}>
         <Icon name={icons.x}/>
       </button>
     </header>
