@@ -1,9 +1,10 @@
-// Adds and deletes jobs and closures, and closes their card.
+// Adds, changes and deletes jobs and closures, and closes their card.
 import page { Window }
 import widgets/toasts
 import ./planner
 import ./rules/building { Bay, Level }
 import ./rules/moves { Item }
+import ./rules/plan { DoesNotFit, IsPinned }
 import ./rules/work { Closure, Job }
 import ./selection
 import ./typing
@@ -32,6 +33,18 @@ fn add(item: Item, week: Int?) {
   if not planner.place(item.dragged(:whole, distance, planner.calendar.weeks())) { return }
   selection.choose(selection.choice_of(item))
   Window.focus("item-name")
+}
+
+// A refusal is a toast, since the click that saves a field may also close its card.
+pub fn save(item: Item) {
+  _ = planner.put(item) catch refusal {
+    reason = match refusal {
+      DoesNotFit(_) => "would run past the end of the plan"
+      IsPinned(_) => "is pinned"
+    }
+
+    toasts.show("“{item.name()}” {reason}, so it wasn't changed.", kind: :error)
+  }
 }
 
 pub fn delete(item: Item) {

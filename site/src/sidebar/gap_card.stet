@@ -3,7 +3,7 @@ import ../planner
 import ../rules/schedule { Decision }
 import ../words
 import ./bill { Choice }
-import ./editor { Card }
+import ./card { Card }
 
 pub view GapCard(gap: Decision) {
   block = gap.block
