@@ -25,7 +25,7 @@ live saved =
 var history = undo.History<Plan>.new()
 
 // How many times this tab has heard that another changed the plan.
-pub var outside_changes = 0
+var outside_changes = 0
 
 // An item where it would be if the drag that's under way ended now. It's shown, but isn't saved.
 pub var draft: Item? = none
@@ -129,6 +129,20 @@ pub fn plan_to_edit() -> Plan? {
   )
 
   none
+}
+
+// The plan as it was when a dialog opened, by which the dialog can tell that another tab has
+// changed it since.
+pub type Snapshot { pub readonly plan: Plan, outside_changes: Int }
+
+pub fn snapshot_of(plan: Plan) -> Snapshot { Snapshot { plan, outside_changes: @outside_changes } }
+
+// This stays true even if the other tab puts the plan back as it was.
+pub fn has_heard_of_change(since: Snapshot) -> Bool { since.outside_changes != @outside_changes }
+
+// A tab with an earlier version of the page can change the plan without being heard.
+pub fn has_changed(since: Snapshot) -> Bool {
+  has_heard_of_change(since) or since.plan != @saved_plan
 }
 
 // Once another tab has changed the plan, an undo or a drop here would erase its work.

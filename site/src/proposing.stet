@@ -6,49 +6,41 @@ import worker
 import extra/data_table { column }
 import widgets/dialog
 import widgets/toasts
-import ./planner
+import ./planner { Snapshot }
 import ./rules/calendar { Calendar }
-import ./rules/plan { Plan }
 import ./rules/problems { flagged_jobs }
 import ./rules/proposal { Proposal, propose }
 import ./rules/schedule { Block }
 import ./rules/work { Job, Week }
 import ./words
 
-// The planner's, as they were when the dialog opened.
-data Request { plan: Plan, calendar: Calendar, outside_changes: Int }
-
 type Answer = searching | nothing | found(Proposal)
 
-var request: Request? = none
+// The plan that the open dialog is about.
+var asked_about: Snapshot? = none
 
 pub fn open() {
   present = planner.plan_to_edit() else return
-  @request = Request {
-    plan: present,
-    calendar: planner.calendar,
-    outside_changes: planner.outside_changes,
-  }
+  @asked_about = planner.snapshot_of(present)
 }
 
 pub view ProposalDialog() {
-  if @request is some(asked) { <Proposing asked={asked}/> }
+  if @asked_about is some(asked) { <Proposing asked={asked}/> }
 }
 
-view Proposing(asked: Request) {
+view Proposing(asked: Snapshot) {
   var from: Week = 0
   var answer = Answer.searching
 
-  // A tab with an earlier version of the page can change the plan without being counted.
-  live is_out_of_date =
-    asked.outside_changes != planner.outside_changes or asked.plan != planner.saved_plan
+  live calendar = asked.plan.settings.calendar()
+  live is_out_of_date = planner.has_changed(asked)
 
   // The search can take seconds, so it's done in a worker, which stops if the dialog closes.
   task search {
     restart on @from
 
     @answer = :searching
-    (present, dates, week) = (asked.plan, asked.calendar, @from)
+    (present, dates, week) = (asked.plan, @calendar, @from)
 
     // If the worker can't be loaded, as when the network has gone, the page does the work itself.
     found = await worker.run(() => propose(present, dates, week)) else propose(present, dates, week)
@@ -58,19 +50,19 @@ view Proposing(asked: Request) {
   fn accept(found: Proposal) {
     planner.catch_up()
     if @is_out_of_date or not planner.accept(found) { return }
-    @request = none
+    @asked_about = none
     toasts.show(
       "Moved {found.moves.size.with_noun("job", "jobs")}. Undo brings back what was here."
     )
   }
 
-  <dialog.AlertDialog class="proposal" aria-label="Proposed plan" on.close={@request = none}>
+  <dialog.AlertDialog class="proposal" aria-label="Proposed plan" on.close={@asked_about = none}>
     <h2>"Propose a plan"</h2>
     <label>
       "From the week of"
       <select value={edit @from} disabled={@is_out_of_date}>
-        for week in 0..asked.calendar.weeks() {
-          <option value="{week}">{words.monday(asked.calendar, week)}</option>
+        for week in 0..@calendar.weeks() {
+          <option value="{week}">{words.monday(@calendar, week)}</option>
         }
       </select>
       <small>"Pinned jobs, and those that start before that week, stay where they are."</small>
@@ -82,13 +74,13 @@ view Proposing(asked: Request) {
         </p>
         :nothing => {
           <p>"No plan was found with fewer flagged jobs, or as many and a lower total."</p>
-          <StillFlagged jobs={flagged_jobs(asked.plan, asked.calendar)}/>
+          <StillFlagged jobs={flagged_jobs(asked.plan, @calendar)}/>
         }
         :found(found) => {
           <Totals found={found}/>
-          <ChangedPast found={found} calendar={asked.calendar}/>
+          <ChangedPast found={found} calendar={@calendar}/>
           <StillFlagged jobs={found.still_flagged}/>
-          <MoveTable found={found} calendar={asked.calendar}/>
+          <MoveTable found={found} calendar={@calendar}/>
         }
       }
     </div>
@@ -99,7 +91,7 @@ view Proposing(asked: Request) {
       </p>
     }
     <footer class="row">
-      <button class="end" on.click={@request = none}>"Cancel"</button>
+      <button class="end" on.click={@asked_about = none}>"Cancel"</button>
       if @answer is :found(found) {
         <button class="primary" disabled={@is_out_of_date} on.click={accept(found)}>
           "Accept"

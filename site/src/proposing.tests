@@ -5,6 +5,7 @@ import ./example
 import ./pages { job, open_example, open_with, propose_plan, stored, total, wait_for }
 import ./rules/building { Bay }
 import ./rules/model
+import ./rules/plan { Plan }
 import ./rules/samples
 
 with test_tabs, Intl = messages.English {}

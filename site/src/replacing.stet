@@ -3,17 +3,17 @@ import widgets/dialog
 import widgets/toasts
 import ./example
 import ./files
-import ./planner
+import ./planner { Snapshot }
 import ./rules/plan { Plan }
 import ./selection
 
-// `plan` and `outside_changes` are the planner's, as they were when the question was asked.
-data Question { title: Text, plan: Plan, outside_changes: Int }
+data Question { title: Text, about: Snapshot }
 
 var question: Question? = none
 var is_agreed = false
 
-live is_out_of_date = @question?.outside_changes != planner.outside_changes
+// A change that wasn't heard gets no warning here, but `planner.replace` still won't erase it.
+live is_out_of_date = @question is some(asked) and planner.has_heard_of_change(asked.about)
 
 pub fn has_own_work(plan: Plan) -> Bool {
   plan.jobs.size + plan.closures.size > 0 and plan != example.plan()
@@ -30,7 +30,7 @@ pub action offer(other: Plan, title: Text, notice: Text) {
 }
 
 pub fn ask(plan: Plan, title: Text) -> Bool {
-  @question = Question { title, plan, outside_changes: planner.outside_changes }
+  @question = Question { title, about: planner.snapshot_of(plan) }
   @is_agreed = false
   await until @question is none
   @is_agreed
@@ -45,8 +45,8 @@ fn agree() {
 
 pub view ReplaceDialog() {
   asked = @question else return
-  jobs = asked.plan.jobs.size.with_noun("job", "jobs")
-  closures = asked.plan.closures.size.with_noun("closure", "closures")
+  jobs = asked.about.plan.jobs.size.with_noun("job", "jobs")
+  closures = asked.about.plan.closures.size.with_noun("closure", "closures")
 
   <dialog.AlertDialog
     aria-label={asked.title}
