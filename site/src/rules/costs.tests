@@ -12,7 +12,7 @@ test "the small plan costs what it does by hand" {
     == Costs { stonework: 18 * 2000, erection: 6 * 3000, rent, removal: 6 * 1000 }
 }
 
-test "erection is paid in the week before a hire, and removal in the week after" {
+test "erection is paid in the week before a rental, and removal in the week after" {
   expect costs_of(small_plan(), 13, 14) == Costs { erection: 3000 }
   expect costs_of(small_plan(), 16, 17) == Costs { removal: 1000 }
 }

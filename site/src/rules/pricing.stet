@@ -5,13 +5,17 @@ import ./site { Site }
 import ./spans { Span }
 import ./work { Job, Rates }
 
-// Some weeks in which closures bear on a level, and the highest level that they tick at or below
-// it.
-data Closed { span: Span, ticked: Int }
+// One closure as a level sees it: its weeks, and the highest level that it ticks at or below that
+// one.
+data Tick { span: Span, level: Int }
 
-// `rent_before` is the running total of rent before each week. `closed` has the closures of each
+// From the first week to the last in which closures bring a level down, within one idle stretch.
+// There may be several, with open weeks between them, and `highest_tick` is the highest of theirs.
+data ForcedDown { span: Span, highest_tick: Int }
+
+// `rent_before` is the running total of rent before each week. `ticks` has those that bear on each
 // level, from the ground up.
-pub type Pricing { rates: Rates, weeks: Int, rent_before: List<Int>, closed: List<List<Closed>> }
+pub type Pricing { rates: Rates, weeks: Int, rent_before: List<Int>, ticks: List<List<Tick>> }
 
 pub fn Pricing.new(site: Site) -> Pricing {
   var rent_before: List<Int> = [0]
@@ -19,20 +23,20 @@ pub fn Pricing.new(site: Site) -> Pricing {
     rent_before.push(rent_before[week] + site.rent(Span { from: week, to: week + 1 }))
   }
 
-  closed = building.all_levels.map(level => site.closures.filter_map(closure => {
+  ticks = building.all_levels.map(level => site.closures.filter_map(closure => {
     ticked = try closure.levels.filter(it => it <= level).max()
-    some(Closed { span: closure.span(), ticked })
+    some(Tick { span: closure.span(), level: ticked })
   }))
 
-  Pricing { rates: site.rates, weeks: site.weeks(), rent_before, closed }
+  Pricing { rates: site.rates, weeks: site.weeks(), rent_before, ticks }
 }
 
 // What's saved on one level that no job needs from `from` up to `to`.
-fn Pricing.saving(self, from: Int, to: Int, is_closed: Bool) -> Int {
+fn Pricing.saving(self, from: Int, to: Int, is_forced_down: Bool) -> Int {
   var saved = @rent_before[to] - @rent_before[from]
   if from > 0 { saved -= @rates.removal }
   if to < @weeks { saved -= @rates.erection }
-  must_come_down = from == 0 or to == @weeks or is_closed
+  must_come_down = from == 0 or to == @weeks or is_forced_down
   if must_come_down { saved } else { max(saved, 0) }
 }
 
@@ -49,28 +53,27 @@ fn Pricing.idle(self, jobs_by_start: [Job], level: Int) -> List<Span> {
   found
 }
 
-// From the first week to the last in which closures bring a level down, within one idle stretch.
-fn Pricing.closed_in(self, jobs_by_start: [Job], level: Int, idle: Span) -> Closed? {
-  var found: Closed? = none
-  for closure in @closed[level - 1] {
-    weeks = closure.span.within(idle) else continue
-    if closure.ticked == level {
-      found = joined(found, weeks, level)
+fn Pricing.forced_down(self, jobs_by_start: [Job], level: Int, idle: Span) -> ForcedDown? {
+  var found: ForcedDown? = none
+  for tick in @ticks[level - 1] {
+    weeks = tick.span.within(idle) else continue
+    if tick.level == level {
+      found = widened(found, weeks, level)
       continue
     }
 
-    for beneath in @idle(jobs_by_start, closure.ticked) {
-      found = joined(found, beneath.within(weeks) else continue, closure.ticked)
+    for beneath in @idle(jobs_by_start, tick.level) {
+      found = widened(found, beneath.within(weeks) else continue, tick.level)
     }
   }
 
   found
 }
 
-fn joined(closed: Closed?, weeks: Span, ticked: Int) -> Closed {
-  other = closed else return Closed { span: weeks, ticked }
-  span = Span { from: min(other.span.from, weeks.from), to: max(other.span.to, weeks.to) }
-  Closed { span, ticked: max(other.ticked, ticked) }
+fn widened(so_far: ForcedDown?, weeks: Span, ticked: Int) -> ForcedDown {
+  down = so_far else return ForcedDown { span: weeks, highest_tick: ticked }
+  span = Span { from: min(down.span.from, weeks.from), to: max(down.span.to, weeks.to) }
+  ForcedDown { span, highest_tick: max(down.highest_tick, ticked) }
 }
 
 fn height_of(jobs: [Job]) -> Int { jobs.map(job => Int(job.level)).max() else 0 }
@@ -81,7 +84,7 @@ pub fn Pricing.cost(self, jobs: [Job]) -> Int {
   for level in 1..=height_of(jobs) {
     cost += @rent_before[@weeks]
     for idle in @idle(jobs_by_start, level) {
-      cost -= @saving(idle.from, idle.to, @closed_in(jobs_by_start, level, idle) is not none)
+      cost -= @saving(idle.from, idle.to, @forced_down(jobs_by_start, level, idle) is not none)
     }
   }
 
@@ -95,19 +98,17 @@ pub fn Pricing.added_costs(self, others: [Job], job: Job) -> List<Int> {
   var added = List.filled(@weeks, 0)
   for level in 1..=job.level {
     for idle in @idle(jobs_by_start, level) {
-      closed = @closed_in(jobs_by_start, level, idle)?.span
-      saved = @saving(idle.from, idle.to, closed is not none)
-      (closed_from, closed_to) = (closed?.from else idle.to, closed?.to else idle.from)
+      down = @forced_down(jobs_by_start, level, idle)?.span
+      saved = @saving(idle.from, idle.to, down is not none)
+      (down_from, down_to) = (down?.from else idle.to, down?.to else idle.from)
 
       // The job leaves a part of the stretch before it, and a part after.
       for start in max(idle.from - length + 1, 1)..min(idle.to, @weeks - length) {
         end = start + length
         added[start] += saved
-        if idle.from < start {
-          added[start] -= @saving(idle.from, start, closed_from < start)
-        }
+        if idle.from < start { added[start] -= @saving(idle.from, start, down_from < start) }
 
-        if end < idle.to { added[start] -= @saving(end, idle.to, end < closed_to) }
+        if end < idle.to { added[start] -= @saving(end, idle.to, end < down_to) }
       }
     }
   }
@@ -115,9 +116,9 @@ pub fn Pricing.added_costs(self, others: [Job], job: Job) -> List<Int> {
   // A level above the job can stay, if the job holds up all the ticked levels that brought it down.
   for level in job.level + 1..=height_of(others) {
     for idle in @idle(jobs_by_start, level) {
-      closed = @closed_in(jobs_by_start, level, idle) else continue
-      if closed.ticked > job.level { continue }
-      for start in max(closed.span.to - length, 1)..=closed.span.from {
+      down = @forced_down(jobs_by_start, level, idle) else continue
+      if down.highest_tick > job.level { continue }
+      for start in max(down.span.to - length, 1)..=down.span.from {
         added[start] += @saving(idle.from, idle.to, true) - @saving(idle.from, idle.to, false)
       }
     }

@@ -7,7 +7,7 @@ import ./work { Closure }
 // What the scaffold that's derived for these jobs costs.
 fn derived_cost(site: Site, jobs: List<Job>) -> Int {
   scaffold.derive(Site { ..site, jobs }, 6)
-    .sum(tier => tier.hires.sum(hire => site.hire_cost(hire)))
+    .sum(tier => tier.rented.sum(span => site.rental_cost(span)))
 }
 
 test "at every start, a job adds what the derived scaffold says" (sketch: Sketch) {

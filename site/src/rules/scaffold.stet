@@ -9,11 +9,11 @@ pub type Verdict = leave_up | rebuild | must_clear
 // An idle gap, with what each choice would cost for one level.
 pub data Gap { span: Span, leaving: Int, rebuilding: Int, verdict: Verdict }
 
-// One level of a scaffold. It's erected in the week before each of its hires, and removed in the
-// week after.
-pub data Tier { hires: List<Span>, gaps: List<Gap> }
+// One level of a scaffold. It's erected in the week before each span that it's rented for, and
+// removed in the week after.
+pub data Tier { rented: List<Span>, gaps: List<Gap> }
 
-pub fn Tier.stands(self, week: Int) -> Bool { covers(@hires, week) }
+pub fn Tier.stands(self, week: Int) -> Bool { covers(@rented, week) }
 
 fn is_bridged(gaps: [Gap], week: Int) -> Bool {
   gaps.any(gap => gap.verdict == :leave_up and gap.span.has(week))
@@ -70,22 +70,22 @@ pub spec fn follows_rules(site: Site, level: Int, tier: Tier) -> Bool {
     and (every week in 0..site.weeks() {
       tier.stands(week) == (site.needs(level, week) or is_bridged(tier.gaps, week))
     })
-    and every hire in tier.hires { 0 <= hire.from and hire.to <= site.weeks() }
+    and every span in tier.rented { 0 <= span.from and span.to <= site.weeks() }
 }
 
 pub spec fn is_unbroken(tier: Tier) -> Bool {
-  every hire in tier.hires {
-    0 <= hire.from and not tier.stands(hire.from - 1) and not tier.stands(hire.to)
+  every span in tier.rented {
+    0 <= span.from and not tier.stands(span.from - 1) and not tier.stands(span.to)
   }
 }
 
 fn derive_tier(site: Site, level: Int) -> Tier {
   claim follows_rules(site, level, result) and is_unbroken(result)
-  claim result.hires.all_distinct(hire => hire)
+  claim result.rented.all_distinct(span => span)
 
   gaps = site.idle_gaps(level).map(span => weigh(site, level, span))
   standing = List.filled_by(site.weeks(), week => site.needs(level, week) or is_bridged(gaps, week))
-  Tier { hires: spans.runs(standing), gaps }
+  Tier { rented: spans.runs(standing), gaps }
 }
 
 // Returns the tiers from the ground up, so level 1 is at index 0.
@@ -97,7 +97,7 @@ pub fn derive(site: Site, levels: Level) -> List<Tier> {
   }
 
   // A level that stays up isn't charged for coming down and going up again.
-  claim every tier in result { is_unbroken(tier) and tier.hires.all_distinct(hire => hire) }
+  claim every tier in result { is_unbroken(tier) and tier.rented.all_distinct(span => span) }
 
   // An upper level never stands without those beneath it.
   claim every upper in 0..result.size {

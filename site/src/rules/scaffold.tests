@@ -17,23 +17,23 @@ fn feast(start: Week, weeks: Weeks, levels: List<Level> = building.all_levels) -
   Closure { id: 2, name: "", bays: [:tower], start, weeks, levels }
 }
 
-fn hires_of(site: Site, levels: Level) -> List<List<(Int, Int)>> {
-  derive(site, levels).map(tier => tier.hires.map(hire => (hire.from, hire.to)))
+fn rented_spans(site: Site, levels: Level) -> List<List<(Int, Int)>> {
+  derive(site, levels).map(tier => tier.rented.map(span => (span.from, span.to)))
 }
 
-expect hires_of(site_of([]), 2) == [[], []]
+expect rented_spans(site_of([]), 2) == [[], []]
 
 test "a job needs every level up to its own, until its mortar has cured" {
   job = Job { ..dry_job(2, 20, 6), trade: :repointing, cure_weeks: 3 }
-  expect hires_of(site_of([job]), 3) == [[(20, 29)], [(20, 29)], []]
+  expect rented_spans(site_of([job]), 3) == [[(20, 29)], [(20, 29)], []]
 }
 
 test "a gap is bridged only if that's strictly cheaper" {
   rates = Rates { weekly_rent: 100, erection: 700, removal: 300 }
   nine_idle = site_of([dry_job(1, 14, 2), dry_job(1, 25, 2)], rates: rates)
   ten_idle = site_of([dry_job(1, 14, 2), dry_job(1, 26, 2)], rates: rates)
-  expect hires_of(nine_idle, 1) == [[(14, 27)]]
-  expect hires_of(ten_idle, 1) == [[(14, 16), (26, 28)]]
+  expect rented_spans(nine_idle, 1) == [[(14, 27)]]
+  expect rented_spans(ten_idle, 1) == [[(14, 16), (26, 28)]]
 }
 
 test "the winter surcharge can tip the balance" {
@@ -41,37 +41,37 @@ test "the winter surcharge can tip the balance" {
   span = Span { from: 36, to: 68 }
   expect derive(site_of(jobs), 1)[0].gaps
     == [Gap { span, leaving: 32 * 160 + 22 * 70, rebuilding: 6400, verdict: :rebuild }]
-  expect hires_of(site_of(jobs, rates: Rates { winter_surcharge: 0 }), 1) == [[(30, 72)]]
+  expect rented_spans(site_of(jobs, rates: Rates { winter_surcharge: 0 }), 1) == [[(30, 72)]]
 }
 
 test "the lower levels can stay while the upper ones come down" {
   jobs = [dry_job(3, 14, 4), dry_job(2, 40, 4), dry_job(3, 66, 4)]
-  expect hires_of(site_of(jobs), 3) == [[(14, 70)], [(14, 70)], [(14, 18), (66, 70)]]
+  expect rented_spans(site_of(jobs), 3) == [[(14, 70)], [(14, 70)], [(14, 18), (66, 70)]]
 }
 
 test "one closed week brings a scaffold down, however cheap it is to leave" {
   jobs = [dry_job(1, 14, 2), dry_job(1, 20, 2)]
   week = each(16..20)
   site = site_of(jobs, closures: [feast(week, 1)])
-  expect hires_of(site, 1) == [[(14, 16), (20, 22)]]
+  expect rented_spans(site, 1) == [[(14, 16), (20, 22)]]
   expect derive(site, 1)[0].gaps[0].verdict == :must_clear
 }
 
 test "a ticked level takes down those above it, and leaves those beneath" {
   site = site_of([dry_job(3, 14, 2), dry_job(3, 20, 2)], closures: [feast(17, 2, levels: [2])])
-  expect hires_of(site, 3) == [[(14, 22)], [(14, 16), (20, 22)], [(14, 16), (20, 22)]]
+  expect rented_spans(site, 3) == [[(14, 22)], [(14, 16), (20, 22)], [(14, 16), (20, 22)]]
 }
 
 test "an unticked level stays on one that a job keeps up for the whole closure" {
   (weeks, highest, stays) = each((3, 2, true), (2, 2, false), (3, 3, false))
   jobs = [dry_job(3, 14, 2), dry_job(2, 16, weeks), dry_job(3, 20, 2)]
-  expect hires_of(site_of(jobs, closures: [feast(17, 2, levels: [2, highest])]), 3)[2]
+  expect rented_spans(site_of(jobs, closures: [feast(17, 2, levels: [2, highest])]), 3)[2]
     == if stays { [(14, 22)] } else { [(14, 16), (20, 22)] }
 }
 
 test "a job inside another, or right after it, leaves no gap" {
   jobs = [dry_job(1, 30, 2), dry_job(1, 10, 20), dry_job(1, 12, 2)]
-  expect derive(site_of(jobs), 1) == [Tier { hires: [Span { from: 10, to: 32 }], gaps: [] }]
+  expect derive(site_of(jobs), 1) == [Tier { rented: [Span { from: 10, to: 32 }], gaps: [] }]
 }
 
 // The least that any scaffold could cost, found by trying every height in every week. It knows
@@ -129,7 +129,7 @@ test "no other scaffold would cost less" (
     },
   )
 
-  cost = derive(site, 6).sum(tier => tier.hires.sum(hire => site.hire_cost(hire)))
+  cost = derive(site, 6).sum(tier => tier.rented.sum(span => site.rental_cost(span)))
   expect cost == least_possible_cost(site)
 }
 

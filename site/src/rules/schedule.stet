@@ -102,32 +102,32 @@ fn rentals_of(site: Site, bay: Bay, tiers: [Tier]) -> List<Rental> {
       and every week: Int { tier.stands(week) == should_stand(site, i + 1, week) }
   }
 
-  proved require every tier in tiers { tier.hires.all_distinct(hire => hire) }
+  proved require every tier in tiers { tier.rented.all_distinct(span => span) }
   claim every rental in result { rental.block.bay == bay and is_right_rental(site, rental) }
   claim promises.has_no_overlap(result)
   claim every i, tier in tiers {
     every week: Int { tier.stands(week) == is_rented(result, bay, i + 1, week) }
   }
 
-  hires = tiers.map(tier => tier.hires)
-  stacked = stack(bay, hires, hire => hire)
+  rented = tiers.map(tier => tier.rented)
+  stacked = stack(bay, rented, span => span)
   prove every i, (a, one) in stacked {
     every j, (b, other) in stacked { i == j or promises.are_apart(a, b) }
   } by {
     if i != j {
       prove (a.lowest, one) != (b.lowest, other)
-      stacks_are_apart(tiers, hires, a, b)
+      stacks_are_apart(tiers, rented, a, b)
     }
   }
 
-  stacked.map(((block, hire)) => Rental { block, cost: block.levels() * site.hire_cost(hire) })
+  stacked.map(((block, span)) => Rental { block, cost: block.levels() * site.rental_cost(span) })
 }
 
-// Two blocks that shared a level and a week would have the same hire, and so the same lowest level.
-proof fn stacks_are_apart(tiers: [Tier], hires: [List<Span>], a: Block, b: Block) {
-  require hires.size == tiers.size
-  require every i, tier in tiers { scaffold.is_unbroken(tier) and hires[i] == tier.hires }
-  require is_stack_of(hires, a, a.span), is_stack_of(hires, b, b.span)
+// Two blocks that shared a level and a week would have the same span, and so the same lowest level.
+proof fn stacks_are_apart(tiers: [Tier], rented: [List<Span>], a: Block, b: Block) {
+  require rented.size == tiers.size
+  require every i, tier in tiers { scaffold.is_unbroken(tier) and rented[i] == tier.rented }
+  require is_stack_of(rented, a, a.span), is_stack_of(rented, b, b.span)
   require a.lowest != b.lowest or a.span != b.span
   claim promises.are_apart(a, b)
 }
@@ -261,7 +261,7 @@ fn Schedule.beyond_in(self, bay: Bay, other: Schedule, end: Week) -> List<Block>
   }
 
   levels = List.filled_by(bay.levels, i => {
-    (own, others) = (@hires(bay, i + 1), other.hires(bay, i + 1))
+    (own, others) = (@rented_spans(bay, i + 1), other.rented_spans(bay, i + 1))
     spans.runs(
       List.filled_by(end, week => spans.covers(own, week) and not spans.covers(others, week))
     )
@@ -276,7 +276,7 @@ fn Schedule.beyond_in(self, bay: Bay, other: Schedule, end: Week) -> List<Block>
   stack(bay, levels, span => span).map(((block, _)) => block)
 }
 
-fn Schedule.hires(self, bay: Bay, level: Int) -> List<Span> {
+fn Schedule.rented_spans(self, bay: Bay, level: Int) -> List<Span> {
   claim every week: Int {
     spans.covers(result, week) == is_rented(@rentals, bay, level, week)
   }
@@ -300,9 +300,9 @@ pub fn Schedule.stage(self, bay: Bay, level: Int, week: Int) -> Stage {
     :absent => not before and not now and not after
   }
 
-  hires = @hires(bay, level)
-  if spans.covers(hires, week) { return :standing }
-  if spans.covers(hires, week + 1) { return :going_up }
-  if spans.covers(hires, week - 1) { return :coming_down }
+  rented = @rented_spans(bay, level)
+  if spans.covers(rented, week) { return :standing }
+  if spans.covers(rented, week + 1) { return :going_up }
+  if spans.covers(rented, week - 1) { return :coming_down }
   :absent
 }

@@ -28,20 +28,20 @@ test "each gap is priced for all of its levels" {
   ]
 }
 
-test "a level goes up the week before its hire, and comes down the week after" {
+test "a level goes up the week before it's rented, and comes down the week after" {
   schedule = schedule_of(small_plan())
   expect [18, 19, 20, 29, 30, 31].map(week => schedule.stage(:tower, 3, week))
     == [:absent, :going_up, :standing, :standing, :coming_down, :absent]
 }
 
-test "the rentals hold each level's hires exactly once" (sketch: Sketch) {
+test "the rentals hold each level's rented spans exactly once" (sketch: Sketch) {
   plan = sketch.plan()
   rentals = schedule_of(plan).rentals
   for bay in Bay.all {
     for i, tier in scaffold.derive(plan.site(bay, plan.settings.calendar()), bay.levels) {
       blocks =
         rentals.map(rental => rental.block).filter(it => it.bay == bay and it.has_level(i + 1))
-      expect blocks.map(block => block.span) == tier.hires
+      expect blocks.map(block => block.span) == tier.rented
     }
   }
 }

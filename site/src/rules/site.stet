@@ -62,7 +62,7 @@ pub proof fn rent_is_paid_by_the_week(site: Site, span: Span) {
 }
 
 // What it costs to erect one level, rent it for the span, and remove it.
-pub fn Site.hire_cost(self, span: Span) -> Int { @rates.erection + @rent(span) + @rates.removal }
+pub fn Site.rental_cost(self, span: Span) -> Int { @rates.erection + @rent(span) + @rates.removal }
 
 // An idle gap runs from the end of one need for a level to the start of the next.
 pub spec fn Site.is_idle_gap(self, level: Int, span: Span) -> Bool {

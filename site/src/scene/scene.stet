@@ -63,9 +63,9 @@ fn season() -> Literal {
 
 view Diary(week: Int) {
   live jobs = planner.plan.jobs.filter(job => job.stay().has(week))
-  live standing = levels_hired(span => span.has(week))
-  live going_up = levels_hired(span => span.from - 1 == week)
-  live coming_down = levels_hired(span => span.to == week)
+  live standing = levels_rented(span => span.has(week))
+  live going_up = levels_rented(span => span.from - 1 == week)
+  live coming_down = levels_rented(span => span.to == week)
   live idle = planner.schedule.decisions
     .filter(gap => gap.verdict == :leave_up and gap.block.span.has(week))
     .sum(gap => gap.block.levels())
@@ -104,7 +104,7 @@ view Diary(week: Int) {
   </ul>
 }
 
-fn levels_hired(matches: fn(Span) -> Bool) -> Int {
+fn levels_rented(matches: fn(Span) -> Bool) -> Int {
   planner.schedule.rentals.sum(rental => if matches(rental.block.span) {
     rental.block.levels()
   } else {

@@ -57,14 +57,14 @@ view Policies(scaffolding: Int) {
 
   <h3>"Scaffolding, three ways"</h3>
   <dl class="choices">
-    <Choice label="Decided gap by gap" cost={scaffolding} dearest={@dearest} is_chosen={true}/>
-    <Choice label="Always rebuilt" cost={@rebuilt} dearest={@dearest}/>
-    <Choice label="Left up wherever allowed" cost={@left} dearest={@dearest}/>
+    <CostBar label="Decided gap by gap" cost={scaffolding} dearest={@dearest} is_chosen={true}/>
+    <CostBar label="Always rebuilt" cost={@rebuilt} dearest={@dearest}/>
+    <CostBar label="Left up wherever allowed" cost={@left} dearest={@dearest}/>
   </dl>
 }
 
 // One bar of a comparison.
-pub view Choice(label: Str, cost: Int, dearest: Int, is_chosen: Bool = false) {
+pub view CostBar(label: Str, cost: Int, dearest: Int, is_chosen: Bool = false) {
   <div class.chosen={is_chosen} style.--share="{100 * cost / max(dearest, 1)}%">
     <dt>{label}</dt>
     <dd>{words.euros(cost)}</dd>

@@ -2,7 +2,7 @@
 import ../planner
 import ../rules/schedule { Decision }
 import ../words
-import ./bill { Choice }
+import ./bill { CostBar }
 import ./card { Card }
 
 pub view GapCard(gap: Decision) {
@@ -17,8 +17,8 @@ pub view GapCard(gap: Decision) {
       {words.dates(planner.calendar, block.span)}
     </p>
     <dl class="choices">
-      <Choice label="Leave it up" cost={gap.leaving} dearest={dearest} is_chosen={stays}/>
-      <Choice
+      <CostBar label="Leave it up" cost={gap.leaving} dearest={dearest} is_chosen={stays}/>
+      <CostBar
         label="Remove and rebuild"
         cost={gap.rebuilding}
         dearest={dearest}
