@@ -7,10 +7,10 @@ import extra/data_table { column }
 import widgets/dialog
 import widgets/toasts
 import ./planner { Snapshot }
+import ./rules/blocks { Block }
 import ./rules/calendar { Calendar }
 import ./rules/problems { flagged_jobs }
 import ./rules/proposal { Proposal, propose }
-import ./rules/schedule { Block }
 import ./rules/work { Job, Week }
 import ./words
 

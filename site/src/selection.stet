@@ -2,9 +2,10 @@
 import time { Date }
 import ./planner
 import ./rules/advice { Opening }
+import ./rules/blocks { Block }
 import ./rules/building { Bay }
 import ./rules/moves { Item }
-import ./rules/schedule { Block, Decision }
+import ./rules/schedule { Decision }
 import ./rules/spans { Span }
 import ./scene/playhead
 

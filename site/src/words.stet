@@ -1,10 +1,10 @@
 // How the page writes sums, dates and findings.
 import locale
+import ./rules/blocks { Block }
 import ./rules/building { Level, all_levels }
 import ./rules/calendar { Calendar }
 import ./rules/plan { BadLink }
 import ./rules/scaffold { Verdict }
-import ./rules/schedule { Block }
 import ./rules/spans { Span }
 import ./rules/work { Job }
 

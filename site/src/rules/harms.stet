@@ -1,5 +1,5 @@
 // What must never happen, worded without the rules that decide it. Those about the scaffold go by
-// `Schedule.stage`, so they cover the weeks of erection and removal too. `schedule.derive` claims
+// `stage_of`, so they cover the weeks of erection and removal too. `schedule.derive` claims
 // `is_schedule_of`, so they hold for all that it returns.
 import ./advice { is_trouble_free }
 import ./building { Bay, Level }
@@ -15,14 +15,15 @@ import ./scaffold { should_stand }
 import ./schedule { Schedule }
 import ./site { Site }
 import ./spans { Span }
+import ./stages { stage_of }
 import ./work { Closure, Job, Week }
 
 // No level is in the air, even while it's half built.
 pub proof fn nothing_floats(shown: Schedule, bay: Bay, lower: Int, upper: Int, week: Week) {
   require 1 <= lower < upper
 
-  spec above = shown.stage(bay, upper, week)
-  spec below = shown.stage(bay, lower, week)
+  spec above = stage_of(shown, bay, upper, week)
+  spec below = stage_of(shown, bay, lower, week)
   claim match above {
     :standing => below == :standing
     :going_up => below is :standing | :going_up
@@ -42,7 +43,7 @@ pub proof fn every_job_is_reached(
 ) {
   require is_schedule_of(plan, calendar, shown), calendar.weeks() == plan.settings.weeks()
   require plan.jobs.has(job), 1 <= level <= job.level, job.stay().has(week)
-  claim shown.stage(job.bay, level, week) == :standing
+  claim stage_of(shown, job.bay, level, week) == :standing
 
   prove should_stand(plan.site(job.bay, calendar), level, week)
 }
@@ -60,7 +61,7 @@ pub proof fn ticked_levels_are_clear(
   require is_schedule_of(plan, calendar, shown), calendar.weeks() == plan.settings.weeks()
   require plan.closures.has(closure), closure.bays.has(bay), closure.span().has(week)
   require closure.levels.has(level)
-  claim shown.stage(bay, level, week) == :absent or any job in plan.jobs {
+  claim stage_of(shown, bay, level, week) == :absent or any job in plan.jobs {
     job.bay == bay and job.level >= level and job.footprint().has(week)
   }
 
@@ -71,7 +72,7 @@ pub proof fn ticked_levels_are_clear(
   }
 
   site = plan.site(bay, calendar)
-  if shown.stage(bay, level, week) != :absent {
+  if stage_of(shown, bay, level, week) != :absent {
     stands_for_a_job(site, shown, closure, bay, level, week)
   }
 }
@@ -86,7 +87,7 @@ proof fn stands_for_a_job(
 ) {
   require is_right_for(site, bay, shown.rentals, shown.decisions)
   require site.closures.has(closure), closure.span().has(week), closure.levels.has(level)
-  require shown.stage(bay, level, week) != :absent
+  require stage_of(shown, bay, level, week) != :absent
   claim any job in site.jobs { job.level >= level and job.footprint().has(week) }
 
   rented_as_it_should_be(site, shown, bay, level, week - 1)
@@ -125,7 +126,7 @@ pub proof fn nothing_comes_down_in_vain(
     }
   }
 
-  claim every week in gap.from..gap.to { shown.stage(bay, level, week) == :standing }
+  claim every week in gap.from..gap.to { stage_of(shown, bay, level, week) == :standing }
 
   prove every closure in site.closures {
     every ticked in closure.levels {

@@ -1,10 +1,11 @@
 // What's claimed of the rentals and decisions that the page draws, prices and exports. Nothing here
 // runs, and schedule.stet has to prove it.
+import ./blocks { Block }
 import ./building { Bay }
 import ./calendar { Calendar }
 import ./plan { Plan }
 import ./scaffold { should_stand }
-import ./schedule { Block, Decision, Rental, Schedule }
+import ./schedule { Decision, Rental, Schedule }
 import ./site { Site }
 
 pub spec fn is_rented(rentals: [Rental], bay: Bay, level: Int, week: Int) -> Bool {
@@ -97,31 +98,5 @@ pub spec fn is_right_for(site: Site, bay: Bay, rentals: [Rental], decisions: [De
 pub spec fn is_schedule_of(plan: Plan, calendar: Calendar, shown: Schedule) -> Bool {
   every bay: Bay {
     is_right_for(plan.site(bay, calendar), bay, shown.rentals, shown.decisions)
-  }
-}
-
-// Whether one schedule rents a level in a week before `end`, and the other doesn't.
-pub spec fn is_only_in(
-  one: Schedule,
-  other: Schedule,
-  end: Int,
-  bay: Bay,
-  level: Int,
-  week: Int,
-) -> Bool {
-  0 <= week < end
-    and is_rented(one.rentals, bay, level, week)
-    and not is_rented(other.rentals, bay, level, week)
-}
-
-// The blocks have all such levels and weeks, and no others.
-pub spec fn is_difference(blocks: [Block], one: Schedule, other: Schedule, end: Int) -> Bool {
-  every bay: Bay {
-    every level in 1..=bay.levels {
-      every week: Int {
-        (any block in blocks { holds(block, bay, level, week) })
-          == is_only_in(one, other, end, bay, level, week)
-      }
-    }
   }
 }

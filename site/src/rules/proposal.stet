@@ -1,12 +1,13 @@
 // A better plan, in which only the starts of some jobs have changed.
 import ./advice { is_trouble_free, openings }
+import ./blocks { Block }
 import ./calendar { Calendar }
 import ./costs { total_of }
+import ./differences { is_difference, only_in }
 import ./fairness { differ_only_in_starts, is_fair }
 import ./plan { Plan }
 import ./problems { flagged_jobs }
-import ./promises { is_difference }
-import ./schedule { Block, derive }
+import ./schedule { derive }
 import ./search
 import ./work { Job, Week }
 
@@ -95,8 +96,8 @@ pub fn propose(
     old_total,
     new_total,
     still_flagged,
-    kept_up: now.beyond(was, from),
-    taken_down: was.beyond(now, from),
+    kept_up: only_in(now, was, from),
+    taken_down: only_in(was, now, from),
   }
 }
 

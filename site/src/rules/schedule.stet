@@ -1,5 +1,6 @@
 // The scaffolding of the whole building, as rentals and decisions. Neighboring levels that go up
 // and come down together are listed once.
+import ./blocks { Block, is_stack_of, is_stacked, stack }
 import ./building { Bay }
 import ./calendar { Calendar }
 import ./plan { Plan }
@@ -9,14 +10,6 @@ import ./promises {
 import ./scaffold { Gap, Tier, Verdict, should_stand }
 import ./site { Site }
 import ./spans { Span }
-import ./work { Week }
-
-// Some neighboring levels of a bay, over a stretch of weeks.
-pub data Block { bay: Bay, lowest: Int, highest: Int, span: Span }
-
-pub fn Block.levels(self) -> Int { @highest - @lowest + 1 }
-
-pub fn Block.has_level(self, level: Int) -> Bool { @lowest <= level <= @highest }
 
 // The costs here are for all the levels of the block.
 pub data Rental { block: Block, cost: Int }
@@ -34,6 +27,16 @@ pub fn Decision.difference(self) -> Int { (@leaving - @rebuilding).abs() }
 pub type Schedule { pub readonly rentals: List<Rental>, pub readonly decisions: List<Decision> }
   claim is_grounded(@rentals)
   claim promises.has_no_overlap(@rentals)
+
+pub fn Schedule.rented_spans(self, bay: Bay, level: Int) -> List<Span> {
+  claim every week: Int {
+    spans.covers(result, week) == is_rented(@rentals, bay, level, week)
+  }
+
+  @rentals
+    .filter(rental => rental.block.bay == bay and rental.block.has_level(level))
+    .map(rental => rental.block.span)
+}
 
 pub fn derive(plan: Plan, calendar: Calendar) -> Schedule {
   claim promises.is_schedule_of(plan, calendar, result)
@@ -186,123 +189,4 @@ fn decision(site: Site, block: Block, gap: Gap) -> Decision {
     rebuilding: block.levels() * gap.rebuilding,
     verdict: gap.verdict,
   }
-}
-
-// Joins each item to its equals on the levels straight above it. The blocks are in order of time.
-fn stack<T: Equal + Copy + Owned>(
-  bay: Bay,
-  levels: [List<T>],
-  span_of: fn(T) -> Span,
-) -> List<(Block, T)> {
-  claim every (block, item) in result {
-    block.bay == bay and block.span == span_of(item) and is_stack_of(levels, block, item)
-  }
-
-  claim every i, items in levels {
-    every item in items { is_stacked(result, i + 1, item) }
-  }
-
-  spec has_no_repeats = every items in levels { items.all_distinct(item => item) }
-  claim if has_no_repeats { result.all_distinct(((block, item)) => (block.lowest, item)) }
-
-  var blocks = List<(Block, T)>()
-  for i, items in levels {
-    invariant every (block, _) in blocks { block.lowest <= i }
-    invariant if has_no_repeats { blocks.all_distinct(((block, own)) => (block.lowest, own)) }
-    invariant every (block, item) in blocks { is_stack_of(levels, block, item) }
-
-    // An item that's skipped is already in a block from below, which goes as high as it can.
-    invariant every lower in 0..i {
-      every item in levels[lower] { is_stacked(blocks, lower + 1, item) }
-    }
-
-    for at, item in items {
-      invariant every (block, own) in blocks {
-        block.lowest <= i or (block.lowest == i + 1 and items[..at].has(own))
-      }
-
-      if i > 0 and levels[i - 1].has(item) { continue }
-      height = levels[i..].find_where(above => not above.has(item)) else (levels.size - i)
-      blocks.push((Block { bay, lowest: i + 1, highest: i + height, span: span_of(item) }, item))
-    }
-  }
-
-  blocks.sort_by(((block, _)) => block.span.from)
-  blocks
-}
-
-// Whether all of the block's levels have the item, and neither the one above nor the one below
-// does.
-spec fn is_stack_of<T: Equal>(levels: [List<T>], block: Block, item: T) -> Bool {
-  1 <= block.lowest <= block.highest <= levels.size
-    and (every i in block.lowest - 1..block.highest { levels[i].has(item) })
-    and (block.lowest == 1 or not levels[block.lowest - 2].has(item))
-    and (block.highest == levels.size or not levels[block.highest].has(item))
-}
-
-spec fn is_stacked<T: Equal>(blocks: [(Block, T)], level: Int, item: T) -> Bool {
-  any (block, own) in blocks { own == item and block.has_level(level) }
-}
-
-// What this schedule rents before the week `end`, and the other doesn't.
-pub fn Schedule.beyond(self, other: Schedule, end: Week) -> List<Block> {
-  claim promises.is_difference(result, self, other, end)
-
-  Bay.all.flat_map(bay => @beyond_in(bay, other, end))
-}
-
-fn Schedule.beyond_in(self, bay: Bay, other: Schedule, end: Week) -> List<Block> {
-  claim every block in result { block.bay == bay }
-  claim every level in 1..=bay.levels {
-    every week: Int {
-      (any block in result { promises.holds(block, bay, level, week) })
-        == promises.is_only_in(self, other, end, bay, level, week)
-    }
-  }
-
-  levels = List.filled_by(bay.levels, i => {
-    (own, others) = (@rented_spans(bay, i + 1), other.rented_spans(bay, i + 1))
-    spans.runs(
-      List.filled_by(end, week => spans.covers(own, week) and not spans.covers(others, week))
-    )
-  })
-
-  prove every i, runs in levels {
-    every week: Int {
-      spans.covers(runs, week) == promises.is_only_in(self, other, end, bay, i + 1, week)
-    }
-  }
-
-  stack(bay, levels, span => span).map(((block, _)) => block)
-}
-
-fn Schedule.rented_spans(self, bay: Bay, level: Int) -> List<Span> {
-  claim every week: Int {
-    spans.covers(result, week) == is_rented(@rentals, bay, level, week)
-  }
-
-  @rentals
-    .filter(rental => rental.block.bay == bay and rental.block.has_level(level))
-    .map(rental => rental.block.span)
-}
-
-pub type Stage = absent | going_up | standing | coming_down
-
-// If a level comes down and goes back up within one week, it counts as going up.
-pub fn Schedule.stage(self, bay: Bay, level: Int, week: Int) -> Stage {
-  spec before = is_rented(@rentals, bay, level, week - 1)
-  spec now = is_rented(@rentals, bay, level, week)
-  spec after = is_rented(@rentals, bay, level, week + 1)
-  claim match result {
-    :standing => now
-    :going_up => not now and after
-    :coming_down => before and not now and not after
-    :absent => not before and not now and not after
-  }
-
-  rented = @rented_spans(bay, level)
-  if spans.covers(rented, week) { return :standing }
-  if spans.covers(rented, week + 1) { return :going_up }
-  if spans.covers(rented, week - 1) { return :coming_down }
-  :absent
 }

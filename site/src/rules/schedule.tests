@@ -1,6 +1,7 @@
 import ./model { Lift, Wait }
 import ./problems
 import ./samples { Sketch, fixed_sketch, fixed_sketches, small_plan }
+import ./stages { Stage, stage_of }
 
 fn schedule_of(plan: Plan) -> Schedule { derive(plan, plan.settings.calendar()) }
 
@@ -26,12 +27,6 @@ test "each gap is priced for all of its levels" {
     ("tower 1-2 42..70", 7800, 8000, :leave_up),
     ("apse 1-1 16..22", 600, 4000, :must_clear),
   ]
-}
-
-test "a level goes up the week before it's rented, and comes down the week after" {
-  schedule = schedule_of(small_plan())
-  expect [18, 19, 20, 29, 30, 31].map(week => schedule.stage(:tower, 3, week))
-    == [:absent, :going_up, :standing, :standing, :coming_down, :absent]
 }
 
 test "the rentals hold each level's rented spans exactly once" (sketch: Sketch) {
@@ -61,7 +56,7 @@ test "no scaffold is on a ticked level, even half built, unless a job there is f
 
       for level in closure.levels {
         for week in closure.start..closure.span().to {
-          expect is_flagged or schedule.stage(bay, level, week) == :absent
+          expect is_flagged or stage_of(schedule, bay, level, week) == :absent
         }
       }
     }
@@ -153,7 +148,7 @@ fn lift_of(schedule: Schedule, bay: Bay, level: Int, weeks: Int) -> Lift {
     }
   })
 
-  stands = List.filled_by(weeks, week => schedule.stage(bay, level, week) == :standing)
+  stands = List.filled_by(weeks, week => stage_of(schedule, bay, level, week) == :standing)
   Lift { waits, stands }
 }
 
@@ -173,7 +168,7 @@ test "every level's decisions and stages agree with the model" (sketch: Sketch) 
           else => :absent
         }
 
-        expect schedule.stage(bay, level, week) == stage
+        expect stage_of(schedule, bay, level, week) == stage
       }
     }
   }

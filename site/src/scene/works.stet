@@ -1,13 +1,14 @@
 // What's on a bay's wall in one week: its scaffold, its masons, and the bunting of a closure.
 import ../planner
 import ../rules/building { Bay }
+import ../rules/stages { stage_of }
 import ../rules/work { Job }
 import ./cathedral { ground, level_height, wall }
 
 pub view Works(bay: Bay, week: Int) {
   <g data-wall={bay.name}>
     for level in 1..=bay.levels {
-      stage = planner.schedule.stage(bay, level, week)
+      stage = stage_of(planner.schedule, bay, level, week)
       if stage != :absent {
         <Lift bay={bay} level={level} data-stage={stage.name}/>
       }

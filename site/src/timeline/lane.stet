@@ -1,8 +1,9 @@
 // One bay's lane: the scaffold that its jobs imply, and the jobs themselves.
 import ../editing
 import ../planner
+import ../rules/blocks { Block }
 import ../rules/building { Bay }
-import ../rules/schedule { Block, Decision }
+import ../rules/schedule { Decision }
 import ../selection
 import ../words
 import ./bars { ClosureBar, JobBar }

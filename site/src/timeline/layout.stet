@@ -5,9 +5,9 @@
 // its closures' tags. The rows go by the saved plan, so that the lanes hold still during a drag.
 import page
 import ../planner
+import ../rules/blocks { Block }
 import ../rules/building { Bay }
 import ../rules/rows { Rows }
-import ../rules/schedule { Block }
 import ../rules/tags { Tag, tags_in }
 import ../rules/work { Job }
 

@@ -1,9 +1,10 @@
 import test_tabs { BrowserTab, css }
 import ../pages { busy_plans, drag_to_week, job, open_small_plan, open_with, place, places }
+import ../rules/blocks { Block }
 import ../rules/building { Bay }
 import ../rules/samples
 import ../rules/scaffold { Verdict }
-import ../rules/schedule { Block }
+import ../rules/schedule
 import ../rules/work { Closure, Job }
 
 with test_tabs
