@@ -2,7 +2,8 @@
 import ./calendar { Calendar }
 import ./plan { Plan }
 import ./pricing { Pricing }
-import ./problems { is_out_of_order, is_overhead, lacks_team, problems_of, shares_level }
+import ./problems { is_out_of_order, is_overhead, problems_of, shares_level }
+import ./teams { lacks_team }
 import ./work { Job, Week }
 
 // A week in which a job could start with no problem, and what that would add to the plan's cost.

@@ -4,7 +4,7 @@ import ./building { Bay }
 import ./calendar { Calendar }
 import ./plan { Plan }
 import ./pricing { Pricing }
-import ./problems { teams_at_work }
+import ./teams { teams_at_work }
 import ./work { Job, Week }
 
 // Another job that can be in a job's way. The job has to start at least `before` weeks before it,

@@ -7,15 +7,14 @@ import ./calendar { Calendar }
 import ./fairness { is_fair }
 import ./order
 import ./plan { Plan }
-import ./problems {
-  is_out_of_order, is_overhead, lacks_team, problems_of, shares_level, teams_taken,
-}
+import ./problems { is_out_of_order, is_overhead, problems_of, shares_level }
 import ./promises { is_rented, is_right_for, is_right_rental, is_schedule_of }
 import ./scaffold { should_stand }
 import ./schedule { Schedule }
 import ./site { Site }
 import ./spans { Span }
 import ./stages { stage_of }
+import ./teams { lacks_team, teams_taken }
 import ./work { Closure, Job, Week }
 
 // No level is in the air, even while it's half built.
