@@ -64,6 +64,13 @@ pub proof fn ticked_levels_are_clear(
     job.bay == bay and job.level >= level and job.footprint().has(week)
   }
 
+  // Nothing is ever left standing idle there.
+  claim if stage_of(shown, bay, level, week) == :standing {
+    any job in plan.jobs {
+      job.bay == bay and job.level >= level and job.stay().has(week)
+    }
+  }
+
   claim every job in plan.jobs {
     if job.bay == bay and job.level >= level and job.footprint().has(week) {
       problems_of(plan, calendar, job).has(:closed(closure.name))
@@ -88,10 +95,18 @@ proof fn stands_for_a_job(
   require site.closures.has(closure), closure.span().has(week), closure.levels.has(level)
   require stage_of(shown, bay, level, week) != :absent
   claim any job in site.jobs { job.level >= level and job.footprint().has(week) }
+  claim if stage_of(shown, bay, level, week) == :standing { site.needs(level, week) }
 
   rented_as_it_should_be(site, shown, bay, level, week - 1)
   rented_as_it_should_be(site, shown, bay, level, week + 1)
-  scaffold.ticked_level_is_never_idle(site, closure, level, week)
+  ticked_level_is_never_idle(site, closure, level, week)
+}
+
+proof fn ticked_level_is_never_idle(site: Site, closure: Closure, level: Level, week: Int) {
+  require site.closures.has(closure), closure.levels.has(level), closure.span().has(week)
+  claim if should_stand(site, level, week) { site.needs(level, week) }
+
+  prove site.needs(level, week) or site.brings_down(closure, level, week)
 }
 
 proof fn rented_as_it_should_be(site: Site, shown: Schedule, bay: Bay, level: Int, week: Int) {

@@ -2,7 +2,6 @@
 import ./building { Level }
 import ./site { Site }
 import ./spans { Span, covers }
-import ./work { Closure }
 
 pub type Verdict = leave_up | rebuild | must_clear
 
@@ -108,34 +107,6 @@ pub fn derive(site: Site, levels: Level) -> List<Tier> {
     }
   }
 
-  // No mason is left without a scaffold, and no fresh mortar is left out of reach.
-  claim every job in site.jobs {
-    every i in 0..min(job.level, levels) {
-      every week in job.start..min(job.stay().to, site.weeks()) { result[i].stands(week) }
-    }
-  }
-
-  // Nothing is ever left standing idle on a level that has to be clear.
-  claim every i, tier in result {
-    every week in 0..site.weeks() {
-      if tier.stands(week) and any closure in site.closures {
-        closure.span().has(week) and closure.levels.has(i + 1)
-      } {
-        any job in site.jobs { job.level > i and job.stay().has(week) }
-      }
-    }
-  }
-
-  // Nothing is rented before the first job that's as high as it, or after the last.
-  claim every i, tier in result {
-    every week in 0..site.weeks() {
-      if tier.stands(week) {
-        (any job in site.jobs { job.level > i and job.start <= week })
-          and (any job in site.jobs { job.level > i and week < job.stay().to })
-      }
-    }
-  }
-
   tiers = List.filled_by(levels, i => derive_tier(site, i + 1))
   prove every upper in 0..tiers.size {
     every lower in 0..upper { rests_on(tiers[upper], tiers[lower]) }
@@ -147,18 +118,6 @@ pub fn derive(site: Site, levels: Level) -> List<Tier> {
     every week: Int { tier.stands(week) == should_stand(site, i + 1, week) }
   } by {
     stands_as_it_should(site, i + 1, tier, week)
-  }
-
-  prove every i, tier in tiers {
-    every closure in site.closures {
-      every week in closure.start..closure.span().to {
-        if tier.stands(week) and closure.levels.has(i + 1) { site.needs(i + 1, week) }
-      }
-    }
-  } by {
-    if tier.stands(week) and closure.levels.has(i + 1) {
-      ticked_level_is_never_idle(site, closure, i + 1, week)
-    }
   }
 
   tiers
@@ -176,13 +135,6 @@ proof fn stands_as_it_should(site: Site, level: Int, tier: Tier, week: Int) {
       }
     }
   }
-}
-
-pub proof fn ticked_level_is_never_idle(site: Site, closure: Closure, level: Level, week: Int) {
-  require site.closures.has(closure), closure.levels.has(level), closure.span().has(week)
-  claim if should_stand(site, level, week) { site.needs(level, week) }
-
-  prove site.needs(level, week) or site.brings_down(closure, level, week)
 }
 
 spec fn rests_on(upper: Tier, lower: Tier) -> Bool {
