@@ -19,7 +19,9 @@ view Bar(id: HtmlName, item: Item, children: view(), ...button) {
     class.selected={selection.choice == selection.choice_of(item)}
     style.--from={item.span().from}
     style.--work={item.span().weeks()}
+    // Enter and Space give a click with no press.
     on.click={selection.choose(selection.choice_of(item))}
+    // The lane would add a job.
     on.dblclick={event.stop_propagation()}
     on.pointerdown={gestures.press(item, id, event)}
     on.pointermove={gestures.follow(item, event)}

@@ -1,4 +1,4 @@
-// All that the pointer and the keys do to the bar of a job or a closure.
+// What the pointer and the keys do to the bar of a job or a closure.
 //
 // `press` takes hold of the bar, `follow` drags it, and `release` opens its card and saves any
 // drag. A tap is a press and a release between which `follow` began no drag.
