@@ -128,8 +128,12 @@ fn work_overhead(plan: Plan, job: Job) -> List<Problem> {
   }
 
   plan.jobs
-    .filter(other => other.bay == job.bay and other.level != job.level and other.id != job.id)
-    .filter(other => other.work().overlaps(job.work()))
+    .filter(other => {
+      other.bay == job.bay
+        and other.level != job.level
+        and other.id != job.id
+        and other.work().overlaps(job.work())
+    })
     .map(other => Problem.overhead(other.name, other.level > job.level))
 }
 
@@ -161,6 +165,7 @@ fn broken_order(plan: Plan, job: Job) -> List<Problem> {
   }
 
   (awaited, waiting) = (plan.awaited_by(job.id), plan.waiting_for(job.id))
+  if awaited.is_empty() and waiting.is_empty() { return [] }
   too_soon = plan.jobs
     .filter(other => awaited.has(other.id) and job.start < other.stay().to)
     .map(other => Problem.too_soon_after(other.name, other.stay().to - job.start))
